@@ -1,0 +1,136 @@
+// The design of the card face: its size and its frames. Lengths here are whole millimeters.
+import unicode
+import ./deck { Card }
+import ./font { Weight }
+import ./geometry { Rect, micrometers_per_mm }
+
+// The largest card is the largest that fits inside the margins of both A4 and Letter paper.
+pub type CardWidth = Int where 20 <= it <= 196
+pub type CardHeight = Int where 20 <= it <= 265
+pub data CardSize { width: CardWidth = 63, height: CardHeight = 88 }
+
+const min_frame_length = 3
+
+pub type Position = Int where 0 <= it <= 265
+pub type Length = Int where min_frame_length <= it <= 265
+pub data Area { x: Position, y: Position, width: Length, height: Length }
+
+pub type Points = Int where 4 <= it <= 144
+pub type Kind = text | symbols
+pub type Align = left | center | right
+pub type Anchor = top | middle | bottom
+
+pub data Style {
+  points: Points = 9,
+  weight: Weight = :regular,
+  align: Align = :left,
+  anchor: Anchor = :top,
+}
+
+// Which cards a frame appears on.
+pub type Condition =
+  | always
+  | filled(column: Text)
+  | empty(column: Text)
+  | equals(column: Text, value: Text)
+  | differs(column: Text, value: Text)
+
+pub data Frame {
+  column: Text,
+  kind: Kind = :text,
+  area: Area,
+  style: Style = Style {},
+  is_outlined: Bool = false,
+  condition: Condition = :always,
+}
+
+pub type Template {
+  pub readonly card: CardSize = CardSize {},
+  pub readonly frames: List<Frame> = [],
+}
+  // No frame hangs over the edge of the card, where its text would be cut away with the paper.
+  claim every frame in @frames { frame.area.is_on(@card) }
+
+pub fn Template.new() -> Template { Template {} }
+
+pub fn Area.is_on(self, card: CardSize) -> Bool {
+  @x + @width <= card.width and @y + @height <= card.height
+}
+
+pub fn Area.rect(self) -> Rect {
+  Rect {
+    left: @x * micrometers_per_mm,
+    top: @y * micrometers_per_mm,
+    right: (@x + @width) * micrometers_per_mm,
+    bottom: (@y + @height) * micrometers_per_mm,
+  }
+}
+
+// Returns the area on the card that's nearest to this one.
+pub fn CardSize.nearest_area(self, x: Int, y: Int, width: Int, height: Int) -> Area {
+  claim result.is_on(self)
+
+  fitted_width = width.clamp(min_frame_length, @width)
+  fitted_height = height.clamp(min_frame_length, @height)
+  Area {
+    x: x.clamp(0, @width - fitted_width),
+    y: y.clamp(0, @height - fitted_height),
+    width: fitted_width,
+    height: fitted_height,
+  }
+}
+
+// A frame that would leave the card stops at its edge.
+fn Frame.kept_on(self, card: CardSize) -> Frame {
+  Frame { ..self, area: card.nearest_area(@area.x, @area.y, @area.width, @area.height) }
+}
+
+pub fn Template.add(edit self, frame: Frame) { @frames.push(frame.kept_on(@card)) }
+
+pub fn Template.remove(edit self, at: Size) { _ = @frames.remove(at) }
+
+pub fn Template.change(edit self, at: Size, change: fn(edit Frame)) {
+  var frame = copy @frames[at]
+  change(edit frame)
+  @frames[at] = frame.kept_on(@card)
+}
+
+pub fn Template.move(edit self, at: Size, right: Int, down: Int) {
+  area = @frames[at].area
+  @frames[at].area = @card.nearest_area(area.x + right, area.y + down, area.width, area.height)
+}
+
+// The top left corner stays where it is.
+pub fn Template.resize(edit self, at: Size, wider: Int, taller: Int) {
+  area = @frames[at].area
+  width = min(area.width + wider, @card.width - area.x)
+  height = min(area.height + taller, @card.height - area.y)
+  @frames[at].area = @card.nearest_area(area.x, area.y, width, height)
+}
+
+pub fn Condition.column(self) -> Text? {
+  match self {
+    :always => none
+    :filled(column) | :empty(column) | :equals(column, _) | :differs(column, _) => column
+  }
+}
+
+pub fn Condition.holds_for(self, card: Card) -> Bool {
+  match self {
+    :always => true
+    :filled(column) => not card.cell(column).is_empty()
+    :empty(column) => card.cell(column).is_empty()
+    :equals(column, value) => unicode.equals_no_case(card.cell(column), value)
+    :differs(column, value) => not unicode.equals_no_case(card.cell(column), value)
+  }
+}
+
+pub fn Condition.describe(self) -> Text {
+  match self {
+    :always => "on every card"
+    :filled(column) => "if {column} is filled in"
+    :empty(column) => "if {column} is empty"
+    :equals(column, value) => "if {column} is {value}"
+    :differs(column, value) => "unless {column} is {value}"
+  }
+}

@@ -1,0 +1,33 @@
+import ./deck { Deck }
+
+fn with_one_frame() -> Template {
+  var design = Template.new()
+  design.add(Frame { column: "rules", area: Area { x: 10, y: 20, width: 30, height: 40 } })
+  design
+}
+
+test "a frame moves as far as the card's edge, and keeps its size" {
+  var design = with_one_frame()
+  design.move(0, 1, -2)
+  expect design.frames[0].area == Area { x: 11, y: 18, width: 30, height: 40 }
+  design.move(0, 100, -100)
+  expect design.frames[0].area == Area { x: 33, y: 0, width: 30, height: 40 }
+}
+
+test "a frame grows as far as the card's edge, and keeps its corner" {
+  var design = with_one_frame()
+  design.resize(0, 100, -100)
+  expect design.frames[0].area == Area { x: 10, y: 20, width: 53, height: 3 }
+}
+
+test "a condition picks out cards, whatever their capitals" {
+  cards = Deck.parse("name,type\nImp,Unit\nZap,spell\nDud,\n").cards
+  (condition, names) = each(
+    (Condition.always, "Imp Zap Dud"),
+    (Condition.filled("type"), "Imp Zap"),
+    (Condition.empty("type"), "Dud"),
+    (Condition.equals("type", "unit"), "Imp"),
+    (Condition.differs("type", "Spell"), "Imp Dud"),
+  )
+  expect cards.filter(card => condition.holds_for(card)).map(card => card.name).join(" ") == names
+}
