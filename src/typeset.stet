@@ -1,0 +1,159 @@
+// Sets letters in a rectangle, and says which of them don't fit.
+import ./content { Letter }
+import ./font
+import ./geometry { Rect }
+import ./template { Points, Style }
+
+// The `fill` of text that takes up all of its room.
+pub const full = 10_000
+
+// A letter in its place. `x` and `y` are where the pen is, on the baseline, and `em` is the size of
+// the type.
+pub data Mark { letter: Letter, x: Int, y: Int, em: Int, line: Size, is_cut: Bool }
+
+// `fill` measures how much of the room the text needs. It counts the last line by its length, so
+// that it can also rank texts that have the same number of lines.
+pub data Setting { marks: List<Mark>, fill: Int }
+
+// Where a letter's cell starts and ends along its line.
+data Span { line: Size, start: Int, end: Int }
+
+// Where the wrapping would put a letter, and whether it found room for it.
+data Spot { x: Int, y: Int, line: Size, has_room: Bool }
+
+// The wrapping only proposes places. Whether a letter prints is decided here, from its ink, so no
+// slip in the wrapping can lose a letter unnoticed.
+pub fn set(letters: [Letter], style: Style, room: Rect) -> Setting {
+  claim result.marks.size == letters.size
+  claim every at, mark in result.marks { mark.letter == letters[at] }
+  claim every mark in result.marks { mark.is_cut or room.contains(mark.ink()) }
+
+  em = em_size(style.points)
+  (spots, fill) = arrange(letters, style, room)
+  var marks = List<Mark>()
+  for at, letter in letters {
+    spot = spots[at]
+    mark = Mark { letter, x: spot.x, y: spot.y, em, line: spot.line, is_cut: false }
+    marks.push(Mark { ..mark, is_cut: not (spot.has_room and room.contains(mark.ink())) })
+  }
+
+  Setting { marks, fill }
+}
+
+// Returns a rectangle that holds all of the letter's ink.
+pub fn Mark.ink(self) -> Rect {
+  glyph = @letter.glyph
+  Rect {
+    left: @x - scale(-Int(glyph.left), @em),
+    top: @y - scale(glyph.top, @em),
+    right: @x + scale(glyph.right, @em),
+    bottom: @y + scale(-Int(glyph.bottom), @em),
+  }
+}
+
+fn em_size(points: Points) -> Int { points * 25_400 / 72 }
+
+// Converts font units to micrometers, rounding up.
+fn scale(units: Int, em: Int) -> Int { (units * em).ceil_div(font.units_per_em) }
+
+// A letter's cell is widened to hold ink that overhangs it, such as the tail of a j.
+fn overhang(letter: Letter, em: Int) -> Int { scale(max(-Int(letter.glyph.left), 0), em) }
+
+fn cell_width(letter: Letter, em: Int) -> Int {
+  overhang(letter, em) + scale(max(Int(letter.glyph.advance), Int(letter.glyph.right)), em)
+}
+
+// Returns a spot for each letter, and the fill.
+fn arrange(letters: [Letter], style: Style, room: Rect) -> (List<Spot>, Int) {
+  em = em_size(style.points)
+  spans = wrap(letters, style, room.width())
+  last = spans.last() else return ([], 0)
+  var line_widths = List.filled(last.line + 1, 0)
+  for span in spans { line_widths[span.line] = span.end }
+
+  // A few letters, such as those with two accents, reach beyond the usual height of a line.
+  var above = font.ascent, below = font.descent
+  for letter in letters {
+    above = max(above, Int(letter.glyph.top))
+    below = max(below, -Int(letter.glyph.bottom))
+  }
+
+  first_height = scale(above, em) + scale(below, em)
+  line_height = scale(font.ascent + font.descent, em)
+  line_limit = max((room.height() - first_height).floor_div(line_height) + 1, 0)
+  spare_height = max(room.height() - first_height - last.line * line_height, 0)
+  first_baseline = room.top + scale(above, em) + match style.anchor {
+    :top => 0
+    :middle => spare_height / 2
+    :bottom => spare_height
+  }
+
+  var spots = List<Spot>()
+  for at, span in spans {
+    spare_width = max(room.width() - line_widths[span.line], 0)
+    indent = match style.align {
+      :left => 0
+      :center => spare_width / 2
+      :right => spare_width
+    }
+
+    spots.push(Spot {
+      x: room.left + indent + span.start + overhang(letters[at], em),
+      y: first_baseline + span.line * line_height,
+      line: span.line,
+      has_room: span.line < line_limit and span.end <= room.width(),
+    })
+  }
+
+  lines_needed = last.line * room.width() + last.end
+  fill = if line_limit == 0 {
+    // Not even one line fits, which is worse the more text there is.
+    share(first_height, room.height()) + share(lines_needed, room.width())
+  } else {
+    share(lines_needed, line_limit * room.width())
+  }
+
+  widest = line_widths.max() else panic("there's a line")
+  (spots, if widest > room.width() { max(fill, share(widest, room.width())) } else { fill })
+}
+
+fn share(needed: Int, available: Int) -> Int { (needed * full).ceil_div(available) }
+
+// Breaks lines between words. A word that's wider than a line runs over its end, since a cost of 10
+// that was split in two would seem to fit.
+fn wrap(letters: [Letter], style: Style, width: Int) -> List<Span> {
+  em = em_size(style.points)
+  space_glyph = style.weight.glyph(' ') else panic("the font has a space")
+  space = scale(space_glyph.advance, em)
+  var spans = List<Span>(), line: Size = 0, pen = 0
+  for at, letter in letters {
+    match letter.gap {
+      :joined => {}
+      :no_break_space => pen += space
+      :space if pen + space + word_width(letters[at..], em, space) <= width => pen += space
+      :space => (line, pen) = (line + 1, 0)
+      :line_breaks(count) => (line, pen) = (line + count, 0)
+    }
+
+    end = pen + cell_width(letter, em)
+    spans.push(Span { line, start: pen, end })
+    pen = end
+  }
+
+  spans
+}
+
+// Returns the width of the word that these letters start with.
+fn word_width(letters: [Letter], em: Int, space: Int) -> Int {
+  var width = cell_width(letters[0], em)
+  for letter in letters[1..] {
+    if letter.gap is :space | :line_breaks(_) { break }
+    width += cell_width(letter, em) + if letter.gap is :no_break_space { space } else { 0 }
+  }
+
+  width
+}
+
+pub fn Setting.cut_letters(self) -> List<Letter> {
+  @marks.filter(mark => mark.is_cut).map(mark => mark.letter)
+}
