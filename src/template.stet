@@ -47,6 +47,7 @@ pub data Frame {
 pub type Template {
   pub readonly card: CardSize = CardSize {},
   pub readonly frames: List<Frame> = [],
+  pub back_text: Text = "Playtest",  // for cards that have no back of their own
 }
   // No frame hangs over the edge of the card, where its text would be cut away with the paper.
   claim every frame in @frames { frame.area.is_on(@card) }

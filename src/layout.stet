@@ -1,0 +1,172 @@
+// Lays out both sides of one card, and finds what's wrong with it.
+import ./content { Content, spell }
+import ./deck { Card, max_quantity }
+import ./geometry { Rect, micrometers_per_mm }
+import ./template { CardSize, Frame, Style, Template }
+import ./typeset { Setting }
+
+const back_column = "back"
+const back_margin = 3  // mm
+
+// Keeps text clear of a frame's outline.
+const outline_padding = micrometers_per_mm
+
+// One frame on one card. If the frame isn't shown on that card, it has no marks.
+pub data Part { frame: Frame, is_shown: Bool, setting: Setting, unknown: List<Text> }
+
+// `face` has a part for each of the template's frames.
+pub data Layout { size: CardSize, face: List<Part>, back: Part }
+
+pub type Fault =
+  | cut(text: Text)
+  | unprintable(text: Text)
+  | overlap(other_column: Text)
+  | missing_column(Text)
+  | no_quantity
+
+pub data Problem { place: Text, fault: Fault }
+
+// Says that all of the content prints, inside its frame.
+pub spec fn prints_in_full(part: Part, content: Content) -> Bool {
+  content.unknown.is_empty()
+    and part.setting.marks.size == content.letters.size
+    and every at, mark in part.setting.marks {
+      mark.letter == content.letters[at] and not mark.is_cut and is_inside(mark.ink(), part.frame)
+    }
+}
+
+spec fn is_inside(ink: Rect, frame: Frame) -> Bool {
+  ink.left >= 1000 * frame.area.x
+    and ink.top >= 1000 * frame.area.y
+    and ink.right <= 1000 * (frame.area.x + frame.area.width)
+    and ink.bottom <= 1000 * (frame.area.y + frame.area.height)
+}
+
+pub fn lay_out(design: Template, card: Card) -> Layout {
+  claim result.face.size == design.frames.size
+
+  Layout {
+    size: design.card,
+    face: design.frames.map(frame => fill_frame(frame, card.cell(frame.column), card)),
+    back: fill_frame(back_frame(design.card), back_text(design, card), card),
+  }
+}
+
+fn fill_frame(frame: Frame, cell: Str, card: Card) -> Part {
+  claim result.frame == frame
+  claim if frame.condition.holds_for(card) and result.is_whole() {
+    prints_in_full(result, content_of(frame, cell))
+  }
+
+  is_shown = frame.condition.holds_for(card)
+  shown = if is_shown { content_of(frame, cell) } else { Content {} }
+  room = frame.area.rect().inset(if frame.is_outlined { outline_padding } else { 0 })
+  setting = typeset.set(shown.letters, frame.style, room)
+  Part { frame, is_shown, setting, unknown: shown.unknown }
+}
+
+pub fn content_of(frame: Frame, cell: Str) -> Content {
+  match frame.kind {
+    :text => content.from_text(cell, frame.style.weight)
+    :symbols => content.from_symbols(cell, frame.style.weight)
+  }
+}
+
+pub fn back_text(design: Template, card: Card) -> Text {
+  if card.cell(back_column).is_empty() { design.back_text } else { card.cell(back_column) }
+}
+
+pub fn back_frame(size: CardSize) -> Frame {
+  claim result.area.is_on(size) and result.condition is :always
+
+  (width, height) = (size.width - 2 * back_margin, size.height - 2 * back_margin)
+  Frame {
+    column: back_column,
+    area: size.nearest_area(back_margin, back_margin, width, height),
+    style: Style {
+      points: min(size.width, size.height) / 4,
+      weight: :bold,
+      align: :center,
+      anchor: :middle,
+    },
+    is_outlined: true,
+  }
+}
+
+pub fn Part.is_whole(self) -> Bool {
+  @unknown.is_empty() and @setting.marks.all(mark => not mark.is_cut)
+}
+
+// Returns all the reasons to list the card, of which it's the layout.
+pub fn Layout.problems(self, card: Card) -> List<Problem> {
+  claim if result.is_empty() {
+    @back.is_whole() and every part in @face { part.is_whole() }
+  }
+
+  var problems = List<Problem>()
+  if card.quantity is none {
+    problems.push(Problem { place: "quantity", fault: :no_quantity })
+  }
+
+  for at in 0..@face.size { problems.append(@problems_in_frame(at, card)) }
+  problems + @back.losses()
+}
+
+pub fn Layout.problems_in_frame(self, at: Size, card: Card) -> List<Problem> {
+  claim if result.is_empty() { at < @face.size and @face[at].is_whole() }
+
+  part = @face[at]
+  place = part.frame.column
+  var others = List<Problem>()
+  for column in [place, part.frame.condition.column() else place] {
+    if not card.cells.has(column) {
+      others.push_unique(Problem { place, fault: :missing_column(column) })
+    }
+  }
+
+  for other_at, other in @face {
+    if other_at != at and part.collides_with(other) {
+      others.push(Problem { place, fault: :overlap(other.frame.column) })
+    }
+  }
+
+  part.losses() + others
+}
+
+fn Part.losses(self) -> List<Problem> {
+  claim result.is_empty() == @is_whole()
+
+  var losses = List<Problem>()
+  if @setting.marks.any(mark => mark.is_cut) {
+    losses.push(Problem { place: @frame.column, fault: :cut(spell(@setting.cut_letters())) })
+  }
+
+  if not @unknown.is_empty() {
+    losses.push(Problem { place: @frame.column, fault: :unprintable(@unknown.join(", ")) })
+  }
+
+  losses
+}
+
+// Frames may overlap, as a cost does in the corner of a title, so long as their letters don't.
+fn Part.collides_with(self, other: Part) -> Bool {
+  if not @frame.area.rect().overlaps(other.frame.area.rect()) { return false }
+  theirs = other.ink_in(@frame.area.rect())
+  @ink_in(other.frame.area.rect()).any(ink => theirs.any(their_ink => ink.overlaps(their_ink)))
+}
+
+fn Part.ink_in(self, region: Rect) -> List<Rect> {
+  @setting.marks.filter_map(mark => {
+    if not mark.is_cut and mark.ink().overlaps(region) { mark.ink() } else { none }
+  })
+}
+
+pub fn Problem.describe(self) -> Text {
+  match @fault {
+    :cut(text) => "{@place} loses “{text}”"
+    :unprintable(text) => "{@place} can't print {text}"
+    :overlap(other) => "{@place} runs into {other}"
+    :missing_column(column) => "the list has no column {column}"
+    :no_quantity => "quantity isn't a number from 0 to {max_quantity}"
+  }
+}
