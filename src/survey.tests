@@ -1,0 +1,31 @@
+import ./deck { Deck }
+import ./template { Area, Frame }
+
+fn survey_of(list: Str) -> Survey {
+  var design = Template.new()
+  design.add(Frame { column: "title", area: Area { x: 0, y: 0, width: 20, height: 4 } })
+  design.add(Frame { column: "rules", area: Area { x: 0, y: 9, width: 20, height: 8 } })
+  Survey.of(design, Deck.parse(list).cards)
+}
+
+test "cards that don't fit are listed, the worst first" {
+  found = survey_of("""
+    title,rules
+    Imp,Draw a card.
+    Ogre of the Hills,Smash.
+    Troll,\{nothing}
+    Wizard,Draw two cards and then discard one. Each opponent does the same thing twice.
+    """)
+  expect found.listed == [3, 1, 2] and found.worst() == 3
+  expect found.worst_in(0) == 1 and found.worst_in(1) == 3
+}
+
+test "when every card fits, the worst is the tightest" {
+  found = survey_of("title,rules\nImp,Go.\nHobgoblin,Go.\nOgre,Go on.\n")
+  expect found.listed.is_empty() and found.worst() == 1 and found.worst_in(1) == 2
+}
+
+test "an empty deck has no worst card" {
+  found = survey_of("title,rules\n")
+  expect found.worst() is none and found.worst_in(0) is none
+}
