@@ -9,6 +9,7 @@ import terminal
 import extra/term_ui as ui
 import ./app { App }
 import ./folder
+import ./starter
 import ./view
 
 // Designs and prints the cards that FOLDER/cards.csv lists.
@@ -38,7 +39,7 @@ fn main() -> u8 {
     return io.report(1, "cardfit: {system.unquoted_line(e.message)}")
   }
 
-  var app = App.new(deck)
+  var app = App.new(deck, starter.design_for(deck.columns))
   ending = run_on_screen(edit app) catch e {
     return io.report(1, "cardfit: can't use the terminal: {e}")
   }

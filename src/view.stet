@@ -1,10 +1,30 @@
 // What the screen shows, and what each key does.
 import extra/term_ui as ui
+import extra/tui
 import ./app { App }
+import ./panels
 
 // This runs again after every key or timer, so it changes the state only inside a handler.
 pub fn show(edit app: App) {
-  ui.panel("Cards", height: :fill, () => for card in app.deck.cards { ui.label(card.label()) })
-  if ui.is_pressed(:char('q'), help: "quit") { ui.quit() }
-  ui.key_help()
+  ui.intercept_keys(event => event is :key(key, mods) and press(edit app, key, mods))
+  panels.summary(app)
+  panels.frames(edit app)
+  panels.cards(edit app)
+  panels.problems(app)
+  ui.label("Tab frame  n/N card  w worst  q quit", style: panels.faint)
+}
+
+// Returns false if the key does nothing.
+fn press(edit app: App, key: tui.Key, mods: tui.Mods) -> Bool {
+  if mods is not (:plain | :shift) { return false }
+  match key {
+    :tab => app.step_frame(if mods is :shift { -1 } else { 1 })
+    :char('n') | :page_down => app.step_card(1)
+    :char('N') | :page_up => app.step_card(-1)
+    :char('w') => app.show_worst()
+    :char('q') => ui.quit()
+    else => return false
+  }
+
+  true
 }

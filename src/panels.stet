@@ -1,0 +1,79 @@
+// The parts of the screen that report on the frames and the deck.
+import extra/term_ui as ui
+import extra/tui { Style }
+import ./app { App }
+import ./typeset { full }
+
+pub const alarm = Style { color: :red, bold: true }
+pub const faint = Style { dim: true }
+const all_clear = Style { color: :green, bold: true }
+
+// This rounds up, so that text that's cut off never shows as 100%.
+fn percent(fill: Int) -> Text { "{(100 * fill).ceil_div(full)}%" }
+
+pub fn summary(app: App) {
+  cards = app.deck.cards
+  copies = cards.sum(card => Int(card.quantity else 0))
+  failing = app.survey.listed.size
+  ui.row(gap: 2, () => {
+    ui.label("cardfit", style: Style { bold: true })
+    ui.label("{cards.size.with_noun("card", "cards")}, {copies.with_noun("copy", "copies")}")
+    if failing == 0 {
+      ui.label("✓ all fit", style: all_clear)
+    } else {
+      ui.label("✗ {failing.with_noun("doesn't fit", "don't fit")}", style: alarm)
+    }
+  })
+}
+
+// Lists each frame with how full it gets on the card that fits it worst.
+pub fn frames(edit app: App) {
+  count = app.design.frames.size
+  ui.panel("Frames, at their fullest", height: :fixed(count.clamp(1, 6) + 2), () => {
+    if count == 0 { return ui.label("Press t to add a text box.") }
+    app.select(ui.list("frames", count, app.selected, takes_focus: false, at => frame_row(app, at)))
+  })
+}
+
+fn frame_row(app: App, at: Size) {
+  frame = app.design.frames[at]
+  fills = app.survey.verdicts.map(verdict => verdict.fills[at])
+  cut_count = fills.count(fill => fill > full)
+  ui.row(gap: 1, () => {
+    ui.label(
+      if frame.condition is :always { frame.column } else { "{frame.column}?" },
+      width: :fill,
+    )
+    if cut_count > 0 { ui.label("✗ cuts {cut_count}", style: alarm) }
+    ui.label(percent(fills.max() else 0), align: :right, width: :fixed(6))
+  })
+}
+
+pub fn cards(edit app: App) {
+  order = app.card_order()
+  ui.panel("Cards, worst first", height: :fill, () => {
+    place = order.find(app.shown) else return ui.text("Add some rows to cards.csv.")
+    chosen = ui.list("cards", order.size, place, takes_focus: false, at => card_row(app, order[at]))
+    app.show(order[chosen])
+  })
+}
+
+fn card_row(app: App, at: Size) {
+  card = app.deck.cards[at]
+  verdict = app.survey.verdicts[at]
+  (sign, style) = if verdict.problems.is_empty() { (" ", Style {}) } else { ("✗", alarm) }
+  ui.row(gap: 1, () => {
+    ui.label("{sign} {card.label()}", style: style, width: :fill)
+    ui.label(if card.quantity is some(quantity) { "×{quantity}" } else { "×?" })
+    ui.label(percent(verdict.fullest), style: style, align: :right, width: :fixed(5))
+  })
+}
+
+// Says what's wrong with the card that's shown.
+pub fn problems(app: App) {
+  verdict = app.survey.verdicts.get(app.shown) else return
+  if verdict.problems.is_empty() { return }
+  ui.panel("This card", height: :at_most(6), border_style: Style { color: :red }, () => {
+    ui.text(verdict.problems.map(problem => problem.describe()).join("; "))
+  })
+}
