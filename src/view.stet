@@ -2,16 +2,30 @@
 import extra/term_ui as ui
 import extra/tui
 import ./app { App }
+import ./deck { Card }
+import ./layout
 import ./panels
+import ./preview
 
 // This runs again after every key or timer, so it changes the state only inside a handler.
 pub fn show(edit app: App) {
   ui.intercept_keys(event => event is :key(key, mods) and press(edit app, key, mods))
   panels.summary(app)
-  panels.frames(edit app)
-  panels.cards(edit app)
-  panels.problems(app)
+  ui.row(height: :fill, () => {
+    ui.canvas(width: :percent(56), (edit canvas) => draw_card(edit canvas, app))
+    ui.column(width: :fill, () => {
+      panels.frames(edit app)
+      panels.cards(edit app)
+      panels.problems(app)
+    })
+  })
+
   ui.label("Tab frame  n/N card  w worst  q quit", style: panels.faint)
+}
+
+fn draw_card(edit canvas: tui.Frame, app: App) {
+  card = app.shown_card() else Card { name: "", row: 0, quantity: 0, cells: Map() }
+  preview.draw(edit canvas, app.design.card, layout.lay_out(app.design, card).face, app.selected)
 }
 
 // Returns false if the key does nothing.
