@@ -3,6 +3,9 @@ import ./deck { Card, Deck }
 import ./survey { Survey }
 import ./template { Frame, Template }
 
+// A design to go back to, and the frame that was selected in it.
+data Version { design: Frozen<Template>, selected: Size }
+
 // The large fields are Frozen because the state is copied at every key.
 pub type App {
   pub readonly deck: Frozen<Deck>,
@@ -10,6 +13,8 @@ pub type App {
   pub readonly survey: Frozen<Survey>,
   pub readonly selected: Size = 0,  // a frame, unless there are none
   pub readonly shown: Size = 0,     // a card, unless there are none
+  past: List<Version> = [],
+  future: List<Version> = [],
 }
   // The list of cards that don't fit is never out of date.
   claim identical(@survey.value, Survey.of(@design, @deck.cards))
@@ -45,3 +50,70 @@ pub fn App.step_card(edit self, by: Int) {
   order = @card_order()
   if order.find(@shown) is some(place) { @shown = order[(place + by).floor_mod(order.size)] }
 }
+
+// Takes up a design, and shows the card that fits the selected frame worst.
+fn App.adopt(edit self, take design: Template, selected: Size) {
+  claim @design == old design
+  claim if @selected < @design.frames.size and not @deck.cards.is_empty() {
+    @shown < @deck.cards.size and every verdict in @survey.verdicts {
+      verdict.fills[@selected] <= @survey.verdicts[@shown].fills[@selected]
+    }
+  }
+
+  @survey = Frozen.of(Survey.of(design, @deck.cards))
+  @design = design
+  @selected = min(selected, max(@design.frames.size - 1, 0))
+  @shown = if @design.frames.is_empty() { 0 } else { @survey.worst_in(@selected) else 0 }
+}
+
+fn App.version(self) -> Version { Version { design: Frozen.of(@design), selected: @selected } }
+
+// Every change to the design comes through here, so that it can be undone.
+pub fn App.revise(edit self, change: fn(edit Template)) {
+  var design = copy @design
+  change(edit design)
+  if design != @design {
+    @past.push(@version())
+    @future.clear()
+  }
+
+  // A frame that was added is the one that she'll want to place.
+  selected = if design.frames.size > @design.frames.size {
+    design.frames.size - 1
+  } else {
+    @selected
+  }
+
+  @adopt(design, selected)
+}
+
+pub fn App.undo(edit self) {
+  earlier = @past.pop() else return
+  @future.push(@version())
+  @adopt(earlier.design.value, earlier.selected)
+}
+
+pub fn App.redo(edit self) {
+  later = @future.pop() else return
+  @past.push(@version())
+  @adopt(later.design.value, later.selected)
+}
+
+fn App.revise_selected(edit self, change: fn(edit Template, Size)) {
+  at = @selected
+  if at < @design.frames.size { @revise((edit design) => change(edit design, at)) }
+}
+
+pub fn App.move_frame(edit self, right: Int, down: Int) {
+  @revise_selected((edit design, at) => design.move(at, right, down))
+}
+
+pub fn App.resize_frame(edit self, wider: Int, taller: Int) {
+  @revise_selected((edit design, at) => design.resize(at, wider, taller))
+}
+
+pub fn App.change_frame(edit self, change: fn(edit Frame)) {
+  @revise_selected((edit design, at) => design.change(at, change))
+}
+
+pub fn App.remove_frame(edit self) { @revise_selected((edit design, at) => design.remove(at)) }

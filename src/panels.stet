@@ -77,3 +77,15 @@ pub fn problems(app: App) {
     ui.text(verdict.problems.map(problem => problem.describe()).join("; "))
   })
 }
+
+// Describes the selected frame in one line.
+pub fn selection(app: App) {
+  frame = app.selected_frame() else return ui.label("")
+  area = frame.area
+  kind = if frame.kind is :text { "text" } else { "symbols" }
+  place = "{area.width}×{area.height} mm at {area.x},{area.y}"
+  ui.label(
+    "{frame.column}: {kind}, {place}, {frame.style.points} pt, {frame.condition.describe()}",
+    style: Style { color: :cyan },
+  )
+}

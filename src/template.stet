@@ -27,6 +27,16 @@ pub data Style {
   anchor: Anchor = :top,
 }
 
+// Type stops at its smallest and its largest size.
+pub fn Style.enlarge(edit self, by: Int) { @points = Points.of(@points + by) else @points }
+
+pub fn Style.toggle_bold(edit self) {
+  @weight = if @weight is :bold { :regular } else { :bold }
+}
+
+pub fn Style.next_align(edit self) { @align = Align.all[(Int(@align) + 1) % Align.all.size] }
+pub fn Style.next_anchor(edit self) { @anchor = Anchor.all[(Int(@anchor) + 1) % Anchor.all.size] }
+
 // Which cards a frame appears on.
 pub type Condition =
   | always

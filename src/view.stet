@@ -20,7 +20,8 @@ pub fn show(edit app: App) {
     })
   })
 
-  ui.label("Tab frame  n/N card  w worst  q quit", style: panels.faint)
+  panels.selection(app)
+  ui.label("Tab frame  ←↑↓→ move  Shift+←↑↓→ resize  n/N card  q quit", style: panels.faint)
 }
 
 fn draw_card(edit canvas: tui.Frame, app: App) {
@@ -28,14 +29,40 @@ fn draw_card(edit canvas: tui.Frame, app: App) {
   preview.draw(edit canvas, app.design.card, layout.lay_out(app.design, card).face, app.selected)
 }
 
+// The letters are for terminals that don't report Shift with an arrow.
+fn direction(key: tui.Key) -> (Int, Int)? {
+  match key {
+    :left | :char('h' | 'H') => (-1, 0)
+    :right | :char('l' | 'L') => (1, 0)
+    :up | :char('k' | 'K') => (0, -1)
+    :down | :char('j' | 'J') => (0, 1)
+    else => none
+  }
+}
+
 // Returns false if the key does nothing.
 fn press(edit app: App, key: tui.Key, mods: tui.Mods) -> Bool {
   if mods is not (:plain | :shift) { return false }
+  if direction(key) is some((right, down)) {
+    is_resizing = mods is :shift or key is :char('A'..='Z')
+    if is_resizing { app.resize_frame(right, down) } else { app.move_frame(right, down) }
+    return true
+  }
+
   match key {
     :tab => app.step_frame(if mods is :shift { -1 } else { 1 })
     :char('n') | :page_down => app.step_card(1)
     :char('N') | :page_up => app.step_card(-1)
     :char('w') => app.show_worst()
+    :char('+' | '=') => app.change_frame((edit frame) => frame.style.enlarge(1))
+    :char('-') => app.change_frame((edit frame) => frame.style.enlarge(-1))
+    :char('b') => app.change_frame((edit frame) => frame.style.toggle_bold())
+    :char('a') => app.change_frame((edit frame) => frame.style.next_align())
+    :char('v') => app.change_frame((edit frame) => frame.style.next_anchor())
+    :char('o') => app.change_frame((edit frame) => frame.is_outlined = not frame.is_outlined)
+    :char('x') | :delete => app.remove_frame()
+    :char('u') => app.undo()
+    :char('U') => app.redo()
     :char('q') => ui.quit()
     else => return false
   }
