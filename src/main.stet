@@ -8,6 +8,7 @@ import system
 import terminal
 import extra/term_ui as ui
 import ./app { App }
+import ./editor { Editor }
 import ./folder
 import ./starter
 import ./view
@@ -21,9 +22,9 @@ Options is cli.Cli { folder as "FOLDER" }
 const time_to_stop = 5s
 
 // Takes over the terminal, runs the view until it ends, and then puts the terminal back.
-fn run_on_screen(edit app: App) -> ui.Ending {
+fn run_on_screen(edit editor: Editor) -> ui.Ending {
   (ending, received) = terminal.full_screen(time_to_stop, screen => with ScreenIo = screen.io() {
-    ui.run(edit app, (edit draft, edit provider) => with ui.View = edit provider {
+    ui.run(edit editor, (edit draft, edit provider) => with ui.View = edit provider {
       view.show(edit draft)
     })
   })
@@ -39,8 +40,8 @@ fn main() -> u8 {
     return io.report(1, "cardfit: {system.unquoted_line(e.message)}")
   }
 
-  var app = App.new(deck, starter.design_for(deck.columns))
-  ending = run_on_screen(edit app) catch e {
+  var editor = Editor { app: App.new(deck, starter.design_for(deck.columns)) }
+  ending = run_on_screen(edit editor) catch e {
     return io.report(1, "cardfit: can't use the terminal: {e}")
   }
 

@@ -98,6 +98,19 @@ fn Frame.kept_on(self, card: CardSize) -> Frame {
 
 pub fn Template.add(edit self, frame: Frame) { @frames.push(frame.kept_on(@card)) }
 
+// Adds a frame in the highest strip of the card that's free, or else in the middle.
+pub fn Template.add_new(edit self, column: Str, kind: Kind) {
+  (margin, height) = (4, 6)
+  width = @card.width - 2 * margin
+  var area = @card.nearest_area(margin, (@card.height - height) / 2, width, height)
+  for y in reverse margin..@card.height - margin - height {
+    strip = @card.nearest_area(margin, y, width, height)
+    if not @frames.any(frame => frame.area.rect().overlaps(strip.rect())) { area = strip }
+  }
+
+  @add(Frame { column, kind, area, style: Style { points: if kind is :text { 9 } else { 14 } } })
+}
+
 pub fn Template.remove(edit self, at: Size) { _ = @frames.remove(at) }
 
 pub fn Template.change(edit self, at: Size, change: fn(edit Frame)) {

@@ -3,13 +3,24 @@ import extra/term_ui as ui
 import extra/tui
 import ./app { App }
 import ./deck { Card }
+import ./dialogs
+import ./editor { Editor }
 import ./layout
 import ./panels
 import ./preview
 
 // This runs again after every key or timer, so it changes the state only inside a handler.
-pub fn show(edit app: App) {
-  ui.intercept_keys(event => event is :key(key, mods) and press(edit app, key, mods))
+pub fn show(edit editor: Editor) {
+  ui.intercept_keys(event => {
+    editor.dialog is none and event is :key(key, mods) and press(edit editor, key, mods)
+  })
+
+  workspace(edit editor.app)
+  ui.label("? help  Tab frame  ←↑↓→ move  Shift+←↑↓→ resize  n card  q quit", style: panels.faint)
+  if editor.dialog is some(dialog) { dialogs.show(edit editor, dialog) }
+}
+
+fn workspace(edit app: App) {
   panels.summary(app)
   ui.row(height: :fill, () => {
     ui.canvas(width: :percent(56), (edit canvas) => draw_card(edit canvas, app))
@@ -21,7 +32,6 @@ pub fn show(edit app: App) {
   })
 
   panels.selection(app)
-  ui.label("Tab frame  ←↑↓→ move  Shift+←↑↓→ resize  n/N card  q quit", style: panels.faint)
 }
 
 fn draw_card(edit canvas: tui.Frame, app: App) {
@@ -41,8 +51,23 @@ fn direction(key: tui.Key) -> (Int, Int)? {
 }
 
 // Returns false if the key does nothing.
-fn press(edit app: App, key: tui.Key, mods: tui.Mods) -> Bool {
+fn press(edit editor: Editor, key: tui.Key, mods: tui.Mods) -> Bool {
   if mods is not (:plain | :shift) { return false }
+  has_frame = editor.app.selected_frame() is not none
+  match key {
+    :char('t') => editor.open(:new_frame(:text))
+    :char('s') => editor.open(:new_frame(:symbols))
+    :char('c') if has_frame => editor.open(:frame_column)
+    :char('i') if has_frame => editor.open(:condition_column)
+    :char('?') => editor.open(:help)
+    :char('q') => ui.quit()
+    else => return press_in_workspace(edit editor.app, key, mods)
+  }
+
+  true
+}
+
+fn press_in_workspace(edit app: App, key: tui.Key, mods: tui.Mods) -> Bool {
   if direction(key) is some((right, down)) {
     is_resizing = mods is :shift or key is :char('A'..='Z')
     if is_resizing { app.resize_frame(right, down) } else { app.move_frame(right, down) }
@@ -63,7 +88,6 @@ fn press(edit app: App, key: tui.Key, mods: tui.Mods) -> Bool {
     :char('x') | :delete => app.remove_frame()
     :char('u') => app.undo()
     :char('U') => app.redo()
-    :char('q') => ui.quit()
     else => return false
   }
 

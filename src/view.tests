@@ -4,16 +4,18 @@ import ./starter
 import ./template
 
 const shift_tab = "\x1b[Z"
+const down = "\x1b[B"
+const escape = "\x1b"
 const right = "\x1b[C"
 const shift_down = "\x1b[1;2B"
 const to_rules = "\t\t\t\t"
 
-type Run { app: App, session: ui.Session, screen: Text = "" }
+type Run { editor: Editor, session: ui.Session, screen: Text = "" }
 
 fn start(list: Str = starter.sample_list.utf8_lossy()) -> Run {
   deck = Deck.parse(list)
   var run = Run {
-    app: App.new(deck, starter.design_for(deck.columns)),
+    editor: Editor { app: App.new(deck, starter.design_for(deck.columns)) },
     session: ui.Session.new((80, 24)),
   }
 
@@ -23,7 +25,7 @@ fn start(list: Str = starter.sample_list.utf8_lossy()) -> Run {
 
 fn Run.press(edit self, keys: Str) {
   @session.send_keys(keys)
-  frame = @session.render((edit provider) => with ui.View = edit provider { show(edit @app) })
+  frame = @session.render((edit provider) => with ui.View = edit provider { show(edit @editor) })
   @screen = frame.text()
 }
 
@@ -33,7 +35,8 @@ fn after(keys: Str) -> Run {
   run
 }
 
-fn Run.shown_name(self) -> Text { @app.shown_card()?.name else "" }
+fn Run.design(self) -> template.Template { @editor.app.design }
+fn Run.shown_name(self) -> Text { @editor.app.shown_card()?.name else "" }
 
 test "it opens on the worst card, and lists all that don't fit" {
   screen = start().screen
@@ -50,7 +53,7 @@ test "n and N go through the cards, the worst first, and w goes back" {
 }
 
 test "Tab goes round the frames" {
-  expect after("\t\t").app.selected == 2 and after(shift_tab).app.selected == 5
+  expect after("\t\t").editor.app.selected == 2 and after(shift_tab).editor.app.selected == 5
 }
 
 test "a list with no cards or known columns says what to do" {
@@ -84,20 +87,51 @@ test "smaller type can make the whole deck fit" {
 }
 
 test "keys change the selected frame's style" {
-  frame = after("+baavo").app.design.frames[0]
+  frame = after("+baavo").design().frames[0]
   expect frame.style
     == template.Style { points: 14, weight: :regular, align: :right, anchor: :bottom }
   expect frame.is_outlined
 }
 
 test "changes can be undone and redone, and a key that changes nothing isn't one" {
-  expect after("\txhhhhhhhhuuuuuuuuu").app.design == start().app.design
-  expect after("\txu").app.selected == 1
-  expect after("hhhhhhhu").app.design == after("hhh").app.design
-  expect after("jJuuU").app.design == after("j").app.design
-  expect after("julU").app.design == after("l").app.design
+  expect after("\txhhhhhhhhuuuuuuuuu").design() == start().design()
+  expect after("\txu").editor.app.selected == 1
+  expect after("hhhhhhhu").design() == after("hhh").design()
+  expect after("jJuuU").design() == after("j").design()
+  expect after("julU").design() == after("l").design()
 }
 
 test "keys for a frame do nothing once the last is removed" {
-  expect after("xxxxxxxjJ+b").app.design.frames.is_empty()
+  expect after("xxxxxxxjJ+b").design().frames.is_empty()
+}
+
+test "a new frame is tied to the chosen column, put where there's room, and selected" {
+  var run = start("title,loot\nImp,2 gem\n")
+  run.press("s{down}\r")
+  expect run.screen.contains("loot: symbols, 55×6 mm at 4,11") and run.screen.contains("◆ ◆")
+}
+
+test "a frame can be tied to another column" {
+  expect after("c{down}{down}\r").design().frames[0].column == "type"
+}
+
+test "a frame can be kept for cards with a certain value" {
+  var run = after("i{down.repeat(3)}\r")
+  expect run.screen.contains("if type is Event") and run.screen.count("if type is Unit") == 1
+  run.press("{down.repeat(4)}\r")
+  expect run.design().frames[0].condition == :equals("type", "Tactic")
+  expect not run.screen.contains("✗ Admiral")
+  run.press("i\r")
+  expect run.design() == start().design()
+}
+
+test "a dialog takes the keys, and Esc closes it" {
+  var run = after("{each("t", "s", "c", "i", "?")}xj")
+  run.press(escape)
+  expect run.editor.dialog is none and run.design() == start().design()
+}
+
+test "the help fits the screen" {
+  screen = after("?").screen
+  expect screen.contains("add a text box / symbol row") and screen.contains("Esc close")
 }

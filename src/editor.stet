@@ -1,0 +1,13 @@
+// The state of the whole screen: the work, and whatever is open on top of it.
+import ./app { App }
+import ./template { Kind }
+
+pub type Dialog = help | new_frame(Kind) | frame_column | condition_column | condition(column: Text)
+
+pub data Editor {
+  app: App,
+  dialog: Dialog? = none,
+  choice: Size = 0,  // in the dialog's menu
+}
+
+pub fn Editor.open(edit self, take dialog: Dialog) { (@dialog, @choice) = (dialog, 0) }
