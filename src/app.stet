@@ -51,6 +51,16 @@ pub fn App.step_card(edit self, by: Int) {
   if order.find(@shown) is some(place) { @shown = order[(place + by).floor_mod(order.size)] }
 }
 
+// Takes up a new version of the card list, and stays on the same card if it's still there.
+pub fn App.reload(edit self, take deck: Deck) {
+  name = @shown_card()?.name
+  is_in_place = deck.cards.get(@shown)?.name == name
+  same_card = if is_in_place { @shown } else { deck.cards.find_where(card => card.name == name) }
+  @survey = Frozen.of(Survey.of(@design, deck.cards))
+  @deck = Frozen.of(deck)
+  @shown = same_card else @survey.worst() else 0
+}
+
 // Takes up a design, and shows the card that fits the selected frame worst.
 fn App.adopt(edit self, take design: Template, selected: Size) {
   claim @design == old design

@@ -1,13 +1,16 @@
 // The state of the whole screen: the work, and whatever is open on top of it.
 import ./app { App }
-import ./template { Kind }
+import ./template { Kind, Template }
 
 pub type Dialog = help | new_frame(Kind) | frame_column | condition_column | condition(column: Text)
 
 pub data Editor {
   app: App,
   dialog: Dialog? = none,
-  choice: Size = 0,  // in the dialog's menu
+  choice: Size = 0,                // in the dialog's menu
+  saved_design: Template? = none,  // what template.json holds
+  save_problem: Text? = none,
+  list_problem: Text? = none,  // why the deck on the screen may not be the one in cards.csv
 }
 
 pub fn Editor.open(edit self, take dialog: Dialog) { (@dialog, @choice) = (dialog, 0) }

@@ -1,9 +1,32 @@
 // The files in a game's folder. No other module touches the disk.
 import io
+import json
 import ./deck { Deck, InvalidList }
+import ./starter
+import ./template { Template }
 
 // The message is for the designer, and names the file.
 pub data FileProblem { message: Text }
+
+// Two copies of the program would overwrite each other's design.
+pub fn lock(folder: Path) -> io.Lock fails FileProblem {
+  io.lock("{folder}/", 0s) catch e {
+    if e.reason is :busy {
+      fail FileProblem { message: "that folder is open in another cardfit" }
+    }
+
+    fail FileProblem { message: "can't open the folder: {e.reason}" }
+  }
+}
+
+pub fn add_sample_list(folder: Path) fails FileProblem {
+  {
+    io.make_folders(folder)
+    io.save_new("{folder}/cards.csv", starter.sample_list)
+  } catch e {
+    fail FileProblem { message: "can't create cards.csv: {e.reason}" }
+  }
+}
 
 pub fn read_deck(folder: Path) -> Deck fails FileProblem {
   text = io.read_text("{folder}/cards.csv") catch e {
@@ -12,5 +35,23 @@ pub fn read_deck(folder: Path) -> Deck fails FileProblem {
 
   Deck.parse(text) catch InvalidList(e) {
     fail FileProblem { message: "can't use cards.csv: {e.message}" }
+  }
+}
+
+// Returns none if the game has no design yet.
+pub fn read_design(folder: Path) -> Template? fails FileProblem {
+  saved = io.read("{folder}/template.json") catch e {
+    if e.reason is :missing { return none }
+    fail FileProblem { message: "can't read template.json: {e.reason}" }
+  }
+
+  json.decode_saved<Template>(saved) catch e {
+    fail FileProblem { message: "can't use template.json: {e}" }
+  }
+}
+
+pub fn save_design(folder: Path, design: Template) fails FileProblem {
+  io.save("{folder}/template.json", json.pretty(json.encode(design)) + "\n") catch e {
+    fail FileProblem { message: "can't save template.json: {e.reason}" }
   }
 }

@@ -3,29 +3,42 @@
 // Designs one card face for the cards in FOLDER/cards.csv, and prints them.
 import cli
 import io
+import json
 import screen_io { ScreenIo }
 import system
 import terminal
 import extra/term_ui as ui
-import ./app { App }
 import ./editor { Editor }
-import ./folder
-import ./starter
+import ./folder { FileProblem }
+import ./sync
 import ./view
 
 // Designs and prints the cards that FOLDER/cards.csv lists.
-data Options { folder: cli.File }
+data Options {
+  folder: cli.File,
+  sample: Bool,  // start FOLDER with a sample card list
+}
 
 Options is cli.Cli { folder as "FOLDER" }
 
 // How long the program has to finish after a signal such as SIGTERM.
 const time_to_stop = 5s
 
+const sync_interval = 500ms
+
+fn keep_in_step(path: Path, edit editor: Editor) {
+  if ui.every("sync", sync_interval) {
+    sync.save_design(path, edit editor)
+    sync.reload_list(path, edit editor)
+  }
+}
+
 // Takes over the terminal, runs the view until it ends, and then puts the terminal back.
-fn run_on_screen(edit editor: Editor) -> ui.Ending {
+fn run_on_screen(path: Path, edit editor: Editor) -> ui.Ending {
   (ending, received) = terminal.full_screen(time_to_stop, screen => with ScreenIo = screen.io() {
     ui.run(edit editor, (edit draft, edit provider) => with ui.View = edit provider {
       view.show(edit draft)
+      keep_in_step(path, edit draft)
     })
   })
 
@@ -34,19 +47,28 @@ fn run_on_screen(edit editor: Editor) -> ui.Ending {
   ending
 }
 
-fn main() -> u8 {
-  options = cli.read<Options>("cardfit") catch e { return cli.report(e) }
-  deck = folder.read_deck(options.folder.path()) catch e {
-    return io.report(1, "cardfit: {system.unquoted_line(e.message)}")
+fn run(options: Options) -> u8 fails FileProblem {
+  path = options.folder.path()
+  if options.sample { folder.add_sample_list(path) }
+  _lock = folder.lock(path)
+  var editor = sync.open(path)
+  ending = run_on_screen(path, edit editor) catch e {
+    return io.report(1, "cardfit: can't use the terminal: {e}")
   }
 
-  var editor = Editor { app: App.new(deck, starter.design_for(deck.columns)) }
-  ending = run_on_screen(edit editor) catch e {
-    return io.report(1, "cardfit: can't use the terminal: {e}")
+  sync.save_design(path, edit editor)
+  if editor.save_problem is some(problem) {
+    Console.print(json.encode(editor.app.design))
+    fail FileProblem { message: "{problem}, so it's printed above" }
   }
 
   match ending {
     :quit => 0
     :interrupted => 130  // as a shell reports Ctrl-C
   }
+}
+
+fn main() -> u8 {
+  options = cli.read<Options>("cardfit") catch e { return cli.report(e) }
+  run(options) catch e { io.report(1, "cardfit: {system.unquoted_line(e.message)}") }
 }

@@ -1,6 +1,7 @@
 // These tests run the real main on a fake terminal. Time is simulated, so waiting takes no time.
 import sockets { FakeSignals }
 import system { FakeDisk, FakeEnv, FakeLog, FakeStdin, FakeStdout }
+import tasks
 import unix { FakeTerminal }
 
 fn disk_with_game() -> FakeDisk {
@@ -17,6 +18,14 @@ with Env = FakeEnv { vars: Map(), arguments: ["game"] },
   Stdout, Console = FakeStdout.new(),
   Terminal = FakeTerminal.new()
 
+fn run_with_keys(keys: Str) -> u8 {
+  run_as_written()  // If a key were lost, the program would rightly keep running.
+  Stdin.after(1s, keys)
+  main()
+}
+
+fn title_height() -> Int? { folder.read_design("game")?.frames.first()?.area.height }
+
 test "q quits, and the terminal is put back" {
   // If the q were lost, the program would rightly keep running.
   run_as_written()
@@ -31,11 +40,13 @@ test "Ctrl-C isn't a success" {
   expect main() == 130
 }
 
-test "the terminal is put back after SIGTERM" {
+test "after SIGTERM the terminal is put back, and the last change is saved" {
   run_as_written()  // If the signal were lost, the program would rightly keep running.
-  Signals.after(1s, :term)
+  Stdin.after(1100ms, "J")
+  Signals.after(1200ms, :term)
   _ = main()
   expect Terminal.mode is :normal and Signals.exit_signal == :term
+  expect title_height() == 8
 }
 
 test "it says so if there's no terminal" {
@@ -47,4 +58,50 @@ test "it says what's wrong with the card list" {
   run_as_written()
   Fs.files["game/cards.csv"] = copy "title\nImp,2\n".bytes
   expect main() == 1 and Log.lines.any(line => line.contains("row 2 has more cells"))
+}
+
+test "the design is kept from one run to the next" {
+  expect run_with_keys("JJq") == 0 and run_with_keys("Jq") == 0
+  expect title_height() == 10
+}
+
+test "a design that can't be saved is printed at the end" {
+  Fs.free_bytes = 0
+  expect run_with_keys("Jq") == 1
+  expect Stdout.out.contains("can't save template.json") and Stdout.out.contains(`"height":8`)
+}
+
+test "a design that's damaged or hangs off the card is refused and left alone" {
+  saved = each("\{", `{"frames":[{"column":"a","area":{"x":60,"y":0,"width":9,"height":9}}]}`)
+  Fs.files["game/template.json"] = copy saved.bytes
+  expect run_with_keys("q") == 1 and Fs.files["game/template.json"] == saved
+}
+
+test "the screen follows the card list as it's saved, and outlasts a broken one" {
+  run_as_written()
+  Stdin.after(6s, "q")
+  (code, _) = tasks.all(
+    () => main(),
+    () => {
+      _ = tasks.sleep(2s)
+      io.save("game/cards.csv", "title,rules\n\"Wyvern")
+      _ = tasks.sleep(2s)
+      io.save("game/cards.csv", "title,rules\nWyvern,Fly.\n")
+    },
+  )
+
+  expect code == 0
+  expect Stdout.out.contains("can't use cards.csv") and Stdout.out.contains("Wyvern")
+}
+
+test "a second copy can't open the same folder" {
+  _lock = folder.lock("game")
+  expect run_with_keys("q") == 1 and Log.lines.any(line => line.contains("another cardfit"))
+}
+
+test "--sample starts a new game, and never replaces a card list" {
+  Env.arguments = ["--sample", "game"]
+  expect run_with_keys("") == 1 and Fs.files["game/cards.csv"].contains("Ogre")
+  Env.arguments = ["--sample", "new"]
+  expect run_with_keys("q") == 0 and Stdout.out.contains("Mutiny")
 }

@@ -1,4 +1,5 @@
 // The design of the card face: its size and its frames. Lengths here are whole millimeters.
+import json { Json }
 import unicode
 import ./deck { Card }
 import ./font { Weight }
@@ -61,6 +62,8 @@ pub type Template {
 }
   // No frame hangs over the edge of the card, where its text would be cut away with the paper.
   claim every frame in @frames { frame.area.is_on(@card) }
+
+pub Template is Json { is_saved = true }
 
 pub fn Template.new() -> Template { Template {} }
 

@@ -16,8 +16,16 @@ pub fn show(edit editor: Editor) {
   })
 
   workspace(edit editor.app)
-  ui.label("? help  Tab frame  ←↑↓→ move  Shift+←↑↓→ resize  n card  q quit", style: panels.faint)
+  status_line(editor)
   if editor.dialog is some(dialog) { dialogs.show(edit editor, dialog) }
+}
+
+fn status_line(editor: Editor) {
+  if (editor.save_problem else editor.list_problem) is some(problem) {
+    return ui.text(problem, style: panels.alarm)
+  }
+
+  ui.label("? help  Tab frame  ←↑↓→ move  Shift+←↑↓→ resize  n card  q quit", style: panels.faint)
 }
 
 fn workspace(edit app: App) {
