@@ -1,4 +1,5 @@
-// The design of the card face: its size and its frames. Lengths here are whole millimeters.
+// The design of the card face, and the paper that it's printed on. Lengths on a card are whole
+// millimeters.
 import json { Json }
 import unicode
 import ./deck { Card }
@@ -9,6 +10,18 @@ import ./geometry { Rect, micrometers_per_mm }
 pub type CardWidth = Int where 20 <= it <= 196
 pub type CardHeight = Int where 20 <= it <= 265
 pub data CardSize { width: CardWidth = 63, height: CardHeight = 88 }
+
+// These lengths are in micrometers.
+pub table Paper | title: Str | width: Int | height: Int {
+  a4            | "A4"       | 210_000    | 297_000
+  letter        | "Letter"   | 215_900    | 279_400
+}
+
+// The edge about which a sheet is turned over to print its other side.
+pub table Flip | title: Str {
+  long_edge    | "long edge"
+  short_edge   | "short edge"
+}
 
 const min_frame_length = 3
 
@@ -59,6 +72,8 @@ pub type Template {
   pub readonly card: CardSize = CardSize {},
   pub readonly frames: List<Frame> = [],
   pub back_text: Text = "Playtest",  // for cards that have no back of their own
+  pub paper: Paper = :a4,
+  pub flip: Flip = :long_edge,
 }
   // No frame hangs over the edge of the card, where its text would be cut away with the paper.
   claim every frame in @frames { frame.area.is_on(@card) }
