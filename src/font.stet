@@ -33,6 +33,10 @@ pub fn Weight.file(self) -> [u8] {
   if self is :bold { bold_file } else { regular_file }
 }
 
+fn Weight.tables(self) -> Tables {
+  if self is :bold { bold_tables } else { regular_tables }
+}
+
 pub table postscript_name(weight: Weight) -> Str {
   :regular => "DejaVuSansCondensed"
   :bold    => "DejaVuSansCondensed-Bold"
@@ -41,9 +45,9 @@ pub table postscript_name(weight: Weight) -> Str {
 // Returns none if the font has no glyph for the character.
 pub fn Weight.glyph(self, char: Char) -> Glyph? {
   file = @file()
-  tables = if self is :bold { bold_tables } else { regular_tables }
+  tables = @tables()
   id = try find_glyph_id(file, tables.characters, Int(char))
-  advance = u16_at(file, tables.metrics + 4 * min(Int(id), tables.metric_count - 1))
+  advance = @advance(id)
   start = u32_at(file, tables.locations + 4 * Int(id))
   if start == u32_at(file, tables.locations + 4 * Int(id) + 4) {
     return Glyph { weight: self, id, advance, left: 0, bottom: 0, right: 0, top: 0 }
@@ -59,6 +63,17 @@ pub fn Weight.glyph(self, char: Char) -> Glyph? {
     right: i16_at(file, outline + 6),
     top: i16_at(file, outline + 8),
   }
+}
+
+// The font's last glyphs share one advance.
+pub fn Weight.advance(self, id: u16) -> u16 {
+  tables = @tables()
+  u16_at(@file(), tables.metrics + 4 * min(Int(id), tables.metric_count - 1))
+}
+
+// Returns the left, bottom, right and top of a box that holds any of the font's glyphs.
+pub fn Weight.bounds(self) -> List<Int> {
+  [36, 38, 40, 42].map(field => Int(i16_at(@file(), find_table(@file(), "head") + field)))
 }
 
 pub fn Glyph.has_ink(self) -> Bool { @left < @right }
