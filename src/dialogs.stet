@@ -5,6 +5,7 @@ import ./content { Symbol }
 import ./deck { Deck }
 import ./editor { Dialog, Editor }
 import ./panels { faint }
+import ./print_dialog
 import ./template { Condition }
 
 const key_guide = """
@@ -14,12 +15,14 @@ const key_guide = """
   + / -      larger / smaller type     x       remove it
   b / o      bold / outline            u / U   undo / redo
   a / v      align across / down       n / N   next / previous card
-  q          quit                      w       worst card in the deck
+  p / q      print / quit              w       worst card in the deck
   """
 
 pub fn show(edit editor: Editor, dialog: Dialog) {
   match dialog {
     :help => help(edit editor)
+    :print => print_dialog.show(edit editor)
+    :report(message) => report(edit editor, message)
     :new_frame(kind) => {
       title = if kind is :text { "Add a text box for" } else { "Add a symbol row for" }
       if choose_column(edit editor, title) is some(column) {
@@ -89,6 +92,14 @@ fn conditions_on(deck: Deck, column: Str) -> List<Condition> {
   }
 
   conditions
+}
+
+fn report(edit editor: Editor, message: Str) {
+  ui.dialog("report", "Print", width: :fixed(60), gap: 1, () => {
+    ui.text(message)
+    ui.label("Enter close", style: faint)
+    if ui.is_pressed(:enter) or ui.is_pressed(:escape) { editor.dialog = none }
+  })
 }
 
 fn help(edit editor: Editor) {

@@ -2,12 +2,20 @@
 import ./app { App }
 import ./template { Kind, Template }
 
-pub type Dialog = help | new_frame(Kind) | frame_column | condition_column | condition(column: Text)
+pub type Dialog =
+  | help
+  | print
+  | report(Text)
+  | new_frame(Kind)
+  | frame_column
+  | condition_column
+  | condition(column: Text)
 
 pub data Editor {
   app: App,
   dialog: Dialog? = none,
   choice: Size = 0,                // in the dialog's menu
+  wants_to_print: Bool = false,    // The view sets this, and main does the printing.
   saved_design: Template? = none,  // what template.json holds
   save_problem: Text? = none,
   list_problem: Text? = none,  // why the deck on the screen may not be the one in cards.csv

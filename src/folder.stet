@@ -55,3 +55,21 @@ pub fn save_design(folder: Path, design: Template) fails FileProblem {
     fail FileProblem { message: "can't save template.json: {e.reason}" }
   }
 }
+
+// Returns the file's name. Earlier sheets are kept, since they may not have reached the printer
+// yet.
+pub fn save_sheets(folder: Path, pdf: [u8]) -> Text fails FileProblem {
+  {
+    numbers = io.list_names(folder).filter_map(name => sheets_number(name))
+    number = Int(numbers.max() else 0) + 1
+    io.save_new("{folder}/sheets-{number.zero_pad(3)}.pdf", pdf)
+    "sheets-{number.zero_pad(3)}.pdf"
+  } catch e {
+    fail FileProblem { message: "can't save the sheets: {e.reason}" }
+  }
+}
+
+fn sheets_number(name: Str) -> u32? {
+  digits = try name.strip_prefix("sheets-")?.strip_suffix(".pdf")
+  u32.of(try digits.to_int())
+}

@@ -105,3 +105,27 @@ test "--sample starts a new game, and never replaces a card list" {
   Env.arguments = ["--sample", "new"]
   expect run_with_keys("q") == 0 and Stdout.out.contains("Mutiny")
 }
+
+// Returns how many copies of cards a PDF has. Each is placed twice, for its face and its back.
+fn copies_in(name: Str) -> Int? {
+  (try Fs.files.get("game/{name}")).utf8_lossy().count(" Do Q") / 2
+}
+
+test "printing saves a new PDF each time" {
+  Fs.files["game/sheets-007.pdf"] = copy "earlier".bytes
+  expect run_with_keys("pa\rpa\rq") == 0 and Fs.files["game/sheets-007.pdf"] == "earlier"
+  expect copies_in("sheets-008.pdf") == 3 and copies_in("sheets-009.pdf") == 3
+}
+
+test "a list that changed after the dialog was drawn isn't printed" {
+  var editor = sync.open("game")
+  Fs.files["game/cards.csv"] = copy each("title\nWyvern\n", "\"").bytes
+  sync.print("game", edit editor)
+  expect editor.dialog is some(:report(message)) and message.starts_with("Nothing was printed")
+  expect copies_in("sheets-001.pdf") is none
+}
+
+test "a deck with no copies makes no PDF" {
+  Fs.files["game/cards.csv"] = copy "title,qty\nImp,0\n".bytes
+  expect run_with_keys("pa\rq") == 0 and copies_in("sheets-001.pdf") is none
+}

@@ -2,6 +2,7 @@
 import ./app { App }
 import ./editor { Editor }
 import ./folder { FileProblem }
+import ./printing
 import ./starter
 
 pub fn open(path: Path) -> Editor fails FileProblem {
@@ -33,4 +34,28 @@ pub fn reload_list(path: Path, edit editor: Editor) {
 
   editor.list_problem = none
   if deck != editor.app.deck.value { editor.app.reload(deck) }
+}
+
+pub fn print(path: Path, edit editor: Editor) {
+  // The dialog has to have listed the problems of the very cards that print.
+  seen = editor.app.deck
+  reload_list(path, edit editor)
+  if editor.list_problem is not none or editor.app.deck.value != seen.value {
+    return editor.open(:report("Nothing was printed, because cards.csv has just changed."))
+  }
+
+  copies = printing.quantities(editor.app.deck.cards) else panic("the dialog offered to print")
+  if copies.all(quantity => quantity == 0) {
+    return editor.open(:report("There's nothing to print."))
+  }
+
+  design = editor.app.design
+  name = folder.save_sheets(path, printing.to_pdf(editor.app, copies)) catch e {
+    return editor.open(:report("Nothing was printed: {e.message}"))
+  }
+
+  editor.open(:report("""
+    {name} has {printing.describe(design, copies)}.
+    Print it at actual size on both sides of {design.paper.title} paper, flipped on the {design.flip.title}.
+    """))
 }

@@ -25,7 +25,10 @@ fn status_line(editor: Editor) {
     return ui.text(problem, style: panels.alarm)
   }
 
-  ui.label("? help  Tab frame  ←↑↓→ move  Shift+←↑↓→ resize  n card  q quit", style: panels.faint)
+  ui.label(
+    "? help  Tab frame  ←↑↓→ move  Shift+←↑↓→ resize  n card  p print  q quit",
+    style: panels.faint,
+  )
 }
 
 fn workspace(edit app: App) {
@@ -67,6 +70,7 @@ fn press(edit editor: Editor, key: tui.Key, mods: tui.Mods) -> Bool {
     :char('s') => editor.open(:new_frame(:symbols))
     :char('c') if has_frame => editor.open(:frame_column)
     :char('i') if has_frame => editor.open(:condition_column)
+    :char('p') => editor.open(:print)
     :char('?') => editor.open(:help)
     :char('q') => ui.quit()
     else => return press_in_workspace(edit editor.app, key, mods)

@@ -135,3 +135,15 @@ test "the help fits the screen" {
   screen = after("?").screen
   expect screen.contains("add a text box / symbol row") and screen.contains("Esc close")
 }
+
+test "the print dialog lists the cards that don't fit, and counts the sheets" {
+  screen = after("p").screen
+  expect screen.contains("✗ Admiral of the Drowned Fleet: title loses “Drowned Fleet”")
+  expect screen.contains("✗ Mutiny: rules loses") and screen.contains("27 copies on 3 sheets")
+}
+
+test "nothing is printed while a card has no quantity" {
+  var run = start("title,qty\nImp,2\nOgre,\n")
+  run.press("pa")
+  expect run.screen.contains("✗ Ogre: quantity isn't") and not run.editor.wants_to_print
+}

@@ -1,0 +1,45 @@
+// The dialog that says what would be printed, and what's wrong with it.
+import extra/term_ui as ui
+import ./app { App }
+import ./editor { Editor }
+import ./panels { alarm, faint }
+import ./printing
+
+pub fn show(edit editor: Editor) {
+  ui.dialog("print", "Print", width: :fixed(74), gap: 1, () => {
+    problem_list(editor.app)
+    if editor.list_problem is some(problem) {
+      ui.text("Nothing can be printed: {problem}", style: alarm)
+    } else {
+      choices(edit editor)
+    }
+
+    ui.label("Esc cancel", style: faint)
+    if ui.is_pressed(:escape) { editor.dialog = none }
+  })
+}
+
+fn problem_list(app: App) {
+  listed = app.survey.listed
+  if listed.is_empty() { return ui.label("Every card fits.") }
+  ui.column(() => {
+    heading = listed.size.with_noun("card doesn't", "cards don't")
+    ui.label("{heading} fit, and will print like this (↑↓ scroll):", style: alarm)
+    ui.scroll_list("problems", listed.size, height: :at_most(8), place => {
+      at = listed[place]
+      problems = app.survey.verdicts[at].problems.map(problem => problem.describe())
+      ui.text("✗ {app.deck.cards[at].label()}: {problems.join("; ")}")
+    })
+  })
+}
+
+fn choices(edit editor: Editor) {
+  copies = printing.quantities(editor.app.deck.cards)
+    else return ui.text("Nothing can be printed until every card has a quantity.", style: alarm)
+  if editor.app.deck.quantity_column() is none {
+    ui.text("The list has no quantity column, so each card prints once.")
+  }
+
+  ui.label("a  all cards: {printing.describe(editor.app.design, copies)}")
+  if ui.is_pressed(:char('a')) { editor.wants_to_print = true }
+}
