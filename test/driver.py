@@ -2,6 +2,7 @@
 import fcntl
 import os
 import pty
+import re
 import select
 import struct
 import subprocess
@@ -10,9 +11,9 @@ import time
 
 
 class Cardfit:
-    def __init__(self, *arguments):
+    def __init__(self, *arguments, rows=24):
         self.terminal, theirs = pty.openpty()
-        fcntl.ioctl(theirs, termios.TIOCSWINSZ, struct.pack("4H", 24, 80, 0, 0))
+        fcntl.ioctl(theirs, termios.TIOCSWINSZ, struct.pack("4H", rows, 80, 0, 0))
         self.child = subprocess.Popen(
             [os.environ["PROGRAM"], *arguments],
             stdin=theirs,
@@ -40,6 +41,10 @@ class Cardfit:
         except OSError:
             return False
         return True
+
+    def text(self):
+        """Returns what has been drawn since the last keys, with a space for each escape sequence."""
+        return re.sub(r"\x1b\[[0-9;?]*[A-Za-z]", " ", self.output.decode(errors="replace"))
 
     def wait_for(self, text):
         deadline = time.monotonic() + 50
