@@ -6,6 +6,7 @@ import ./deck { Deck }
 import ./editor { Dialog, Editor }
 import ./panels { faint }
 import ./print_dialog
+import ./setup_dialog
 import ./template { Condition }
 
 const key_guide = """
@@ -15,12 +16,16 @@ const key_guide = """
   + / -      larger / smaller type     x       remove it
   b / o      bold / outline            u / U   undo / redo
   a / v      align across / down       n / N   next / previous card
-  p / q      print / quit              w       worst card in the deck
+  f          flip the card over        w       worst card in the deck
+  d          card size, back, paper    p / q   print / quit
   """
 
 pub fn show(edit editor: Editor, dialog: Dialog) {
   match dialog {
     :help => help(edit editor)
+    :setup => setup_dialog.show(edit editor)
+    :card_size => setup_dialog.ask_card_size(edit editor)
+    :back_text => setup_dialog.ask_back_text(edit editor)
     :print => print_dialog.show(edit editor)
     :report(message) => report(edit editor, message)
     :new_frame(kind) => {
@@ -105,7 +110,7 @@ fn report(edit editor: Editor, message: Str) {
 fn help(edit editor: Editor) {
   ui.dialog("help", "Help", width: :fixed(78), gap: 1, () => {
     ui.column(() => for line in key_guide.lines() { ui.label(line) })
-    ui.text("In cards.csv, write symbols as “2 coin, sword” for a row, or as \{coin} in text.")
+    ui.text("In cards.csv, write symbols as “2 coin, sword” in a row or \{coin} in text.")
     ui.text(Symbol.all.map(symbol => "{symbol.char}\u{a0}{symbol.name}").join("  "))
     ui.label("Esc close", style: faint)
     if ui.is_pressed(:escape) or ui.is_pressed(:char('?')) { editor.dialog = none }

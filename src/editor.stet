@@ -4,6 +4,9 @@ import ./template { Kind, Template }
 
 pub type Dialog =
   | help
+  | setup
+  | card_size
+  | back_text
   | print
   | report(Text)
   | new_frame(Kind)
@@ -14,11 +17,17 @@ pub type Dialog =
 pub data Editor {
   app: App,
   dialog: Dialog? = none,
-  choice: Size = 0,                // in the dialog's menu
+  choice: Size = 0,  // in the dialog's menu
+  typed: Text = "",  // in the dialog's input
+  shows_back: Bool = false,
   wants_to_print: Bool = false,    // The view sets this, and main does the printing.
   saved_design: Template? = none,  // what template.json holds
   save_problem: Text? = none,
   list_problem: Text? = none,  // why the deck on the screen may not be the one in cards.csv
 }
 
-pub fn Editor.open(edit self, take dialog: Dialog) { (@dialog, @choice) = (dialog, 0) }
+pub fn Editor.open(edit self, take dialog: Dialog, typed: Str = "") {
+  @dialog = dialog
+  @choice = 0
+  @typed = typed
+}

@@ -82,6 +82,16 @@ pub Template is Json { is_saved = true }
 
 pub fn Template.new() -> Template { Template {} }
 
+// Reads a size such as 63x88.
+pub fn CardSize.parse(text: Str) -> CardSize? {
+  spelled = text.lower_ascii().replace("×", "x")
+  (width, height) = spelled.cut('x')
+  CardSize {
+    width: try CardWidth.of(try width.trim().to_int()),
+    height: try CardHeight.of(try (try height).trim().to_int()),
+  }
+}
+
 pub fn Area.is_on(self, card: CardSize) -> Bool {
   @x + @width <= card.width and @y + @height <= card.height
 }
@@ -149,6 +159,24 @@ pub fn Template.resize(edit self, at: Size, wider: Int, taller: Int) {
   height = min(area.height + taller, @card.height - area.y)
   @frames[at].area = @card.nearest_area(area.x, area.y, width, height)
 }
+
+// The frames are stretched with the card, but their type keeps its size.
+pub fn Template.resize_card(edit self, size: CardSize) {
+  @frames = @frames.map(frame => Frame { ..frame, area: frame.area.stretched(@card, size) })
+  @card = size
+}
+
+// Scaling the edges, and not the lengths, keeps frames that touched from overlapping.
+fn Area.stretched(self, from: CardSize, to: CardSize) -> Area {
+  claim result.is_on(to)
+
+  (left, right) = (rescale(@x, from.width, to.width), rescale(@x + @width, from.width, to.width))
+  (top, bottom) =
+    (rescale(@y, from.height, to.height), rescale(@y + @height, from.height, to.height))
+  to.nearest_area(left, top, right - left, bottom - top)
+}
+
+fn rescale(length: Int, from: Int, to: Int) -> Int { (length * to + from / 2) / from }
 
 pub fn Condition.column(self) -> Text? {
   match self {

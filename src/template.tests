@@ -31,3 +31,15 @@ test "a condition picks out cards, whatever their capitals" {
   )
   expect cards.filter(card => condition.holds_for(card)).map(card => card.name).join(" ") == names
 }
+
+test "frames stretch with the card" {
+  var design = with_one_frame()
+  design.resize_card(CardSize { width: 126, height: 44 })
+  expect design.frames[0].area == Area { x: 20, y: 10, width: 60, height: 20 }
+}
+
+test "a card size has to fit on the paper" {
+  expect CardSize.parse(" 70 X 120") == CardSize { width: 70, height: 120 }
+  expect CardSize.parse("196×265") is not none
+  expect CardSize.parse(each("", "63", "63x", "19x88", "197x88", "63x266", "63.5x88")) is none
+}

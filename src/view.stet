@@ -15,7 +15,7 @@ pub fn show(edit editor: Editor) {
     editor.dialog is none and event is :key(key, mods) and press(edit editor, key, mods)
   })
 
-  workspace(edit editor.app)
+  workspace(edit editor.app, editor.shows_back)
   status_line(editor)
   if editor.dialog is some(dialog) { dialogs.show(edit editor, dialog) }
 }
@@ -31,10 +31,10 @@ fn status_line(editor: Editor) {
   )
 }
 
-fn workspace(edit app: App) {
+fn workspace(edit app: App, shows_back: Bool) {
   panels.summary(app)
   ui.row(height: :fill, () => {
-    ui.canvas(width: :percent(56), (edit canvas) => draw_card(edit canvas, app))
+    ui.canvas(width: :percent(56), (edit canvas) => draw_card(edit canvas, app, shows_back))
     ui.column(width: :fill, () => {
       panels.frames(edit app)
       panels.cards(edit app)
@@ -45,9 +45,14 @@ fn workspace(edit app: App) {
   panels.selection(app)
 }
 
-fn draw_card(edit canvas: tui.Frame, app: App) {
+fn draw_card(edit canvas: tui.Frame, app: App, shows_back: Bool) {
   card = app.shown_card() else Card { name: "", row: 0, quantity: 0, cells: Map() }
-  preview.draw(edit canvas, app.design.card, layout.lay_out(app.design, card).face, app.selected)
+  laid_out = layout.lay_out(app.design, card)
+  if shows_back {
+    preview.draw(edit canvas, laid_out.size, [laid_out.back], selected: none)
+  } else {
+    preview.draw(edit canvas, laid_out.size, laid_out.face, app.selected)
+  }
 }
 
 // The letters are for terminals that don't report Shift with an arrow.
@@ -64,12 +69,20 @@ fn direction(key: tui.Key) -> (Int, Int)? {
 // Returns false if the key does nothing.
 fn press(edit editor: Editor, key: tui.Key, mods: tui.Mods) -> Bool {
   if mods is not (:plain | :shift) { return false }
+
+  // Keys for frames turn the card face up, so that their effect can be seen.
+  if key is not (:char('f' | 'n' | 'N' | 'w' | 'd') | :page_down | :page_up) {
+    editor.shows_back = false
+  }
+
   has_frame = editor.app.selected_frame() is not none
   match key {
     :char('t') => editor.open(:new_frame(:text))
     :char('s') => editor.open(:new_frame(:symbols))
     :char('c') if has_frame => editor.open(:frame_column)
     :char('i') if has_frame => editor.open(:condition_column)
+    :char('d') => editor.open(:setup)
+    :char('f') => editor.shows_back = not editor.shows_back
     :char('p') => editor.open(:print)
     :char('?') => editor.open(:help)
     :char('q') => ui.quit()

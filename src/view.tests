@@ -5,6 +5,7 @@ import ./template
 
 const shift_tab = "\x1b[Z"
 const down = "\x1b[B"
+const clear_input = "\x15"
 const escape = "\x1b"
 const right = "\x1b[C"
 const shift_down = "\x1b[1;2B"
@@ -126,7 +127,7 @@ test "a frame can be kept for cards with a certain value" {
 }
 
 test "a dialog takes the keys, and Esc closes it" {
-  var run = after("{each("t", "s", "c", "i", "?")}xj")
+  var run = after("{each("t", "s", "c", "i", "d", "p", "?")}xj")
   run.press(escape)
   expect run.editor.dialog is none and run.design() == start().design()
 }
@@ -146,4 +147,38 @@ test "nothing is printed while a card has no quantity" {
   var run = start("title,qty\nImp,2\nOgre,\n")
   run.press("pa")
   expect run.screen.contains("✗ Ogre: quantity isn't") and not run.editor.wants_to_print
+}
+
+test "the setup changes the paper, the flip and the card's size" {
+  var run = after("dpfs{clear_input}7\r")
+  expect run.screen.contains("Give a size") and run.design().card == start().design().card
+  run.press("0x120\r")
+  expect run.screen.contains("70x120 mm") and run.screen.contains("Letter")
+  expect run.design().flip == :short_edge
+}
+
+test "f shows the back, until a frame is changed" {
+  var run = after("db{clear_input}Tides \{moon}\r")
+  run.press(escape)
+  run.press("f")
+  expect run.screen.contains("Tides ☾")
+  run.press("N")
+  expect run.screen.contains("Event") and not run.screen.contains("Tides")
+  run.press("nj")
+  expect not run.screen.contains("Tides")
+}
+
+test "any keys on a screen of any size leave a real frame and card selected" (
+  choices: List<u8>,
+  columns: u8,
+  rows: u8,
+) {
+  keys = "hjklHJKL+-baovxuUtscidpfnNw?\t\r\r\r\x1b\x1b".char_list().map(key => "{key}") + [down]
+  var run = start("title,cost,rules\nImp,coin,Draw a card.\nOgre,2 star,\n")
+  run.session.resize((Int(columns) / 2, Int(rows) / 6))
+  for choice in choices {
+    run.press(keys[choice % keys.size])
+    expect run.editor.app.shown_card() is not none
+    expect run.design().frames.is_empty() or run.editor.app.selected_frame() is not none
+  }
 }
