@@ -1,5 +1,7 @@
 // The ink on a card, and nothing about how it came to be there. The PDF is drawn from this alone,
 // so two cards with the same artwork print alike.
+import codec
+import sha256
 import ./content { Color }
 import ./font { Weight }
 import ./geometry { Rect }
@@ -15,8 +17,39 @@ pub data Side { stamps: List<Stamp>, outlines: List<Rect> }
 
 pub data Artwork { size: CardSize, face: Side, back: Side }
 
+// A digest of a card's artwork.
+pub type Look = Text
+
 pub fn Artwork.of(card: Layout) -> Artwork {
   Artwork { size: card.size, face: Side.of(card.face), back: Side.of([card.back]) }
+}
+
+// Looks are saved, so a change to this encoding would make every printed card count as changed.
+pub fn Artwork.look(self) -> Look {
+  var bytes = List<u8>()
+  put_numbers(edit bytes, [@size.width, @size.height])
+  @face.encode(edit bytes)
+  @back.encode(edit bytes)
+  codec.hex(sha256.sha256(bytes))
+}
+
+fn Side.encode(self, edit bytes: List<u8>) {
+  put_numbers(edit bytes, [@outlines.size, @stamps.size])
+  for rect in @outlines {
+    put_numbers(edit bytes, [rect.left, rect.top, rect.right, rect.bottom])
+  }
+
+  for stamp in @stamps {
+    put_numbers(edit bytes, [stamp.x, stamp.y, stamp.em])
+    bytes.put_be16(stamp.glyph_id)
+    (red, green, blue) = stamp.color.rgb
+    bytes.extend([u8(Int(stamp.weight)), red, green, blue])
+  }
+}
+
+// A pen may be just off the card, so a number may be negative.
+fn put_numbers(edit bytes: List<u8>, numbers: [Int]) {
+  for number in numbers { bytes.put_be32(u32.wrap(i32(number))) }
 }
 
 fn Side.of(parts: [Part]) -> Side {

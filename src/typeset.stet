@@ -123,7 +123,9 @@ fn share(needed: Int, available: Int) -> Int { (needed * full).ceil_div(availabl
 // that was split in two would seem to fit.
 fn wrap(letters: [Letter], style: Style, width: Int) -> List<Span> {
   em = em_size(style.points)
-  space_glyph = style.weight.glyph(' ') else panic("the font has a space")
+
+  // Symbols have no bold form, and with one space for both weights, a row of them doesn't move.
+  space_glyph = font.Weight.regular.glyph(' ') else panic("the font has a space")
   space = scale(space_glyph.advance, em)
   var spans = List<Span>(), line: Size = 0, pen = 0
   for at, letter in letters {

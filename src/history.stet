@@ -1,0 +1,94 @@
+// What the deck looked like when it was last printed, and which cards have changed since.
+import json { Json }
+import ./artwork { Look }
+
+pub data Identity { name: Text, look: Look }
+
+// A card as it is now.
+pub data Current { identity: Identity, quantity: Int }
+
+// `copies` is how many cards of each look the designer has.
+pub data History { cards: List<Identity> = [], copies: Map<Look, u32> = Map() }
+
+pub History is Json { is_saved = true }
+
+// A card is `short` if it looks the same, but the list asks for more copies than were printed.
+pub type Status = unchanged | short | changed
+
+// A card is unchanged if its look was printed for it, or for a card that has since been renamed,
+// changed or removed. Names alone can't say, since a name needn't be printed, or be unique.
+pub fn History.find_changed(self, cards: [Identity]) -> List<Bool> {
+  claim result.size == cards.size
+  claim every at, card in cards {
+    result[at] == every printed in @cards {
+      printed.look != card.look or (printed.name != card.name and cards.has(printed))
+    }
+  }
+
+  were_printed = Set.of(@cards)
+  spare_looks = @spare_looks(cards)
+  cards.map(card => not were_printed.has(card) and not spare_looks.has(card.look))
+}
+
+// Returns the looks that were printed for cards that the deck no longer has.
+fn History.spare_looks(self, cards: [Identity]) -> Set<Look> {
+  claim every printed in @cards { cards.has(printed) or result.has(printed.look) }
+  claim every look in result {
+    any printed in @cards { printed.look == look and not cards.has(printed) }
+  }
+
+  present = Set.of(cards)
+  var looks = Set<Look>()
+  for printed in @cards {
+    if not present.has(printed) { looks.add(printed.look) }
+  }
+
+  looks
+}
+
+pub fn History.statuses(self, cards: [Current]) -> List<Status> {
+  claim result.size == cards.size
+  claim every at, card in cards {
+    if @cards.has(card.identity) { result[at] is not :changed }
+  }
+
+  claim every at, card in cards {
+    if @cards.all(printed => printed.look != card.identity.look) { result[at] is :changed }
+  }
+
+  is_changed = @find_changed(cards.map(card => card.identity))
+  var wanted = Map<Look, Int>()
+  for at, card in cards {
+    if not is_changed[at] { wanted.get_or_insert(card.identity.look, 0) += card.quantity }
+  }
+
+  List.filled_by(cards.size, at => {
+    look = cards[at].identity.look
+    is_short = (wanted.get(look) else 0) > @copies_of(look)
+    if is_changed[at] { Status.changed } else if is_short { Status.short } else { Status.unchanged }
+  })
+}
+
+fn History.copies_of(self, look: Look) -> Int { Int(@copies.get(look) else 0) }
+
+// Returns the history once so many copies of each card have been printed. It forgets the looks that
+// no card has now, since those copies have been replaced.
+pub fn History.after_printing(self, cards: [Current], copies: [Int]) -> History {
+  is_changed = @find_changed(cards.map(card => card.identity))
+  var next = History {}, wanted = Map<Look, Int>(), added = Map<Look, Int>()
+  for at, card in cards {
+    if copies[at] == 0 and is_changed[at] { continue }
+    next.cards.push(card.identity)
+    wanted.get_or_insert(card.identity.look, 0) += card.quantity
+    added.get_or_insert(card.identity.look, 0) += copies[at]
+  }
+
+  // Reprinted copies take the place of old ones, and don't count as spares.
+  for look, count in added {
+    had = @copies_of(look)
+    total = wanted.get(look) else panic("both maps have the same looks")
+    next.copies[look] = u32(if count == 0 { had } else { min(had + count, total) })
+  }
+
+  next
+}

@@ -1,0 +1,84 @@
+// Each card is written as its name, its look and its quantity, as in "A:x:2".
+fn deck(cards: Str) -> List<Current> {
+  cards.words().map(card => {
+    [name, look, quantity] = card.split(':').list() else panic("a card has three parts")
+    Current {
+      identity: Identity { name, look },
+      quantity: quantity.to_int() else panic("a number"),
+    }
+  })
+}
+
+fn printed_in_full(cards: Str) -> History {
+  History {}.after_printing(deck(cards), deck(cards).map(card => card.quantity))
+}
+
+fn since(before: Str, now: Str) -> List<Status> { printed_in_full(before).statuses(deck(now)) }
+
+test "a card is changed if it's new or looks different" {
+  expect since("", "A:x:1") == [:changed]
+  expect since("A:x:1 B:y:1", "A:x:1 B:z:1 C:w:1") == [:unchanged, :changed, :changed]
+}
+
+test "renaming, renumbering or reordering cards doesn't change them" {
+  expect since("1:x:1 2:y:1", "1:new:1 2:x:1 3:y:1") == [:changed, :unchanged, :unchanged]
+  expect since("A:x:1 A:y:1", "A:y:1 A:x:1") == [:unchanged, :unchanged]
+}
+
+test "a card that comes to look like another still needs printing" {
+  expect since("A:x:1 B:y:1", "A:x:1 B:x:1") == [:unchanged, :changed]
+}
+
+test "a different quantity isn't a change, but a larger one leaves her short" {
+  expect since("A:x:2 B:y:2", "A:x:1 B:y:3") == [:unchanged, :short]
+  expect since("A:x:2", "A:x:2 A:x:1") == [:short, :short]
+}
+
+test "a card that was short stays short until it's printed" {
+  now = deck("A:x:3 B:z:1")
+  expect printed_in_full("A:x:2 B:y:1").after_printing(now, [0, 1]).statuses(now)
+    == [:short, :unchanged]
+  expect printed_in_full("A:x:2 B:y:1").after_printing(now, [3, 1]).statuses(now)
+    == [:unchanged, :unchanged]
+}
+
+test "a card with no copies is neither taken as printed nor forgotten" {
+  expect since("A:x:0", "A:x:2") == [:changed]
+  benched = printed_in_full("A:x:2").after_printing(deck("A:x:0 B:y:1"), [0, 1])
+  expect benched.statuses(deck("A:x:2")) == [:unchanged]
+}
+
+test "going back to a look that was replaced is a change" {
+  replaced = printed_in_full("A:x:1").after_printing(deck("A:y:1"), [1])
+  expect replaced.statuses(deck("A:x:1")) == [:changed]
+}
+
+type Few = Int where 0 <= it <= 2
+
+test "printing what's changed or short always leaves her a whole deck" (
+  decks: List<List<(Few, Few, Few)>>,
+) {
+  var history = History {}, box = Map<Look, Int>()
+  for rows in decks {
+    cards = deck(rows.map(((name, look, quantity)) => "{name}:{look}:{quantity}").join(" "))
+    statuses = history.statuses(cards)
+    copies = List.filled_by(cards.size, at => if statuses[at] is :unchanged {
+      0
+    } else {
+      cards[at].quantity
+    })
+
+    history = history.after_printing(cards, copies)
+
+    // She throws away the cards that are no longer in the list.
+    box.retain((look, _) => cards.any(card => card.identity.look == look))
+    for at, card in cards { box.get_or_insert(card.identity.look, 0) += copies[at] }
+    for look, count in box {
+      expect count >= cards.sum(card => if card.identity.look == look { card.quantity } else { 0 })
+    }
+
+    for at, status in history.statuses(cards) {
+      expect status is :unchanged or cards[at].quantity == 0
+    }
+  }
+}
