@@ -1,5 +1,6 @@
 // What the designer is working on. This module knows nothing about the screen or the disk.
 import ./deck { Card, Deck }
+import ./history { Current, History, Identity, Status }
 import ./survey { Survey }
 import ./template { Frame, Template }
 
@@ -11,6 +12,7 @@ pub type App {
   pub readonly deck: Frozen<Deck>,
   pub readonly design: Template,
   pub readonly survey: Frozen<Survey>,
+  pub history: Frozen<History>,
   pub readonly selected: Size = 0,  // a frame, unless there are none
   pub readonly shown: Size = 0,     // a card, unless there are none
   past: List<Version> = [],
@@ -19,14 +21,31 @@ pub type App {
   // The list of cards that don't fit is never out of date.
   claim identical(@survey.value, Survey.of(@design, @deck.cards))
 
-pub fn App.new(take deck: Deck, take design: Template) -> App {
+pub fn App.new(take deck: Deck, take design: Template, take printed: History = History {}) -> App {
   found = Survey.of(design, deck.cards)
   shown = found.worst() else 0
-  App { deck: Frozen.of(deck), design, survey: Frozen.of(found), shown }
+  App {
+    deck: Frozen.of(deck),
+    design,
+    survey: Frozen.of(found),
+    history: Frozen.of(printed),
+    shown,
+  }
 }
 
 pub fn App.selected_frame(self) -> Frame? { @design.frames.get(@selected) }
 pub fn App.shown_card(self) -> Card? { @deck.cards.get(@shown) }
+
+// A card whose quantity can't be read has no copies until that's mended.
+pub fn App.current_cards(self) -> List<Current> {
+  List.filled_by(@deck.cards.size, at => {
+    card = @deck.cards[at]
+    identity = Identity { name: card.name, look: @survey.verdicts[at].look }
+    Current { identity, quantity: card.quantity else 0 }
+  })
+}
+
+pub fn App.statuses(self) -> List<Status> { @history.statuses(@current_cards()) }
 
 pub fn App.select(edit self, frame: Size) { @selected = frame }
 pub fn App.show(edit self, card: Size) { @shown = card }

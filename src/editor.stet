@@ -1,5 +1,6 @@
 // The state of the whole screen: the work, and whatever is open on top of it.
 import ./app { App }
+import ./printing { Scope }
 import ./template { Kind, Template }
 
 pub type Dialog =
@@ -20,7 +21,7 @@ pub data Editor {
   choice: Size = 0,  // in the dialog's menu
   typed: Text = "",  // in the dialog's input
   shows_back: Bool = false,
-  wants_to_print: Bool = false,    // The view sets this, and main does the printing.
+  print_request: Scope? = none,    // The view sets this, and main does the printing.
   saved_design: Template? = none,  // what template.json holds
   save_problem: Text? = none,
   list_problem: Text? = none,  // why the deck on the screen may not be the one in cards.csv

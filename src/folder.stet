@@ -2,6 +2,7 @@
 import io
 import json
 import ./deck { Deck, InvalidList }
+import ./history { History }
 import ./starter
 import ./template { Template }
 
@@ -56,9 +57,28 @@ pub fn save_design(folder: Path, design: Template) fails FileProblem {
   }
 }
 
+pub fn read_history(folder: Path) -> History fails FileProblem {
+  saved = io.read("{folder}/printed.json") catch e {
+    if e.reason is :missing { return History {} }
+    fail FileProblem { message: "can't read printed.json: {e.reason}" }
+  }
+
+  json.decode_saved<History>(saved) catch e {
+    fail FileProblem { message: "can't use printed.json: {e}" }
+  }
+}
+
+pub fn save_history(folder: Path, printed: History) fails FileProblem {
+  io.save("{folder}/printed.json", json.encode(printed)) catch e {
+    fail FileProblem { message: "can't save printed.json: {e.reason}" }
+  }
+}
+
 // Returns the file's name. Earlier sheets are kept, since they may not have reached the printer
 // yet.
 pub fn save_sheets(folder: Path, pdf: [u8]) -> Text fails FileProblem {
+  claim if succeeds { io.save_new(_, pdf) returned _ }
+
   {
     numbers = io.list_names(folder).filter_map(name => sheets_number(name))
     number = Int(numbers.max() else 0) + 1

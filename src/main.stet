@@ -27,7 +27,7 @@ const time_to_stop = 5s
 const sync_interval = 500ms
 
 fn keep_in_step(path: Path, edit editor: Editor) {
-  if replace(edit editor.wants_to_print, false) { sync.print(path, edit editor) }
+  if editor.print_request.take() is some(scope) { sync.print(path, edit editor, scope) }
   if ui.every("sync", sync_interval) {
     sync.save_design(path, edit editor)
     sync.reload_list(path, edit editor)

@@ -120,7 +120,7 @@ test "printing saves a new PDF each time" {
 test "a list that changed after the dialog was drawn isn't printed" {
   var editor = sync.open("game")
   Fs.files["game/cards.csv"] = copy each("title\nWyvern\n", "\"").bytes
-  sync.print("game", edit editor)
+  sync.print("game", edit editor, :everything)
   expect editor.dialog is some(:report(message)) and message.starts_with("Nothing was printed")
   expect copies_in("sheets-001.pdf") is none
 }
@@ -128,4 +128,49 @@ test "a list that changed after the dialog was drawn isn't printed" {
 test "a deck with no copies makes no PDF" {
   Fs.files["game/cards.csv"] = copy "title,qty\nImp,0\n".bytes
   expect run_with_keys("pa\rq") == 0 and copies_in("sheets-001.pdf") is none
+}
+
+fn write_list(rows: Str) {
+  Fs.files["game/cards.csv"] = concat(["title,quantity,rules\n", rows])
+}
+
+test "only the cards that changed since the last printing are printed, in full" {
+  expect run_with_keys("pc\rpc\rq") == 0
+  expect copies_in("sheets-001.pdf") == 3 and copies_in("sheets-002.pdf") is none
+  write_list("Ogre,1,Smash.\nImp,2,Draw two.\nTroll,4,Lurk.\n")
+  expect run_with_keys("pc\rpc\rq") == 0 and Stdout.out.contains("* 2 changed")
+  expect copies_in("sheets-002.pdf") == 6 and copies_in("sheets-003.pdf") is none
+  expect run_with_keys("pa\rq") == 0 and copies_in("sheets-003.pdf") == 7
+}
+
+test "a change to the design that's undone leaves nothing changed" {
+  expect run_with_keys("pa\rjupc\rq") == 0 and copies_in("sheets-002.pdf") is none
+  expect run_with_keys("jpc\rq") == 0 and copies_in("sheets-002.pdf") == 3
+}
+
+test "a card with more copies isn't changed, but can be added to the printing" {
+  expect run_with_keys("pa\rq") == 0
+  write_list("Imp,5,Draw.\nOgre,1,Smash.\n")
+  expect run_with_keys("pc\rq") == 0 and copies_in("sheets-002.pdf") is none
+  expect Stdout.out.contains("+ 1 with more copies")
+  expect run_with_keys("pm\rq") == 0 and copies_in("sheets-002.pdf") == 5
+}
+
+test "cards stay changed if their sheets can't be saved" {
+  var editor = sync.open("game")
+  Fs.free_bytes = 10_000
+  sync.print("game", edit editor, :changed)
+  expect editor.dialog is some(:report(message)) and message.contains("can't save the sheets")
+  expect editor.app.statuses() == [:changed, :changed] and not Fs.files.has("game/printed.json")
+}
+
+test "after a power cut, cards count as printed only if their whole PDF is there" {
+  run_as_written()
+  var editor = sync.open("game")
+  Disk.power_loss_after = each(0..14)
+  sync.print("game", edit editor, :changed)
+  Disk.restart(each(0..3))
+  statuses = sync.open("game").app.statuses()
+  is_saved = Fs.files.get("game/sheets-001.pdf") is some(pdf) and pdf.ends_with("%%EOF\n")
+  expect statuses == [:changed, :changed] or (statuses == [:unchanged, :unchanged] and is_saved)
 }

@@ -2,10 +2,12 @@
 import extra/term_ui as ui
 import extra/tui { Style }
 import ./app { App }
+import ./history { Status }
 import ./typeset { full }
 
 pub const alarm = Style { color: :red, bold: true }
 pub const faint = Style { dim: true }
+const notice = Style { color: :yellow }
 const all_clear = Style { color: :green, bold: true }
 
 // This rounds up, so that text that's cut off never shows as 100%.
@@ -23,7 +25,24 @@ pub fn summary(app: App) {
     } else {
       ui.label("✗ {failing.with_noun("doesn't fit", "don't fit")}", style: alarm)
     }
+
+    changes(app)
   })
+}
+
+fn changes(app: App) {
+  if app.history.cards.is_empty() { return ui.label("not printed yet", style: faint) }
+  statuses = app.statuses()
+  changed = statuses.count(status => status is :changed)
+  short = statuses.count(status => status is :short)
+  ui.label("* {changed} changed", style: if changed > 0 { notice } else { faint })
+  if short > 0 { ui.label("+ {short} with more copies", style: notice) }
+}
+
+table status_sign(status: Status) -> Str {
+  :unchanged => " "
+  :short     => "+"
+  :changed   => "*"
 }
 
 // Lists each frame with how full it gets on the card that fits it worst.
@@ -51,19 +70,24 @@ fn frame_row(app: App, at: Size) {
 
 pub fn cards(edit app: App) {
   order = app.card_order()
+  statuses = app.statuses()
   ui.panel("Cards, worst first", height: :fill, () => {
     place = order.find(app.shown) else return ui.text("Add some rows to cards.csv.")
-    chosen = ui.list("cards", order.size, place, takes_focus: false, at => card_row(app, order[at]))
+    chosen = ui.list("cards", order.size, place, takes_focus: false, at => {
+      card_row(app, order[at], statuses[order[at]])
+    })
+
     app.show(order[chosen])
   })
 }
 
-fn card_row(app: App, at: Size) {
+fn card_row(app: App, at: Size, status: Status) {
   card = app.deck.cards[at]
   verdict = app.survey.verdicts[at]
   (sign, style) = if verdict.problems.is_empty() { (" ", Style {}) } else { ("✗", alarm) }
   ui.row(gap: 1, () => {
     ui.label("{sign} {card.label()}", style: style, width: :fill)
+    ui.label(status_sign(status), style: notice)
     ui.label(if card.quantity is some(quantity) { "×{quantity}" } else { "×?" })
     ui.label(percent(verdict.fullest), style: style, align: :right, width: :fixed(5))
   })

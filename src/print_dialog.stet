@@ -3,7 +3,7 @@ import extra/term_ui as ui
 import ./app { App }
 import ./editor { Editor }
 import ./panels { alarm, faint }
-import ./printing
+import ./printing { Scope }
 
 pub fn show(edit editor: Editor) {
   ui.dialog("print", "Print", width: :fixed(74), gap: 1, () => {
@@ -34,12 +34,26 @@ fn problem_list(app: App) {
 }
 
 fn choices(edit editor: Editor) {
-  copies = printing.quantities(editor.app.deck.cards)
-    else return ui.text("Nothing can be printed until every card has a quantity.", style: alarm)
+  if editor.app.deck.cards.any(card => card.quantity is none) {
+    return ui.text("Nothing can be printed until every card has a quantity.", style: alarm)
+  }
+
   if editor.app.deck.quantity_column() is none {
     ui.text("The list has no quantity column, so each card prints once.")
   }
 
-  ui.label("a  all cards: {printing.describe(editor.app.design, copies)}")
-  if ui.is_pressed(:char('a')) { editor.wants_to_print = true }
+  ui.column(() => {
+    choice(edit editor, 'a', :everything, "all cards")
+    choice(edit editor, 'c', :changed, "changed cards (*)")
+    if editor.app.statuses().has(:short) {
+      choice(edit editor, 'm', :changed_or_short, "changed cards, and those with more copies (+)")
+    }
+  })
+}
+
+fn choice(edit editor: Editor, key: Char, scope: Scope, title: Str) {
+  copies = printing.quantities(editor.app.deck.cards, editor.app.statuses(), scope)
+    else panic("every card has a quantity")
+  ui.label("{key}  {title}: {printing.describe(editor.app.design, copies)}")
+  if ui.is_pressed(:char(key)) { editor.print_request = scope }
 }

@@ -2,20 +2,49 @@
 import ./app { App }
 import ./artwork { Artwork }
 import ./deck { Card, Quantity }
+import ./history { Status }
 import ./layout
 import ./pdf
 import ./sheets { Setup }
 import ./template { Template }
 
+pub type Scope = everything | changed | changed_or_short
+
+table is_included(scope: Scope, status: Status) -> Bool {
+  :everything       | _        => true
+  _                 | :changed => true
+  :changed_or_short | :short   => true
+  _                 | _        => false
+}
+
 // Returns the number of copies of each card, or none if any card doesn't state one.
-pub fn quantities(cards: [Card]) -> List<Quantity>? {
+pub fn quantities(cards: [Card], statuses: [Status], scope: Scope) -> List<Quantity>? {
+  require statuses.size == cards.size
   claim (result is none) == cards.any(card => card.quantity is none)
   claim if result is some(copies) {
-    copies.size == cards.size and every at, card in cards { card.quantity == copies[at] }
+    copies.size == cards.size and every at, card in cards {
+      match scope {
+        :everything => card.quantity == copies[at]
+        :changed => if statuses[at] is :changed {
+          card.quantity == copies[at]
+        } else {
+          copies[at] == 0
+        }
+        :changed_or_short => if statuses[at] is :unchanged {
+          copies[at] == 0
+        } else {
+          card.quantity == copies[at]
+        }
+      }
+    }
   }
 
   var copies = List<Quantity>()
-  for card in cards { copies.push(try card.quantity) }
+  for at, card in cards {
+    quantity = try card.quantity
+    copies.push(if is_included(scope, statuses[at]) { quantity } else { 0 })
+  }
+
   copies
 }
 

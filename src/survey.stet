@@ -1,10 +1,11 @@
 // Lays out the whole deck, and finds the cards that fit it badly.
+import ./artwork { Artwork, Look }
 import ./deck { Card }
 import ./layout { Layout, Problem, back_frame, back_text, content_of, lay_out, prints_in_full }
 import ./template { Template }
 
 // How one card came out. `fills` has each frame's fill, which is 0 where the frame isn't shown.
-pub data Verdict { fills: List<Int>, fullest: Int, problems: List<Problem> }
+pub data Verdict { fills: List<Int>, fullest: Int, problems: List<Problem>, look: Look }
 
 // `listed` has the position of each card that has a problem, the worst first.
 pub data Survey { verdicts: List<Verdict>, listed: List<Size> }
@@ -29,7 +30,7 @@ pub fn judge(design: Template, card: Card) -> Verdict {
   fills = laid_out.face.map(part => part.setting.fill)
   fullest =
     max(fills.max() else 0, if laid_out.back.is_whole() { 0 } else { laid_out.back.setting.fill })
-  Verdict { fills, fullest, problems: laid_out.problems(card) }
+  Verdict { fills, fullest, problems: laid_out.problems(card), look: Artwork.of(laid_out).look() }
 }
 
 pub fn Survey.of(design: Template, cards: [Card]) -> Survey {

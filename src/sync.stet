@@ -2,14 +2,14 @@
 import ./app { App }
 import ./editor { Editor }
 import ./folder { FileProblem }
-import ./printing
+import ./printing { Scope }
 import ./starter
 
 pub fn open(path: Path) -> Editor fails FileProblem {
   deck = folder.read_deck(path)
   saved_design = folder.read_design(path)
   design = saved_design else starter.design_for(deck.columns)
-  Editor { app: App.new(deck, design), saved_design }
+  Editor { app: App.new(deck, design, folder.read_history(path)), saved_design }
 }
 
 // After a failure the work goes on, and the next call tries again.
@@ -36,26 +36,42 @@ pub fn reload_list(path: Path, edit editor: Editor) {
   if deck != editor.app.deck.value { editor.app.reload(deck) }
 }
 
-pub fn print(path: Path, edit editor: Editor) {
+pub fn print(path: Path, edit editor: Editor, scope: Scope) {
   // The dialog has to have listed the problems of the very cards that print.
   seen = editor.app.deck
   reload_list(path, edit editor)
-  if editor.list_problem is not none or editor.app.deck.value != seen.value {
-    return editor.open(:report("Nothing was printed, because cards.csv has just changed."))
+  report = if editor.list_problem is none and editor.app.deck.value == seen.value {
+    save_printing(path, edit editor.app, scope)
+  } else {
+    "Nothing was printed, because cards.csv has just changed."
   }
 
-  copies = printing.quantities(editor.app.deck.cards) else panic("the dialog offered to print")
-  if copies.all(quantity => quantity == 0) {
-    return editor.open(:report("There's nothing to print."))
+  editor.open(:report(report))
+}
+
+// Returns what to tell the designer.
+fn save_printing(path: Path, edit app: App, scope: Scope) -> Text {
+  // Cards don't count as printed until their sheets are safe on the disk.
+  claim before folder.save_history(_, _) { folder.save_sheets returned _ }
+  claim identical(app, old app) or folder.save_sheets returned _
+
+  copies = printing.quantities(app.deck.cards, app.statuses(), scope)
+    else panic("the dialog offered to print")
+  if copies.all(quantity => quantity == 0) { return "There's nothing to print." }
+
+  name = folder.save_sheets(path, printing.to_pdf(app, copies)) catch e {
+    return "Nothing was printed: {e.message}"
   }
 
-  design = editor.app.design
-  name = folder.save_sheets(path, printing.to_pdf(editor.app, copies)) catch e {
-    return editor.open(:report("Nothing was printed: {e.message}"))
+  report = """
+    {name} has {printing.describe(app.design, copies)}.
+    Print it at actual size on both sides of {app.design.paper.title} paper, flipped on the {app.design.flip.title}.
+    """
+  printed = app.history.after_printing(app.current_cards(), copies.map(quantity => Int(quantity)))
+  folder.save_history(path, printed) catch e {
+    return "{report}\nIts cards may still count as changed: {e.message}"
   }
 
-  editor.open(:report("""
-    {name} has {printing.describe(design, copies)}.
-    Print it at actual size on both sides of {design.paper.title} paper, flipped on the {design.flip.title}.
-    """))
+  app.history = Frozen.of(printed)
+  report
 }

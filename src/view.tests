@@ -146,7 +146,7 @@ test "the print dialog lists the cards that don't fit, and counts the sheets" {
 test "nothing is printed while a card has no quantity" {
   var run = start("title,qty\nImp,2\nOgre,\n")
   run.press("pa")
-  expect run.screen.contains("✗ Ogre: quantity isn't") and not run.editor.wants_to_print
+  expect run.screen.contains("✗ Ogre: quantity isn't") and run.editor.print_request is none
 }
 
 test "the setup changes the paper, the flip and the card's size" {
