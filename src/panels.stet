@@ -11,7 +11,10 @@ const notice = Style { color: :yellow }
 const all_clear = Style { color: :green, bold: true }
 
 // This rounds up, so that text that's cut off never shows as 100%.
-fn percent(fill: Int) -> Text { "{(100 * fill).ceil_div(full)}%" }
+fn percent(fill: Int) -> Text {
+  hundredths = (100 * fill).ceil_div(full)
+  if hundredths > 999 { ">999%" } else { "{hundredths}%" }
+}
 
 pub fn summary(app: App) {
   cards = app.deck.cards

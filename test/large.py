@@ -1,0 +1,35 @@
+#!/usr/bin/env python3
+"""Resizes and prints a deck far larger than a real one, and says how long that took."""
+import csv
+import os
+import time
+
+from driver import Cardfit
+from pdf_reader import Pdf
+
+CARDS = 2000
+RULES = "Draw two cards, then discard one and gain {coin}. "
+
+os.mkdir("game")
+with open("game/cards.csv", "w", newline="") as file:
+    rows = [[f"Card {n}", 3, "2 coin", RULES * (n % 4), "sword moon"] for n in range(CARDS - 1)]
+    rows.append(["Tome", 9999, "99 coin", RULES * 1000, "star " * 1000])
+    csv.writer(file).writerows([["title", "quantity", "cost", "rules", "symbols"], *rows])
+
+
+def timed(what, work):
+    start = time.monotonic()
+    work()
+    print(f"{what}: {time.monotonic() - start:.2f} s")
+
+
+with Cardfit("game") as program:
+    timed("opening", lambda: program.wait_for("1 doesn't fit"))
+    timed("19 resizes", lambda: program.press("\t\t\t" + "K" * 19, then="55×8 mm"))
+    program.press("", then="1,500 don't fit")
+    timed("printing", lambda: program.press("pa", then="sheets-001.pdf"))
+    program.press("\r", then="* 0 changed")
+    program.quit()
+
+pages = Pdf("game/sheets-001.pdf").pages
+assert sum(len(page.copies) for page in pages[::2]) == 3 * (CARDS - 1) + 9999
