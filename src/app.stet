@@ -80,14 +80,19 @@ pub fn App.reload(edit self, take deck: Deck) {
   @shown = same_card else @survey.worst() else 0
 }
 
-// Takes up a design, and shows the card that fits the selected frame worst.
-fn App.adopt(edit self, take design: Template, selected: Size) {
-  claim @design == old design
-  claim if @selected < @design.frames.size and not @deck.cards.is_empty() {
+// Says that no card fills the selected frame more than the one that's shown.
+spec fn App.shows_worst_fit(self) -> Bool {
+  if @selected < @design.frames.size and not @deck.cards.is_empty() {
     @shown < @deck.cards.size and every verdict in @survey.verdicts {
       verdict.fills[@selected] <= @survey.verdicts[@shown].fills[@selected]
     }
+  } else {
+    true
   }
+}
+
+fn App.adopt(edit self, take design: Template, selected: Size) {
+  claim @design == old design and @shows_worst_fit()
 
   @survey = Frozen.of(Survey.of(design, @deck.cards))
   @design = design
@@ -138,6 +143,9 @@ pub fn App.move_frame(edit self, right: Int, down: Int) {
 }
 
 pub fn App.resize_frame(edit self, wider: Int, taller: Int) {
+  claim @shows_worst_fit()
+  claim @selected == old @selected or old @selected >= (old @design).frames.size
+
   @revise_selected((edit design, at) => design.resize(at, wider, taller))
 }
 
