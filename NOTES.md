@@ -13,3 +13,33 @@
 5. A card counts as changed only when it would look different in print.
 6. A card that changed stays changed until its sheets have been saved.
 7. My card list and my earlier sheets are never overwritten.
+
+## Other rules
+### The card list
+- Column names and the values in conditions are compared without regard to case, and cells are trimmed.
+- Cells may be separated by commas, semicolons, tabs or bars. A row with more cells than there are columns, or two columns with one name, makes the whole list unusable, and nothing prints until that's mended.
+- A card is named by its `name` or `title`, or else by the first column. Names needn't be unique.
+- The quantity is in the first of `quantity`, `qty`, `copies` and `count` that the list has. With none of them, each card prints once.
+- A quantity is a whole number from 0 to 9,999. A card with any other, or a blank, is listed, and nothing prints until it's mended.
+
+### Fitting
+- A card is also listed if two frames' letters collide, if it has an unknown symbol or a character that can't be printed, or if a frame names a column that the list doesn't have.
+- Characters that the font lacks, right-to-left scripts and accents that don't combine with their letter print as �.
+- Lines break only at spaces and line breaks. A word that's too wide is cut off, and type never shrinks by itself. What's cut off is left out of the print.
+- In a symbol row, a number from 1 to 99 repeats the symbol after it. Any other number, or a single character, prints as it is.
+- Frames are at least 3 mm each way, and type is 4 to 144 points. An outline takes 1 mm from each side of its frame.
+- Any change to the design, and not only a resize, shows the card that fits the selected frame worst.
+- Cards are from 20×20 to 196×265 mm. Changing their size stretches the frames, but not the type.
+- A game with no design gets a frame for each of `title` (or `name`), `cost`, `type`, `symbols`, `rules` and `power` that it has.
+
+### Printing
+- A card's look is the ink on both of its sides, and its size. The paper, the flip, the order of rows and anything that isn't printed don't count.
+- Cards are compared with the last printing only. So one that goes back to an earlier look is changed, and so is one that was out of the list during that printing. One that stayed in with a quantity of 0 is remembered.
+- A card that's renamed is unchanged if its name isn't printed. One that comes to look like another card, which is still in the list, is changed.
+- Cards count as printed once their PDF is saved.
+- If the card list changed just before the key to print was pressed, nothing is printed, so that she can see its problems first.
+
+### Files
+- A folder can be open in only one copy of the program.
+- A damaged `template.json` or `printed.json` stops the program from starting, and is left as it is.
+- If the design can't be saved when the program ends, it's written to the terminal.
