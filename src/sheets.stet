@@ -84,7 +84,10 @@ fn deal(quantities: [Quantity]) -> List<Size> {
 
   var copies = List<Size>()
   for card, quantity in quantities {
+    // Only earlier cards have been dealt.
     invariant every each in copies { each < card }
+
+    // Each of those has its full quantity.
     invariant every done in 0..card { copies.count(each => each == done) == quantities[done] }
 
     copies.append(List.filled(quantity, card))
