@@ -28,6 +28,7 @@
 - Lines break only at spaces and line breaks. A word that's too wide is cut off, and type never shrinks by itself. What's cut off is left out of the print.
 - In a symbol row, a number from 1 to 99 repeats the symbol after it. Any other number, or a single character, prints as it is.
 - Frames are at least 3 mm each way, and type is 4 to 144 points. An outline takes 1 mm from each side of its frame.
+- In one frame, a card that loses text fits worst, then one with any other problem there, and then one that fits. Among equals, the fuller is worse.
 - Any change to the design, and not only a resize, shows the card that fits the selected frame worst.
 - Cards are from 20×20 to 196×265 mm. Changing their size stretches the frames, but not the type.
 - A game with no design gets a frame for each of `title` (or `name`), `cost`, `type`, `symbols`, `rules` and `power` that it has.

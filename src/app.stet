@@ -1,6 +1,7 @@
 // What the designer is working on. This module knows nothing about the screen or the disk.
 import ./deck { Card, Deck }
 import ./history { Current, History, Identity, Status }
+import ./layout { lay_out }
 import ./survey { Survey }
 import ./template { Frame, Template }
 
@@ -80,19 +81,40 @@ pub fn App.reload(edit self, take deck: Deck) {
   @shown = same_card else @survey.worst() else 0
 }
 
-// Says that no card fills the selected frame more than the one that's shown.
+// Says that no card fits the selected frame worse than the one that's shown.
 spec fn App.shows_worst_fit(self) -> Bool {
   if @selected < @design.frames.size and not @deck.cards.is_empty() {
     @shown < @deck.cards.size and every verdict in @survey.verdicts {
-      verdict.fills[@selected] <= @survey.verdicts[@shown].fills[@selected]
+      verdict.fits[@selected] <= @survey.verdicts[@shown].fits[@selected]
     }
   } else {
     true
   }
 }
 
+spec fn App.loses_text_in(self, frame: Size, card: Card) -> Bool {
+  lay_out(@design, card).face[frame].is_cut()
+}
+
+spec fn App.fails_in(self, frame: Size, card: Card) -> Bool {
+  not lay_out(@design, card).problems_in_frame(frame, card).is_empty()
+}
+
+// Says that the card that's shown doesn't make the selected frame seem better than it is, however
+// the cards are ranked.
+spec fn App.hides_no_failure(self) -> Bool {
+  if @selected >= @design.frames.size { return true }
+  every card in @deck.cards {
+    @shown < @deck.cards.size
+      and (not @loses_text_in(@selected, card) or @loses_text_in(@selected, @deck.cards[@shown]))
+      and (not @fails_in(@selected, card)
+        or (@fails_in(@selected, @deck.cards[@shown]) and @survey.listed.has(@shown)))
+  }
+}
+
 fn App.adopt(edit self, take design: Template, selected: Size) {
   claim @design == old design and @shows_worst_fit()
+  claim @hides_no_failure()
 
   @survey = Frozen.of(Survey.of(design, @deck.cards))
   @design = design
@@ -143,7 +165,7 @@ pub fn App.move_frame(edit self, right: Int, down: Int) {
 }
 
 pub fn App.resize_frame(edit self, wider: Int, taller: Int) {
-  claim @shows_worst_fit()
+  claim @shows_worst_fit() and @hides_no_failure()
   claim @selected == old @selected or old @selected >= (old @design).frames.size
 
   @revise_selected((edit design, at) => design.resize(at, wider, taller))

@@ -26,6 +26,9 @@ pub type Fault =
 
 pub data Problem { place: Text, fault: Fault }
 
+// All the reasons to list a card, and for each frame, whether any of them is in it.
+pub data Findings { problems: List<Problem>, is_failing: List<Bool> }
+
 // Says that all of the content prints, inside its frame.
 pub spec fn prints_in_full(part: Part, content: Content) -> Bool {
   content.unknown.is_empty()
@@ -97,19 +100,34 @@ pub fn Part.is_whole(self) -> Bool {
   @unknown.is_empty() and @setting.marks.all(mark => not mark.is_cut)
 }
 
-// Returns all the reasons to list the card, of which it's the layout.
-pub fn Layout.problems(self, card: Card) -> List<Problem> {
-  claim if result.is_empty() {
-    @back.is_whole() and every part in @face { part.is_whole() }
+pub fn Part.is_cut(self) -> Bool { @setting.marks.any(mark => mark.is_cut) }
+
+// `card` is the card of which it's the layout.
+pub fn Layout.inspect(self, card: Card) -> Findings {
+  claim result.is_failing.size == @face.size
+  claim every at, has_problem in result.is_failing {
+    has_problem == not @problems_in_frame(at, card).is_empty()
   }
 
-  var problems = List<Problem>()
+  claim if result.problems.is_empty() {
+    card.quantity is not none
+      and @back.is_whole()
+      and not result.is_failing.has(true)
+      and every part in @face { part.is_whole() }
+  }
+
+  var problems = List<Problem>(), is_failing = List<Bool>()
   if card.quantity is none {
     problems.push(Problem { place: "quantity", fault: :no_quantity })
   }
 
-  for at in 0..@face.size { problems.append(@problems_in_frame(at, card)) }
-  problems + @back.losses()
+  for at in 0..@face.size {
+    in_frame = @problems_in_frame(at, card)
+    is_failing.push(not in_frame.is_empty())
+    problems.append(in_frame)
+  }
+
+  Findings { problems: problems + @back.losses(), is_failing }
 }
 
 pub fn Layout.problems_in_frame(self, at: Size, card: Card) -> List<Problem> {
@@ -137,7 +155,7 @@ fn Part.losses(self) -> List<Problem> {
   claim result.is_empty() == @is_whole()
 
   var losses = List<Problem>()
-  if @setting.marks.any(mark => mark.is_cut) {
+  if @is_cut() {
     losses.push(Problem { place: @frame.column, fault: :cut(spell(@setting.cut_letters())) })
   }
 

@@ -15,7 +15,7 @@ fn problems_of(frames: [Frame], list: Str) -> List<Text> {
   var design = Template.new()
   for frame in frames { design.add(frame) }
   card = Deck.parse(list).cards[0]
-  lay_out(design, card).problems(card).map(problem => problem.describe())
+  lay_out(design, card).inspect(card).problems.map(problem => problem.describe())
 }
 
 test "a card that fits has no problems, though its frames overlap" {

@@ -59,7 +59,7 @@ pub fn frames(edit app: App) {
 
 fn frame_row(app: App, at: Size) {
   frame = app.design.frames[at]
-  fills = app.survey.verdicts.map(verdict => verdict.fills[at])
+  fills = app.survey.verdicts.map(verdict => verdict.fits[at].fill)
   cut_count = fills.count(fill => fill > full)
   ui.row(gap: 1, () => {
     ui.label(

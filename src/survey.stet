@@ -4,8 +4,15 @@ import ./deck { Card }
 import ./layout { Layout, Problem, back_frame, back_text, content_of, lay_out, prints_in_full }
 import ./template { Template }
 
-// How one card came out. `fills` has each frame's fill, which is 0 where the frame isn't shown.
-pub data Verdict { fills: List<Int>, fullest: Int, problems: List<Problem>, look: Look }
+// How one card fits one frame. `fill` is 0 if the card doesn't show the frame.
+pub data Fit { is_cut: Bool, has_problem: Bool, fill: Int }
+
+// A greater fit is a worse one, by its fields in order. Fullness comes last, since a short title
+// can run into a cost where a long one has none to run into.
+pub Fit is Ordered
+
+// How one card came out. `fits` has an item for each frame.
+pub data Verdict { fits: List<Fit>, fullest: Int, problems: List<Problem>, look: Look }
 
 // `listed` has the position of each card that has a problem, the worst first.
 pub data Survey { verdicts: List<Verdict>, listed: List<Size> }
@@ -24,13 +31,32 @@ pub spec fn nothing_is_lost(design: Template, card: Card, printed: Layout) -> Bo
 
 pub fn judge(design: Template, card: Card) -> Verdict {
   claim if result.problems.is_empty() { nothing_is_lost(design, card, lay_out(design, card)) }
-  claim result.fills == lay_out(design, card).face.map(part => part.setting.fill)
+  claim result.fits.size == design.frames.size
+  claim every at, part in lay_out(design, card).face {
+    result.fits[at].is_cut == part.is_cut()
+      and result.fits[at].has_problem
+        == not lay_out(design, card).problems_in_frame(at, card).is_empty()
+      and result.fits[at].fill == part.setting.fill
+  }
+
+  claim every fit in result.fits {
+    if fit.is_cut { fit.has_problem }
+  }
+
+  claim every fit in result.fits {
+    if fit.has_problem { not result.problems.is_empty() }
+  }
 
   laid_out = lay_out(design, card)
-  fills = laid_out.face.map(part => part.setting.fill)
-  fullest =
-    max(fills.max() else 0, if laid_out.back.is_whole() { 0 } else { laid_out.back.setting.fill })
-  Verdict { fills, fullest, problems: laid_out.problems(card), look: Artwork.of(laid_out).look() }
+  found = laid_out.inspect(card)
+  fits = List.filled_by(laid_out.face.size, at => {
+    part = laid_out.face[at]
+    Fit { is_cut: part.is_cut(), has_problem: found.is_failing[at], fill: part.setting.fill }
+  })
+
+  back_fill = if laid_out.back.is_whole() { 0 } else { laid_out.back.setting.fill }
+  fullest = max(fits.map(fit => fit.fill).max() else 0, back_fill)
+  Verdict { fits, fullest, problems: found.problems, look: Artwork.of(laid_out).look() }
 }
 
 pub fn Survey.of(design: Template, cards: [Card]) -> Survey {
@@ -56,14 +82,14 @@ pub fn Survey.of(design: Template, cards: [Card]) -> Survey {
 
 // Returns the card that fits a frame worst, or none if there are no cards.
 pub fn Survey.worst_in(self, frame: Size) -> Size? {
-  require every verdict in @verdicts { frame < verdict.fills.size }
+  require every verdict in @verdicts { frame < verdict.fits.size }
   claim (result is none) == @verdicts.is_empty()
   claim if result is some(worst) {
     worst < @verdicts.size
-      and every verdict in @verdicts { verdict.fills[frame] <= @verdicts[worst].fills[frame] }
+      and every verdict in @verdicts { verdict.fits[frame] <= @verdicts[worst].fits[frame] }
   }
 
-  @verdicts.find_max_by(verdict => verdict.fills[frame])
+  @verdicts.find_max_by(verdict => verdict.fits[frame])
 }
 
 // Returns the worst card that has a problem, or else the tightest.

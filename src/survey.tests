@@ -20,6 +20,16 @@ test "cards that don't fit are listed, the worst first" {
   expect found.worst_in(0) == 1 and found.worst_in(1) == 3
 }
 
+test "in a frame, lost text is worse than any other problem, and that's worse than a tight fit" {
+  list = "title,rules\nHobgoblin,Go.\n火,Go.\n"
+  expect survey_of(list).worst_in(0) == 1
+  expect survey_of(list + "Ogre of the Hills,Go.\n").worst_in(0) == 2
+}
+
+test "a problem in one frame doesn't make a card the worst in another" {
+  expect survey_of("title,rules\nImp,\{nothing}\nHobgoblin,Go.\n").worst_in(0) == 1
+}
+
 test "when every card fits, the worst is the tightest" {
   found = survey_of("title,rules\nImp,Go.\nHobgoblin,Go.\nOgre,Go on.\n")
   expect found.listed.is_empty() and found.worst() == 1 and found.worst_in(1) == 2

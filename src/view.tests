@@ -79,6 +79,46 @@ test "resizing a frame shows the card that fits it worst, until that card fits" 
   expect run.screen.contains("1 doesn't fit")
 }
 
+test "resizing shows a card that fails in that frame, though another that fits is fuller" {
+  var run = start("title,cost\nKeeper of the Old Light,\nAdmiral of the Fleet,4 coin\n")
+  run.editor.app.revise((edit design) => {
+    design.change(0, (edit title) => title.style = template.Style { points: 12, weight: :bold })
+    design.change(1, (edit cost) => {
+      cost.area = template.Area { x: 34, y: 4, width: 25, height: 7 }
+      cost.style = template.Style { points: 12, align: :right }
+    })
+  })
+
+  run.press("H")
+  expect run.screen.contains("title: text, 54×7 mm at 4,4") and run.screen.contains("1 doesn't fit")
+  expect run.shown_name() == "Admiral of the Fleet" and run.screen.contains("title runs into cost")
+}
+
+type Nudge = move(Way) | resize(Way) | next_frame | next_card
+type Way = left | down | up | right
+
+test "after any resize, the screen shows a card that's listed for that frame, if any is" (
+  nudges: List<Nudge>,
+) {
+  var run = start("title,cost\nKeeper of the Old Light,\nAdmiral of the Fleet,9 coin\nImp,cion\n")
+  run.press("-\tkkkkkk\t")  // The title's type is smaller, and the cost is on top of it.
+  for nudge in nudges {
+    match nudge {
+      :move(way) => run.press(["h", "j", "k", "l"][Int(way)].repeat(2))
+      :resize(way) => run.press(["H", "J", "K", "L"][Int(way)].repeat(2))
+      :next_frame => run.press("\t")
+      :next_card => run.press("n")
+    }
+
+    if nudge is not :resize(_) { continue }
+    column = run.design().frames[run.editor.app.selected].column
+    is_listed = run.editor.app.survey.verdicts.map(
+      verdict => verdict.problems.any(problem => problem.place == column)
+    )
+    expect is_listed[run.editor.app.shown] == is_listed.has(true)
+  }
+}
+
 test "shrinking a frame lists every card that it now cuts off" {
   expect after("{to_rules}{"K".repeat(30)}").screen.contains("12 don't fit")
 }
