@@ -58,6 +58,9 @@ pub fn App.step_frame(edit self, by: Int) {
 
 // Returns the cards that have problems, the worst first, and then the rest as the list has them.
 pub fn App.card_order(self) -> List<Size> {
+  // The screen's list begins with every card that has a problem.
+  claim @survey.listed.is_prefix_of(result)
+
   var order = copy @survey.listed
   for at, verdict in @survey.verdicts {
     if verdict.problems.is_empty() { order.push(at) }

@@ -45,8 +45,22 @@ spec fn is_inside(ink: Rect, frame: Frame) -> Bool {
     and ink.bottom <= 1000 * (frame.area.y + frame.area.height)
 }
 
+pub spec fn stays_in_frame(part: Part) -> Bool {
+  every mark in part.setting.marks { mark.is_cut or is_inside(mark.ink(), part.frame) }
+}
+
+// Says that a letter of one part prints on top of a letter of the other.
+pub spec fn letters_collide(part: Part, other: Part) -> Bool {
+  any ours in part.setting.marks {
+    not ours.is_cut and any theirs in other.setting.marks {
+      not theirs.is_cut and ours.ink().overlaps(theirs.ink())
+    }
+  }
+}
+
 pub fn lay_out(design: Template, card: Card) -> Layout {
   claim result.face.size == design.frames.size
+  claim every part in result.face { stays_in_frame(part) }
 
   Layout {
     size: design.card,
@@ -56,7 +70,7 @@ pub fn lay_out(design: Template, card: Card) -> Layout {
 }
 
 fn fill_frame(frame: Frame, cell: Str, card: Card) -> Part {
-  claim result.frame == frame
+  claim result.frame == frame and stays_in_frame(result)
   claim if frame.condition.holds_for(card) and result.is_whole() {
     prints_in_full(result, content_of(frame, cell))
   }
@@ -104,16 +118,17 @@ pub fn Part.is_cut(self) -> Bool { @setting.marks.any(mark => mark.is_cut) }
 
 // `card` is the card of which it's the layout.
 pub fn Layout.inspect(self, card: Card) -> Findings {
+  proved require every part in @face { stays_in_frame(part) }
   claim result.is_failing.size == @face.size
   claim every at, has_problem in result.is_failing {
     has_problem == not @problems_in_frame(at, card).is_empty()
   }
 
+  // A card is listed for just these reasons.
+  claim result.problems.is_empty()
+    == (card.quantity is not none and @back.is_whole() and not result.is_failing.has(true))
   claim if result.problems.is_empty() {
-    card.quantity is not none
-      and @back.is_whole()
-      and not result.is_failing.has(true)
-      and every part in @face { part.is_whole() }
+    every part in @face { part.is_whole() }
   }
 
   var problems = List<Problem>(), is_failing = List<Bool>()
@@ -130,25 +145,45 @@ pub fn Layout.inspect(self, card: Card) -> Findings {
   Findings { problems: problems + @back.losses(), is_failing }
 }
 
+spec fn has_columns_for(frame: Frame, card: Card) -> Bool {
+  card.cells.has(frame.column) and card.cells.has(frame.condition.column() else frame.column)
+}
+
 pub fn Layout.problems_in_frame(self, at: Size, card: Card) -> List<Problem> {
-  claim if result.is_empty() { at < @face.size and @face[at].is_whole() }
+  require at < @face.size
+  proved require every part in @face { stays_in_frame(part) }
+
+  // A frame has a problem for just these reasons.
+  claim result.is_empty()
+    == (@face[at].is_whole()
+      and has_columns_for(@face[at].frame, card)
+      and every other_at, other in @face {
+        other_at == at or not letters_collide(@face[at], other)
+      })
 
   part = @face[at]
   place = part.frame.column
-  var others = List<Problem>()
-  for column in [place, part.frame.condition.column() else place] {
-    if not card.cells.has(column) {
-      others.push_unique(Problem { place, fault: :missing_column(column) })
-    }
-  }
-
+  var overlaps = List<Problem>()
   for other_at, other in @face {
+    invariant overlaps.is_empty()
+      == every done in 0..other_at { done == at or not letters_collide(part, @face[done]) }
+
     if other_at != at and part.collides_with(other) {
-      others.push(Problem { place, fault: :overlap(other.frame.column) })
+      overlaps.push(Problem { place, fault: :overlap(other.frame.column) })
     }
   }
 
-  part.losses() + others
+  part.losses() + missing_columns(part.frame, card) + overlaps
+}
+
+fn missing_columns(frame: Frame, card: Card) -> List<Problem> {
+  claim result.is_empty() == has_columns_for(frame, card)
+
+  var columns: List<Text> = [frame.column]
+  if frame.condition.column() is some(column) { columns.push_unique(column) }
+  columns
+    .filter(column => not card.cells.has(column))
+    .map(column => Problem { place: frame.column, fault: :missing_column(column) })
 }
 
 fn Part.losses(self) -> List<Problem> {
@@ -168,6 +203,9 @@ fn Part.losses(self) -> List<Problem> {
 
 // Frames may overlap, as a cost does in the corner of a title, so long as their letters don't.
 fn Part.collides_with(self, other: Part) -> Bool {
+  proved require stays_in_frame(self) and stays_in_frame(other)
+  claim result == letters_collide(self, other)
+
   if not @frame.area.rect().overlaps(other.frame.area.rect()) { return false }
   theirs = other.ink_in(@frame.area.rect())
   @ink_in(other.frame.area.rect()).any(ink => theirs.any(their_ink => ink.overlaps(their_ink)))

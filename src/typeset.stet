@@ -40,8 +40,19 @@ pub fn set(letters: [Letter], style: Style, room: Rect) -> Setting {
   Setting { marks, fill }
 }
 
+// Says that the glyph's box in the font is inside the rectangle, once it's scaled with no rounding.
+spec fn holds_ink(rect: Rect, mark: Mark) -> Bool {
+  glyph = mark.letter.glyph
+  2048 * (rect.left - mark.x) <= glyph.left * mark.em
+    and glyph.right * mark.em <= 2048 * (rect.right - mark.x)
+    and 2048 * (mark.y - rect.bottom) <= glyph.bottom * mark.em
+    and glyph.top * mark.em <= 2048 * (mark.y - rect.top)
+}
+
 // Returns a rectangle that holds all of the letter's ink.
 pub fn Mark.ink(self) -> Rect {
+  claim holds_ink(result, self)
+
   glyph = @letter.glyph
   Rect {
     left: @x - scale(-Int(glyph.left), @em),
