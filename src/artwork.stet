@@ -12,15 +12,73 @@ import ./typeset { Mark }
 // One glyph, with the pen's position and the size of the type.
 pub data Stamp { x: Int, y: Int, em: Int, weight: Weight, glyph_id: u16, color: Color }
 
-// Both lists are sorted and have no repeats, so the order of the frames doesn't show in them.
-pub data Side { stamps: List<Stamp>, outlines: List<Rect> }
+pub type Side { pub readonly stamps: List<Stamp>, pub readonly outlines: List<Rect> }
+  // Both lists are sorted and have no repeats, so the order of the frames doesn't show in them.
+  claim @stamps.strictly_sorted((a, b) => a.rank() < b.rank())
+  claim @outlines.strictly_sorted((a, b) => outline_rank(a) < outline_rank(b))
 
 pub data Artwork { size: CardSize, face: Side, back: Side }
 
 // A digest of a card's artwork.
 pub type Look = Text
 
+spec fn is_stamped_by(stamp: Stamp, parts: [Part]) -> Bool {
+  any part in parts {
+    any mark in part.setting.marks { not mark.is_cut and Stamp.of(mark) == stamp }
+  }
+}
+
+spec fn is_outlined_by(rect: Rect, parts: [Part]) -> Bool {
+  any part in parts {
+    part.is_shown and part.frame.is_outlined and part.frame.area.rect() == rect
+  }
+}
+
+// Says that the side has each letter that wasn't cut and each outline that's shown, and no more.
+pub spec fn Side.is_ink_of(self, parts: [Part]) -> Bool {
+  (every part in parts {
+    every mark in part.setting.marks { mark.is_cut or @stamps.has(Stamp.of(mark)) }
+  })
+    and (every part in parts {
+      not (part.is_shown and part.frame.is_outlined) or @outlines.has(part.frame.area.rect())
+    })
+    and (every stamp in @stamps { is_stamped_by(stamp, parts) })
+    and every rect in @outlines { is_outlined_by(rect, parts) }
+}
+
+pub spec fn Artwork.is_ink_of(self, card: Layout) -> Bool {
+  @size == card.size and @face.is_ink_of(card.face) and @back.is_ink_of([card.back])
+}
+
+spec fn leave_same_ink(these: [Part], those: [Part]) -> Bool {
+  (every stamp: Stamp { is_stamped_by(stamp, these) == is_stamped_by(stamp, those) })
+    and every rect: Rect { is_outlined_by(rect, these) == is_outlined_by(rect, those) }
+}
+
+// Cards of one size that have the same glyphs and outlines in the same places have the same
+// artwork, and so the same look, whichever frames and cells those came from and whatever was hidden
+// or cut off.
+pub proof fn same_ink_gives_same_artwork(ours: Artwork, a: Layout, theirs: Artwork, b: Layout) {
+  require a.size == b.size
+  require leave_same_ink(a.face, b.face) and leave_same_ink([a.back], [b.back])
+  require ours.is_ink_of(a) and theirs.is_ink_of(b)
+  claim identical(ours, theirs)
+
+  same_ink_gives_same_side(ours.face, a.face, theirs.face, b.face)
+  same_ink_gives_same_side(ours.back, [a.back], theirs.back, [b.back])
+}
+
+proof fn same_ink_gives_same_side(ours: Side, these: [Part], theirs: Side, those: [Part]) {
+  require ours.is_ink_of(these) and theirs.is_ink_of(those) and leave_same_ink(these, those)
+  claim identical(ours, theirs)
+
+  same_members_sorted(ours.stamps, theirs.stamps, (a, b) => a.rank() < b.rank())
+  same_members_sorted(ours.outlines, theirs.outlines, (a, b) => outline_rank(a) < outline_rank(b))
+}
+
 pub fn Artwork.of(card: Layout) -> Artwork {
+  claim result.is_ink_of(card)
+
   Artwork { size: card.size, face: Side.of(card.face), back: Side.of([card.back]) }
 }
 
@@ -53,15 +111,10 @@ fn put_numbers(edit bytes: List<u8>, numbers: [Int]) {
 }
 
 fn Side.of(parts: [Part]) -> Side {
-  // Every letter that wasn't cut is printed.
-  claim every part in parts {
-    every mark in part.setting.marks { mark.is_cut or result.stamps.has(Stamp.of(mark)) }
-  }
+  claim result.is_ink_of(parts)
 
   var stamps = parts.flat_map(part => stamps_of(part))
-  stamps.sort_by(
-    stamp => (stamp.y, stamp.x, stamp.em, Int(stamp.weight), stamp.glyph_id, Int(stamp.color))
-  )
+  stamps.sort_by(stamp => stamp.rank())
   stamps.dedup()
 
   var outlines = parts.filter_map(part => if part.is_shown and part.frame.is_outlined {
@@ -70,18 +123,33 @@ fn Side.of(parts: [Part]) -> Side {
     none
   })
 
-  outlines.sort_by(rect => (rect.top, rect.left, rect.bottom, rect.right))
+  outlines.sort_by(rect => outline_rank(rect))
   outlines.dedup()
   Side { stamps, outlines }
 }
 
+fn Stamp.rank(self) -> (Int, Int, Int, Int, u16, Int) {
+  (@y, @x, @em, Int(@weight), @glyph_id, Int(@color))
+}
+
+fn outline_rank(rect: Rect) -> (Int, Int, Int, Int) {
+  (rect.top, rect.left, rect.bottom, rect.right)
+}
+
 fn stamps_of(part: Part) -> List<Stamp> {
   claim every mark in part.setting.marks { mark.is_cut or result.has(Stamp.of(mark)) }
+  claim every stamp in result {
+    any mark in part.setting.marks { not mark.is_cut and Stamp.of(mark) == stamp }
+  }
 
   part.setting.marks.filter_map(mark => if mark.is_cut { none } else { Stamp.of(mark) })
 }
 
-fn Stamp.of(mark: Mark) -> Stamp {
+pub fn Stamp.of(mark: Mark) -> Stamp {
+  claim (result.x, result.y, result.em, result.color)
+    == (mark.x, mark.y, mark.em, mark.letter.color)
+  claim (result.weight, result.glyph_id) == (mark.letter.glyph.weight, mark.letter.glyph.id)
+
   glyph = mark.letter.glyph
   Stamp {
     x: mark.x,
