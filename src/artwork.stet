@@ -1,5 +1,7 @@
 // The ink on a card, and nothing about how it came to be there. The PDF is drawn from this alone,
 // so two cards with the same artwork print alike.
+part proofs/artwork
+
 import codec
 import sha256
 import ./content { Color }
@@ -82,32 +84,80 @@ pub fn Artwork.of(card: Layout) -> Artwork {
   Artwork { size: card.size, face: Side.of(card.face), back: Side.of([card.back]) }
 }
 
-// Looks are saved, so a change to this encoding would make every printed card count as changed.
 pub fn Artwork.look(self) -> Look {
+  claim codec.hex_decoded(result) is some(digest) and digest == sha256.sha256(@encoded())
+
+  codec.hex(sha256.sha256(@encoded()))
+}
+
+// Different artworks give different bytes, so only a collision of SHA-256 could give them one look.
+pub proof fn no_difference_is_lost(a: Artwork, b: Artwork) {
+  claim if a.encoded() returns ours and b.encoded() returns theirs and ours == theirs {
+    a == b
+  } by {
+    one_artwork(a, b)
+  }
+}
+
+// Looks are saved, so a change to this encoding would make every printed card count as changed.
+fn Artwork.encoded(self) -> List<u8> {
+  claim result == artwork_bytes(self) and side_fits(@face) and side_fits(@back)
+
   var bytes = List<u8>()
-  put_numbers(edit bytes, [@size.width, @size.height])
+  put_number(edit bytes, @size.width)
+  put_number(edit bytes, @size.height)
   @face.encode(edit bytes)
   @back.encode(edit bytes)
-  codec.hex(sha256.sha256(bytes))
+  bytes
 }
 
 fn Side.encode(self, edit bytes: List<u8>) {
-  put_numbers(edit bytes, [@outlines.size, @stamps.size])
-  for rect in @outlines {
-    put_numbers(edit bytes, [rect.left, rect.top, rect.right, rect.bottom])
+  claim bytes == old bytes + side_bytes(self) and side_fits(self)
+
+  put_number(edit bytes, @outlines.size)
+  put_number(edit bytes, @stamps.size)
+  spec with_counts = bytes
+  for at, outline in @outlines {
+    invariant bytes == with_counts + @outlines[..at].flat_map(rect => rect_bytes(rect))
+    invariant every done in 0..at { rect_fits(@outlines[done]) }
+
+    put_rect(edit bytes, outline)
   }
 
-  for stamp in @stamps {
-    put_numbers(edit bytes, [stamp.x, stamp.y, stamp.em])
-    bytes.put_be16(stamp.glyph_id)
-    (red, green, blue) = stamp.color.rgb
-    bytes.extend([u8(Int(stamp.weight)), red, green, blue])
+  spec with_outlines = bytes
+  for at, next in @stamps {
+    invariant bytes == with_outlines + @stamps[..at].flat_map(stamp => stamp_bytes(stamp))
+    invariant every done in 0..at { stamp_fits(@stamps[done]) }
+
+    put_stamp(edit bytes, next)
   }
 }
 
+fn put_rect(edit bytes: List<u8>, rect: Rect) {
+  claim bytes == old bytes + rect_bytes(rect) and rect_fits(rect)
+
+  put_number(edit bytes, rect.left)
+  put_number(edit bytes, rect.top)
+  put_number(edit bytes, rect.right)
+  put_number(edit bytes, rect.bottom)
+}
+
+fn put_stamp(edit bytes: List<u8>, stamp: Stamp) {
+  claim bytes == old bytes + stamp_bytes(stamp) and stamp_fits(stamp)
+
+  put_number(edit bytes, stamp.x)
+  put_number(edit bytes, stamp.y)
+  put_number(edit bytes, stamp.em)
+  bytes.put_be16(stamp.glyph_id)
+  (red, green, blue) = stamp.color.rgb
+  bytes.extend([u8(Int(stamp.weight)), red, green, blue])
+}
+
 // A pen may be just off the card, so a number may be negative.
-fn put_numbers(edit bytes: List<u8>, numbers: [Int]) {
-  for number in numbers { bytes.put_be32(u32.wrap(i32(number))) }
+fn put_number(edit bytes: List<u8>, number: Int) {
+  claim bytes == old bytes + number_bytes(number) and is_i32(number)
+
+  bytes.put_be32(u32.wrap(i32(number)))
 }
 
 fn Side.of(parts: [Part]) -> Side {

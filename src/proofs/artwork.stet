@@ -1,0 +1,147 @@
+// Shows that the bytes that go into a look leave out nothing of the artwork.
+part of artwork
+
+spec fn is_i32(number: Int) -> Bool { -(1 << 31) <= number < 1 << 31 }
+
+spec fn number_bytes(number: Int) -> [u8] {
+  claim result.size == 4
+
+  big_endian_bytes(number.floor_mod(1 << 32), 4)
+}
+
+spec fn rect_bytes(rect: Rect) -> [u8] {
+  claim result.size == 16
+
+  number_bytes(rect.left)
+    + number_bytes(rect.top)
+    + number_bytes(rect.right)
+    + number_bytes(rect.bottom)
+}
+
+spec fn stamp_bytes(stamp: Stamp) -> [u8] {
+  claim result.size == 18
+
+  (red, green, blue) = stamp.color.rgb
+  number_bytes(stamp.x)
+    + number_bytes(stamp.y)
+    + number_bytes(stamp.em)
+    + big_endian_bytes(Int(stamp.glyph_id), 2)
+    + [u8(Int(stamp.weight)), red, green, blue]
+}
+
+spec fn side_bytes(side: Side) -> [u8] {
+  number_bytes(side.outlines.size)
+    + number_bytes(side.stamps.size)
+    + side.outlines.flat_map(rect => rect_bytes(rect))
+    + side.stamps.flat_map(stamp => stamp_bytes(stamp))
+}
+
+spec fn artwork_bytes(artwork: Artwork) -> [u8] {
+  number_bytes(artwork.size.width)
+    + number_bytes(artwork.size.height)
+    + side_bytes(artwork.face)
+    + side_bytes(artwork.back)
+}
+
+// The encoding panics on a number that needs more than 32 bits, so it never wraps one.
+spec fn rect_fits(rect: Rect) -> Bool {
+  is_i32(rect.left) and is_i32(rect.top) and is_i32(rect.right) and is_i32(rect.bottom)
+}
+
+spec fn stamp_fits(stamp: Stamp) -> Bool {
+  is_i32(stamp.x) and is_i32(stamp.y) and is_i32(stamp.em)
+}
+
+spec fn side_fits(side: Side) -> Bool {
+  is_i32(side.outlines.size)
+    and is_i32(side.stamps.size)
+    and (every rect in side.outlines { rect_fits(rect) })
+    and every stamp in side.stamps { stamp_fits(stamp) }
+}
+
+// Each of these says that bytes can be read in only one way, whatever comes after them.
+proof fn one_number(a: Int, after_a: [u8], b: Int, after_b: [u8]) {
+  require is_i32(a) and is_i32(b) and number_bytes(a) + after_a == number_bytes(b) + after_b
+  claim a == b and after_a == after_b
+
+  prove number_bytes(a) == number_bytes(b)
+}
+
+proof fn one_rect(a: Rect, b: Rect) {
+  require rect_fits(a) and rect_fits(b) and rect_bytes(a) == rect_bytes(b)
+  claim a == b
+
+  one_number(a.left, rect_bytes(a)[4..], b.left, rect_bytes(b)[4..])
+  one_number(a.top, rect_bytes(a)[8..], b.top, rect_bytes(b)[8..])
+  one_number(a.right, rect_bytes(a)[12..], b.right, rect_bytes(b)[12..])
+  one_number(a.bottom, [], b.bottom, [])
+}
+
+proof fn one_stamp(a: Stamp, b: Stamp) {
+  require stamp_fits(a) and stamp_fits(b) and stamp_bytes(a) == stamp_bytes(b)
+  claim a == b
+
+  one_number(a.x, stamp_bytes(a)[4..], b.x, stamp_bytes(b)[4..])
+  one_number(a.y, stamp_bytes(a)[8..], b.y, stamp_bytes(b)[8..])
+  one_number(a.em, stamp_bytes(a)[12..], b.em, stamp_bytes(b)[12..])
+  prove big_endian_bytes(Int(a.glyph_id), 2) == stamp_bytes(a)[12..14]
+  prove big_endian_bytes(Int(b.glyph_id), 2) == stamp_bytes(b)[12..14]
+  prove a.glyph_id == b.glyph_id
+  prove stamp_bytes(a)[14] == Int(a.weight) and stamp_bytes(b)[14] == Int(b.weight)
+  prove a.color.rgb == (stamp_bytes(a)[15], stamp_bytes(a)[16], stamp_bytes(a)[17])
+  prove b.color.rgb == (stamp_bytes(b)[15], stamp_bytes(b)[16], stamp_bytes(b)[17])
+}
+
+// Two lists of as many items, whose bytes are the same, have the same bytes item by item.
+proof fn one_list<T: Exact>(a: [T], after_a: [u8], b: [T], after_b: [u8], bytes: fn(T) -> [u8]) {
+  require a.size == b.size and every at in 0..a.size { bytes(a[at]).size == bytes(b[at]).size }
+  require a.flat_map(bytes) + after_a == b.flat_map(bytes) + after_b
+  claim after_a == after_b and every at in 0..a.size { bytes(a[at]) == bytes(b[at]) }
+
+  if a.size > 0 {
+    last = a.size - 1
+    one_list(a[..last], bytes(a[last]) + after_a, b[..last], bytes(b[last]) + after_b, bytes)
+  }
+}
+
+proof fn one_side(a: Side, after_a: [u8], b: Side, after_b: [u8]) {
+  require side_fits(a) and side_fits(b) and side_bytes(a) + after_a == side_bytes(b) + after_b
+  claim a == b and after_a == after_b
+
+  from_stamps_a = a.stamps.flat_map(stamp => stamp_bytes(stamp)) + after_a
+  from_stamps_b = b.stamps.flat_map(stamp => stamp_bytes(stamp)) + after_b
+  from_outlines_a = a.outlines.flat_map(rect => rect_bytes(rect)) + from_stamps_a
+  from_outlines_b = b.outlines.flat_map(rect => rect_bytes(rect)) + from_stamps_b
+  one_number(
+    a.outlines.size,
+    number_bytes(a.stamps.size) + from_outlines_a,
+    b.outlines.size,
+    number_bytes(b.stamps.size) + from_outlines_b,
+  )
+  one_number(a.stamps.size, from_outlines_a, b.stamps.size, from_outlines_b)
+  one_list(a.outlines, from_stamps_a, b.outlines, from_stamps_b, rect => rect_bytes(rect))
+  one_list(a.stamps, after_a, b.stamps, after_b, stamp => stamp_bytes(stamp))
+  prove every at, rect in a.outlines { rect == b.outlines[at] } by {
+    one_rect(rect, b.outlines[at])
+  }
+
+  prove every at, stamp in a.stamps { stamp == b.stamps[at] } by { one_stamp(stamp, b.stamps[at]) }
+}
+
+proof fn one_artwork(a: Artwork, b: Artwork) {
+  require side_fits(a.face) and side_fits(a.back) and side_fits(b.face) and side_fits(b.back)
+  require artwork_bytes(a) == artwork_bytes(b)
+  claim a == b
+
+  (sides_a, sides_b) =
+    (side_bytes(a.face) + side_bytes(a.back), side_bytes(b.face) + side_bytes(b.back))
+  one_number(
+    a.size.width,
+    number_bytes(a.size.height) + sides_a,
+    b.size.width,
+    number_bytes(b.size.height) + sides_b,
+  )
+  one_number(a.size.height, sides_a, b.size.height, sides_b)
+  one_side(a.face, side_bytes(a.back), b.face, side_bytes(b.back))
+  one_side(a.back, [], b.back, [])
+}
