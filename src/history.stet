@@ -1,11 +1,12 @@
 // What the deck looked like when it was last printed, and which cards have changed since.
 import json { Json }
 import ./artwork { Look }
+import ./deck { Quantity }
 
 pub data Identity { name: Text, look: Look }
 
 // A card as it is now.
-pub data Current { identity: Identity, quantity: Int }
+pub data Current { identity: Identity, quantity: Quantity }
 
 // `copies` is how many cards of each look the designer has.
 pub data History { cards: List<Identity> = [], copies: Map<Look, u32> = Map() }
@@ -17,27 +18,33 @@ pub type Status = unchanged | short | changed
 
 // A card is unchanged if its look was printed for it, or for a card that has since been renamed,
 // changed or removed. Names alone can't say, since a name needn't be printed, or be unique.
-pub fn History.find_changed(self, cards: [Identity]) -> List<Bool> {
-  claim result.size == cards.size
-  claim every at, card in cards {
-    result[at] == every printed in @cards {
-      printed.look != card.look or (printed.name != card.name and cards.has(printed))
-    }
+pub spec fn History.counts_as_changed(self, card: Identity, cards: [Current]) -> Bool {
+  every printed in @cards {
+    printed.look != card.look or (printed.name != card.name and is_among(printed, cards))
   }
+}
+
+spec fn is_among(identity: Identity, cards: [Current]) -> Bool {
+  any card in cards { card.identity == identity }
+}
+
+fn History.find_changed(self, cards: [Current]) -> List<Bool> {
+  claim result.size == cards.size
+  claim every at, card in cards { result[at] == @counts_as_changed(card.identity, cards) }
 
   were_printed = Set.of(@cards)
   spare_looks = @spare_looks(cards)
-  cards.map(card => not were_printed.has(card) and not spare_looks.has(card.look))
+  cards.map(card => not were_printed.has(card.identity) and not spare_looks.has(card.identity.look))
 }
 
 // Returns the looks that were printed for cards that the deck no longer has.
-fn History.spare_looks(self, cards: [Identity]) -> Set<Look> {
-  claim every printed in @cards { cards.has(printed) or result.has(printed.look) }
+fn History.spare_looks(self, cards: [Current]) -> Set<Look> {
+  claim every printed in @cards { is_among(printed, cards) or result.has(printed.look) }
   claim every look in result {
-    any printed in @cards { printed.look == look and not cards.has(printed) }
+    any printed in @cards { printed.look == look and not is_among(printed, cards) }
   }
 
-  present = Set.of(cards)
+  present = Set.of(cards.map(card => card.identity))
   var looks = Set<Look>()
   for printed in @cards {
     if not present.has(printed) { looks.add(printed.look) }
@@ -49,6 +56,10 @@ fn History.spare_looks(self, cards: [Identity]) -> Set<Look> {
 pub fn History.statuses(self, cards: [Current]) -> List<Status> {
   claim result.size == cards.size
   claim every at, card in cards {
+    (result[at] is :changed) == @counts_as_changed(card.identity, cards)
+  }
+
+  claim every at, card in cards {
     if @cards.has(card.identity) { result[at] is not :changed }
   }
 
@@ -56,7 +67,7 @@ pub fn History.statuses(self, cards: [Current]) -> List<Status> {
     if @cards.all(printed => printed.look != card.identity.look) { result[at] is :changed }
   }
 
-  is_changed = @find_changed(cards.map(card => card.identity))
+  is_changed = @find_changed(cards)
   var wanted = Map<Look, Int>()
   for at, card in cards {
     if not is_changed[at] { wanted.get_or_insert(card.identity.look, 0) += card.quantity }
@@ -71,12 +82,46 @@ pub fn History.statuses(self, cards: [Current]) -> List<Status> {
 
 fn History.copies_of(self, look: Look) -> Int { Int(@copies.get(look) else 0) }
 
+// Says what a printing of so many copies of each card does to the marks.
+pub spec fn History.records(self, before: History, cards: [Current], copies: [Quantity]) -> Bool {
+  copies.size == cards.size and every card in cards {
+    // Rows with one name and one look can't be told apart, so a copy of one is a copy of each.
+    was_printed = any other_at, other in cards {
+      other.identity == card.identity and copies[other_at] > 0
+    }
+
+    @counts_as_changed(card.identity, cards)
+      == (before.counts_as_changed(card.identity, cards) and not was_printed)
+  }
+}
+
 // Returns the history once so many copies of each card have been printed. It forgets the looks that
 // no card has now, since those copies have been replaced.
-pub fn History.after_printing(self, cards: [Current], copies: [Int]) -> History {
-  is_changed = @find_changed(cards.map(card => card.identity))
+pub fn History.after_printing(self, cards: [Current], copies: [Quantity]) -> History {
+  require copies.size == cards.size
+
+  // The cards that were printed are no longer changed, and no other card gains or loses that mark.
+  claim result.records(self, cards, copies)
+
+  // No look is ever noted that hasn't been on paper.
+  claim every noted in result.cards {
+    @cards.any(printed => printed.look == noted.look)
+      or any at, card in cards { card.identity == noted and copies[at] > 0 }
+  }
+
+  is_changed = @find_changed(cards)
   var next = History {}, wanted = Map<Look, Int>(), added = Map<Look, Int>()
   for at, card in cards {
+    invariant every done in 0..at {
+      (copies[done] == 0 and is_changed[done]) or next.cards.has(cards[done].identity)
+    }
+
+    invariant every noted in next.cards {
+      any done in 0..at {
+        cards[done].identity == noted and (copies[done] > 0 or not is_changed[done])
+      }
+    }
+
     if copies[at] == 0 and is_changed[at] { continue }
     next.cards.push(card.identity)
     wanted.get_or_insert(card.identity.look, 0) += card.quantity

@@ -48,6 +48,17 @@ test "a card with no copies is neither taken as printed nor forgotten" {
   expect benched.statuses(deck("A:x:2")) == [:unchanged]
 }
 
+test "a changed card that's left out stays changed, even if it looks like one that's printed" {
+  now = deck("A:y:1 B:y:0")
+  expect printed_in_full("A:x:1 B:z:1").after_printing(now, [1, 0]).statuses(now)
+    == [:unchanged, :changed]
+}
+
+test "a row with no copies counts as printed along with one of the same name and look" {
+  expect since("A:x:1 A:x:0", "A:x:1 A:x:0") == [:unchanged, :unchanged]
+  expect since("A:x:1 A:x:0", "A:x:1 A:x:2") == [:short, :short]
+}
+
 test "going back to a look that was replaced is a change" {
   replaced = printed_in_full("A:x:1").after_printing(deck("A:y:1"), [1])
   expect replaced.statuses(deck("A:x:1")) == [:changed]
@@ -62,7 +73,7 @@ test "printing what's changed or short always leaves her a whole deck" (
   for rows in decks {
     cards = deck(rows.map(((name, look, quantity)) => "{name}:{look}:{quantity}").join(" "))
     statuses = history.statuses(cards)
-    copies = List.filled_by(cards.size, at => if statuses[at] is :unchanged {
+    copies: List<Quantity> = List.filled_by(cards.size, at => if statuses[at] is :unchanged {
       0
     } else {
       cards[at].quantity

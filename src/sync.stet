@@ -67,7 +67,7 @@ fn save_printing(path: Path, edit app: App, scope: Scope) -> Text {
     {name} has {printing.describe(app.design, copies)}.
     Print it at actual size on both sides of {app.design.paper.title} paper, flipped on the {app.design.flip.title}.
     """
-  printed = app.history.after_printing(app.current_cards(), copies.map(quantity => Int(quantity)))
+  printed = app.history.after_printing(app.current_cards(), copies)
   folder.save_history(path, printed) catch e {
     return "{report}\nIts cards may still count as changed: {e.message}"
   }
