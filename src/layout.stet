@@ -58,8 +58,24 @@ pub spec fn letters_collide(part: Part, other: Part) -> Bool {
   }
 }
 
+// Says that the part has the cell's letters if the card shows the frame, and otherwise has none.
+spec fn is_filled_from(part: Part, frame: Frame, cell: Str, card: Card) -> Bool {
+  part.frame == frame
+    and part.is_shown == frame.condition.holds_for(card)
+    and if part.is_shown {
+      part.setting.marks.map(mark => mark.letter) == content_of(frame, cell).letters
+    } else {
+      part.setting.marks.is_empty()
+    }
+}
+
 pub fn lay_out(design: Template, card: Card) -> Layout {
-  claim result.face.size == design.frames.size
+  claim result.size == design.card and result.face.size == design.frames.size
+  claim every at, frame in design.frames {
+    is_filled_from(result.face[at], frame, card.cell(frame.column), card)
+  }
+
+  claim is_filled_from(result.back, back_frame(design.card), back_text(design, card), card)
   claim every part in result.face { stays_in_frame(part) }
 
   Layout {
@@ -70,7 +86,7 @@ pub fn lay_out(design: Template, card: Card) -> Layout {
 }
 
 fn fill_frame(frame: Frame, cell: Str, card: Card) -> Part {
-  claim result.frame == frame and stays_in_frame(result)
+  claim is_filled_from(result, frame, cell, card) and stays_in_frame(result)
   claim if frame.condition.holds_for(card) and result.is_whole() {
     prints_in_full(result, content_of(frame, cell))
   }

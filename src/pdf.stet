@@ -15,22 +15,20 @@ const page_tree = 2
 // `offsets` has the position of each object, from number 1 on.
 type Document { bytes: List<u8>, offsets: List<Int> }
 
-// `artwork_of` gives the artwork of a card that's on the sheets.
-pub fn write(sheets: [Sheet], setup: Setup, artwork_of: fn(Size) -> Artwork) -> List<u8> {
+// All that goes into a PDF. `artworks` has the artwork of each card that's on the sheets.
+pub data Job { setup: Setup, sheets: List<Sheet>, artworks: Map<Size, Artwork> }
+
+pub fn write(job: Job) -> List<u8> {
+  Job { setup, sheets, artworks } = job
+
   // The second line tells other programs that the file isn't text.
   var document = Document { bytes: concat(["%PDF-1.7\n%âãÏÓ\n"]), offsets: [0, 0] }
-  var cards = Map<Size, Artwork>()
-  for sheet in sheets {
-    for place in sheet.front {
-      _ = cards.get_or_insert_by(place.card, () => artwork_of(place.card))
-    }
-  }
 
   // Each side of a card is drawn once, as a form, and then placed for each copy.
   fonts =
-    Weight.all.map(weight => "/{weight.name} {document.add_font(weight, cards)} 0 R").join(" ")
+    Weight.all.map(weight => "/{weight.name} {document.add_font(weight, artworks)} 0 R").join(" ")
   var faces = Map<Size, Int>(), backs = Map<Size, Int>()
-  for card, artwork in cards {
+  for card, artwork in artworks {
     faces[card] = document.add_form(artwork.face, artwork.size, fonts)
     backs[card] = document.add_form(artwork.back, artwork.size, fonts)
   }
@@ -71,7 +69,7 @@ fn Document.add_page(
   height = setup.paper.height
   var commands = "", used = List<Int>()
   for place in places {
-    form = forms.get(place.card) else panic("a sheet has the same cards on both sides")
+    form = forms.get(place.card) else panic("each card on the sheets has its artwork")
     used.push_unique(form)
     matrix = if place.is_upside_down {
       "-1 0 0 -1 {points(place.rect.right)} {points(height - place.rect.top)}"
@@ -132,9 +130,9 @@ fn fill_color(color: Color) -> Text {
   [red, green, blue].map(level => (F64(level) / 255.0).to_fixed(3)).join(" ") + " rg"
 }
 
-fn Document.add_font(edit self, weight: Weight, cards: Map<Size, Artwork>) -> Int {
+fn Document.add_font(edit self, weight: Weight, artworks: Map<Size, Artwork>) -> Int {
   var glyph_ids = Set<u16>()
-  for _, artwork in cards {
+  for _, artwork in artworks {
     for stamp in artwork.face.stamps + artwork.back.stamps {
       if stamp.weight == weight { glyph_ids.add(stamp.glyph_id) }
     }

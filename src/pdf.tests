@@ -8,7 +8,7 @@ fn print_one(flip: Flip) -> List<u8> {
   deck = Deck.parse("title\nAj\n")
   artwork = Artwork.of(layout.lay_out(starter.design_for(deck.columns), deck.cards[0]))
   setup = Setup { card: CardSize {}, paper: :a4, flip }
-  write(sheets.impose([2], setup), setup, _ => artwork)
+  write(Job { setup, sheets: sheets.impose([2], setup), artworks: Map.of_pairs([(0, artwork)]) })
 }
 
 test "a sheet is two A4 pages, with a placement for each side of each copy" {

@@ -40,7 +40,7 @@ spec fn is_printable(rect: Rect, setup: Setup) -> Bool {
     and rect.bottom <= setup.paper.height - 7000
 }
 
-spec fn is_sound(sheet: Sheet, setup: Setup) -> Bool {
+pub spec fn is_sound(sheet: Sheet, setup: Setup) -> Bool {
   sheet.back.size == sheet.front.size
     and (every at, face in sheet.front {
       is_printable(face.rect, setup) and is_behind(sheet.back[at], face, setup)
@@ -54,7 +54,7 @@ spec fn are_apart(a: Rect, b: Rect) -> Bool {
   a.right <= b.left or b.right <= a.left or a.bottom <= b.top or b.bottom <= a.top
 }
 
-spec fn cards_on(sheets: [Sheet]) -> [Size] {
+pub spec fn cards_on(sheets: [Sheet]) -> [Size] {
   sheets.flat_map(sheet => sheet.front.map(face => face.card))
 }
 
@@ -64,6 +64,7 @@ pub fn impose(quantities: [Quantity], setup: Setup) -> List<Sheet> {
     cards_on(result).count(each => each == card) == quantity
   }
 
+  claim every card in cards_on(result) { card < quantities.size }
   claim every sheet in result { is_sound(sheet, setup) }
 
   copies = deal(quantities)
@@ -81,6 +82,7 @@ pub fn impose(quantities: [Quantity], setup: Setup) -> List<Sheet> {
 
 fn deal(quantities: [Quantity]) -> List<Size> {
   claim every card, quantity in quantities { result.count(each => each == card) == quantity }
+  claim every card in result { card < quantities.size }
 
   var copies = List<Size>()
   for card, quantity in quantities {

@@ -31,6 +31,7 @@ pub spec fn nothing_is_lost(design: Template, card: Card, printed: Layout) -> Bo
 
 pub fn judge(design: Template, card: Card) -> Verdict {
   claim if result.problems.is_empty() { nothing_is_lost(design, card, lay_out(design, card)) }
+  claim result.look == Artwork.of(lay_out(design, card)).look()
   claim result.fits.size == design.frames.size
   claim every at, part in lay_out(design, card).face {
     result.fits[at].is_cut == part.is_cut()
@@ -62,6 +63,14 @@ pub fn judge(design: Template, card: Card) -> Verdict {
 pub fn Survey.of(design: Template, cards: [Card]) -> Survey {
   claim result.verdicts.size == cards.size
   claim every at, card in cards { result.verdicts[at] == judge(design, card) }
+  claim every at, card in cards {
+    result.listed.has(at) or nothing_is_lost(design, card, lay_out(design, card))
+  }
+
+  claim every at, card in cards {
+    result.verdicts[at].look == Artwork.of(lay_out(design, card)).look()
+  }
+
   claim every at in result.listed { at < cards.size }
   claim every at, verdict in result.verdicts {
     result.listed.has(at) == not verdict.problems.is_empty()

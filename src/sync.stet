@@ -2,6 +2,7 @@
 import ./app { App }
 import ./editor { Editor }
 import ./folder { FileProblem }
+import ./pdf
 import ./printing { Scope }
 import ./starter
 
@@ -51,6 +52,12 @@ pub fn print(path: Path, edit editor: Editor, scope: Scope) {
 
 // Returns what to tell the designer.
 fn save_printing(path: Path, edit app: App, scope: Scope) -> Text {
+  // The file that's saved is drawn from the cards that she asked for, as they were laid out.
+  claim before folder.save_sheets(_, file) { last pdf.write returned written and written == file }
+  claim before pdf.write(job) { printing.has_cards_due(job, old app, scope) }
+  claim before pdf.write(job) { printing.lines_up(job, (old app).design) }
+  claim before pdf.write(job) { printing.draws_the_deck(job, old app) }
+
   // Cards don't count as printed until their sheets are safe on the disk.
   claim before folder.save_history(_, _) { folder.save_sheets returned _ }
   claim identical(app, old app) or folder.save_sheets returned _
@@ -59,7 +66,7 @@ fn save_printing(path: Path, edit app: App, scope: Scope) -> Text {
     else panic("the dialog offered to print")
   if copies.all(quantity => quantity == 0) { return "There's nothing to print." }
 
-  name = folder.save_sheets(path, printing.to_pdf(app, copies)) catch e {
+  name = folder.save_sheets(path, pdf.write(printing.job_for(app, copies))) catch e {
     return "Nothing was printed: {e.message}"
   }
 
