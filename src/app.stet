@@ -13,7 +13,7 @@ pub type App {
   pub readonly deck: Frozen<Deck>,
   pub readonly design: Template,
   pub readonly survey: Frozen<Survey>,
-  pub history: Frozen<History>,
+  pub readonly history: Frozen<History>,
   pub readonly selected: Size = 0,  // a frame, unless there are none
   pub readonly shown: Size = 0,     // a card, unless there are none
   past: List<Version> = [],
@@ -21,6 +21,8 @@ pub type App {
 }
   // The list of cards that don't fit is never out of date.
   claim identical(@survey.value, Survey.of(@design, @deck.cards))
+  // Only a printing changes what counts as printed.
+  claim every method except [note_printing] { identical(@history, old @history) }
 
 pub fn App.new(take deck: Deck, take design: Template, take printed: History = History {}) -> App {
   found = Survey.of(design, deck.cards)
@@ -39,6 +41,11 @@ pub fn App.shown_card(self) -> Card? { @deck.cards.get(@shown) }
 
 // A card whose quantity can't be read has no copies until that's mended.
 pub fn App.current_cards(self) -> List<Current> {
+  claim result.size == @deck.cards.size
+  claim every at, card in result {
+    card.identity.name == @deck.cards[at].name and card.identity.look == @survey.verdicts[at].look
+  }
+
   List.filled_by(@deck.cards.size, at => {
     card = @deck.cards[at]
     identity = Identity { name: card.name, look: @survey.verdicts[at].look }
@@ -47,6 +54,8 @@ pub fn App.current_cards(self) -> List<Current> {
 }
 
 pub fn App.statuses(self) -> List<Status> { @history.statuses(@current_cards()) }
+
+pub fn App.note_printing(edit self, take printed: History) { @history = Frozen.of(printed) }
 
 pub fn App.select(edit self, frame: Size) { @selected = frame }
 pub fn App.show(edit self, card: Size) { @shown = card }

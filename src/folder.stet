@@ -9,6 +9,9 @@ import ./template { Template }
 // The message is for the designer, and names the file.
 pub data FileProblem { message: Text }
 
+fn design_file(folder: Path) -> Path { "{folder}/template.json" }
+fn history_file(folder: Path) -> Path { "{folder}/printed.json" }
+
 // Two copies of the program would overwrite each other's design.
 pub fn lock(folder: Path) -> io.Lock fails FileProblem {
   io.lock("{folder}/", 0s) catch e {
@@ -41,7 +44,7 @@ pub fn read_deck(folder: Path) -> Deck fails FileProblem {
 
 // Returns none if the game has no design yet.
 pub fn read_design(folder: Path) -> Template? fails FileProblem {
-  saved = io.read("{folder}/template.json") catch e {
+  saved = io.read(design_file(folder)) catch e {
     if e.reason is :missing { return none }
     fail FileProblem { message: "can't read template.json: {e.reason}" }
   }
@@ -52,13 +55,16 @@ pub fn read_design(folder: Path) -> Template? fails FileProblem {
 }
 
 pub fn save_design(folder: Path, design: Template) fails FileProblem {
-  io.save("{folder}/template.json", json.pretty(json.encode(design)) + "\n") catch e {
+  claim never uses files except [io.save]
+  claim before io.save(path, _, _) { path == design_file(folder) }
+
+  io.save(design_file(folder), json.pretty(json.encode(design)) + "\n") catch e {
     fail FileProblem { message: "can't save template.json: {e.reason}" }
   }
 }
 
 pub fn read_history(folder: Path) -> History fails FileProblem {
-  saved = io.read("{folder}/printed.json") catch e {
+  saved = io.read(history_file(folder)) catch e {
     if e.reason is :missing { return History {} }
     fail FileProblem { message: "can't read printed.json: {e.reason}" }
   }
@@ -69,7 +75,13 @@ pub fn read_history(folder: Path) -> History fails FileProblem {
 }
 
 pub fn save_history(folder: Path, printed: History) fails FileProblem {
-  io.save("{folder}/printed.json", json.encode(printed)) catch e {
+  claim never uses files except [io.save]
+  claim before io.save(path, _, _) { path == history_file(folder) }
+  claim if succeeds {
+    any io.save(_, saved, _) returned _ { json.spells(saved, printed) }
+  }
+
+  io.save(history_file(folder), json.encode(printed)) catch e {
     fail FileProblem { message: "can't save printed.json: {e.reason}" }
   }
 }

@@ -8,10 +8,27 @@ import screen_io { ScreenIo }
 import system
 import terminal
 import extra/term_ui as ui
+import ./app { App }
 import ./editor { Editor }
 import ./folder { FileProblem }
 import ./sync
 import ./view
+
+// The design and the note of what's printed are the only files that are ever replaced. Any other is
+// saved under a name that's free, so the card list and earlier sheets are safe.
+claim never uses files except [
+  files.read,
+  io.lock,
+  io.make_folders,
+  io.save_new,
+  folder.save_design,
+  folder.save_history,
+]
+
+// Only a printing notes cards as printed, whether on the disk or on the screen.
+claim never uses folder.save_history except [sync.save_printing]
+claim never uses App.note_printing except [sync.save_printing]
+claim never uses App.new except [sync.open]
 
 // Designs and prints the cards that FOLDER/cards.csv lists.
 data Options {

@@ -1,4 +1,5 @@
 // These tests run the real main on a fake terminal. Time is simulated, so waiting takes no time.
+import sim
 import sockets { FakeSignals }
 import system { FakeDisk, FakeEnv, FakeLog, FakeStdin, FakeStdout }
 import tasks
@@ -75,6 +76,13 @@ test "a design that's damaged or hangs off the card is refused and left alone" {
   saved = each("\{", `{"frames":[{"column":"a","area":{"x":60,"y":0,"width":9,"height":9}}]}`)
   Fs.files["game/template.json"] = copy saved.bytes
   expect run_with_keys("q") == 1 and Fs.files["game/template.json"] == saved
+}
+
+test "a damaged note of what was printed is refused and left alone" {
+  saved = each("", `{"cards":[{"name":"Imp"`, `{"cards":3}`)
+  Fs.files["game/printed.json"] = copy saved.bytes
+  expect run_with_keys("pa\rq") == 1 and Fs.files["game/printed.json"] == saved
+  expect Log.lines.any(line => line.contains("can't use printed.json"))
 }
 
 test "the screen follows the card list as it's saved, and outlasts a broken one" {
@@ -162,6 +170,30 @@ test "cards stay changed if their sheets can't be saved" {
   sync.print("game", edit editor, :changed)
   expect editor.dialog is some(:report(message)) and message.contains("can't save the sheets")
   expect editor.app.statuses() == [:changed, :changed] and not Fs.files.has("game/printed.json")
+}
+
+test "cards stay changed, and she's told so, if their sheets are saved but can't be noted" {
+  var editor = sync.open("game")
+  io.make_folders("game/printed.json")
+  sync.print("game", edit editor, :changed)
+  expect editor.dialog is some(:report(message)) and message.contains("may still count as changed")
+  expect copies_in("sheets-001.pdf") == 3 and editor.app.statuses() == [:changed, :changed]
+}
+
+test "however the disk fails, her files are kept and a changed card is printed or stays changed" {
+  var editor = sync.open("game")
+  sync.print("game", edit editor, :everything)
+  write_list("Imp,2,Draw two.\nOgre,1,Smash.\n")
+  sync.reload_list("game", edit editor)
+  (list, earlier) = (copy Fs.files["game/cards.csv"], copy Fs.files["game/sheets-001.pdf"])
+  simulate(() => sync.print("game", edit editor, :changed))
+  Disk.restart(Sim.below(3))
+
+  expect Fs.files["game/cards.csv"] == list and Fs.files["game/sheets-001.pdf"] == earlier
+  is_saved = Fs.files.get("game/sheets-002.pdf") is some(pdf) and pdf.ends_with("%%EOF\n")
+  for statuses in [editor.app.statuses(), sync.open("game").app.statuses()] {
+    expect statuses == [:changed, :unchanged] or (statuses == [:unchanged, :unchanged] and is_saved)
+  }
 }
 
 test "after a power cut, cards count as printed only if their whole PDF is there" {

@@ -2,7 +2,7 @@
 import ./app { App }
 import ./artwork { Artwork }
 import ./deck { Card, Quantity }
-import ./history { Status }
+import ./history { History, Status }
 import ./layout { lay_out }
 import ./pdf { Job }
 import ./sheets { Setup, cards_on, is_sound }
@@ -89,6 +89,14 @@ pub proof fn prints_as_surveyed(app: App, at: Size) {
     artwork.is_ink_of(laid_out)
       and artwork.look() == app.survey.verdicts[at].look
       and (app.survey.listed.has(at) or nothing_is_lost(app.design, app.deck.cards[at], laid_out))
+  }
+}
+
+// Says that the cards on the sheets are no longer changed, and that no other card's mark moves.
+pub spec fn is_noted(job: Job, app: App, noted: History) -> Bool {
+  any copies: List<Quantity> {
+    noted.records(app.history.value, app.current_cards(), copies)
+      and every at, quantity in copies { copies_in(job, at) == quantity }
   }
 }
 

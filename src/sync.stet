@@ -62,6 +62,18 @@ fn save_printing(path: Path, edit app: App, scope: Scope) -> Text {
   claim before folder.save_history(_, _) { folder.save_sheets returned _ }
   claim identical(app, old app) or folder.save_sheets returned _
 
+  // What's noted is just what was on those sheets, and the screen then goes by the same note.
+  claim before folder.save_history(_, noted) {
+    last pdf.write(job) returned _ and printing.is_noted(job, old app, noted)
+  }
+
+  claim if succeeds {
+    after folder.save_sheets(_, _) returned _ { folder.save_history called }
+  }
+
+  claim every folder.save_history(_, noted) returned _ { identical(app.history.value, noted) }
+  claim identical(app, old app) or folder.save_history returned _
+
   copies = printing.quantities(app.deck.cards, app.statuses(), scope)
     else panic("the dialog offered to print")
   if copies.all(quantity => quantity == 0) { return "There's nothing to print." }
@@ -79,6 +91,6 @@ fn save_printing(path: Path, edit app: App, scope: Scope) -> Text {
     return "{report}\nIts cards may still count as changed: {e.message}"
   }
 
-  app.history = Frozen.of(printed)
+  app.note_printing(printed)
   report
 }
