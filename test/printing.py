@@ -7,26 +7,13 @@ import random
 from collections import Counter
 
 from driver import Cardfit
-from pdf_reader import Pdf
+from pdf_reader import TOLERANCE, Pdf, glyphs_in
 
 WORDS = "draw jiffy (a) Épée Ångström card, 10 discard opponent's WWWWWWWWWWWW 100% \n".split(" ")
-TOLERANCE = 0.002  # mm, since the PDF rounds to a thousandth of a point
 
 
 def text_in(area, glyphs):
-    """Returns the letters whose ink is wholly inside the area."""
-    return "".join(
-        glyph.char
-        for glyph in glyphs
-        if area["x"] - TOLERANCE <= glyph.left
-        and area["y"] - TOLERANCE <= glyph.top
-        and glyph.right <= area["x"] + area["width"] + TOLERANCE
-        and glyph.bottom <= area["y"] + area["height"] + TOLERANCE
-    )
-
-
-def middle(copy):
-    return (copy.left + copy.right) / 2, (copy.top + copy.bottom) / 2
+    return "".join(glyph.char for glyph in glyphs_in(area, glyphs))
 
 
 def check(seed, paper, flip):
@@ -56,28 +43,14 @@ def check(seed, paper, flip):
         program.press("\r", then="q quit")
         program.quit()
 
-    pages = Pdf(f"{game}/sheets-001.pdf").pages
-    assert len(pages) % 2 == 0
     copies, cut = Counter(), set()
-    for front, back in zip(pages[::2], pages[1::2]):
-        assert len(front.copies) == len(back.copies)
-        for face in front.copies:
-            name = text_in(title, face.glyphs)
-            copies[name] += 1
-            if text_in(rules, face.glyphs) != "".join(cards[name][1].split()):
-                cut.add(name)
-
-            # Push a pin through the middle of the card, and see what it comes out of.
-            x, y = middle(face)
-            x, y = (front.width - x, y) if flip == "long_edge" else (x, front.height - y)
-            [behind] = [
-                copy
-                for copy in back.copies
-                if abs(middle(copy)[0] - x) < TOLERANCE and abs(middle(copy)[1] - y) < TOLERANCE
-            ]
-            assert "".join(glyph.char for glyph in behind.glyphs) == f"B{name}"
-            assert behind.is_upside_down == (flip == "short_edge")
-            assert abs(face.right - face.left - width) < TOLERANCE
+    for face, behind in Pdf(f"{game}/sheets-001.pdf").cards(flip):
+        name = text_in(title, face.glyphs)
+        copies[name] += 1
+        if text_in(rules, face.glyphs) != "".join(cards[name][1].split()):
+            cut.add(name)
+        assert "".join(glyph.char for glyph in behind.glyphs) == f"B{name}"
+        assert abs(face.right - face.left - width) < TOLERANCE
 
     assert copies == {name: quantity for name, (quantity, _) in cards.items()}
     assert cut == listed and 0 < len(cut) < len(cards), (seed, cut, listed)
