@@ -163,3 +163,21 @@ def check_copy(face, back, design, card):
     [outline] = back.outlines
     assert are_near(outline, (3, 3, size[0] - 3, size[1] - 3))
     return is_whole
+
+
+def appearance(face, back):
+    """Returns all that can be seen of a copy once it's cut out."""
+    return [
+        (
+            round(side.right - side.left),
+            round(side.bottom - side.top),
+            {(glyph.shape, glyph.x, glyph.y, glyph.points, glyph.color) for glyph in side.glyphs},
+            set(side.outlines),
+        )
+        for side in (face, back)
+    ]
+
+
+def mark_of(title, screen):
+    """Returns the * or + that the list of cards shows for a card, if any."""
+    return re.search(rf" {title} +([*+]?) *×", screen)[1]
