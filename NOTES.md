@@ -34,7 +34,7 @@
 - A game with no design gets a frame for each of `title` (or `name`), `cost`, `type`, `symbols`, `rules` and `power` that it has.
 
 ### Printing
-- A card's look is the ink on both of its sides, and its size. The paper, the flip, the order of rows and anything that isn't printed don't count.
+- A card's look is the ink on both of its sides, and its size. The paper, the flip, the order of rows and anything that isn't printed don't count. Nor does the choice between characters with the same outline, such as the two hyphens, or ★ in either weight.
 - Cards are compared with the last printing only. So one that goes back to an earlier look is changed, and so is one that was out of the list during that printing. One that stayed in with a quantity of 0 is remembered.
 - A card that's renamed is unchanged if its name isn't printed. One that comes to look like another card, which is still in the list, is changed, until that card is changed or removed and its copies are spare.
 - Cards count as printed once their PDF is saved. A row with a quantity of 0 counts as printed along with another that has its name and its look.

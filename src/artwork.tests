@@ -44,6 +44,13 @@ test "an edit to the list that shows in print changes the look" {
   expect look_of_row(imp.replace(before, after)) != look_of_row(imp)
 }
 
+test "bold type keeps the look of a title that has no bold form" {
+  starred = imp.replace("Imp", "★")
+  regular =
+    look_of(starred, (edit design) => design.change(0, (edit title) => title.style.toggle_bold()))
+  expect regular == look_of_row(starred)
+}
+
 test "an edit to text that's cut off keeps the look" {
   expect look_of_row("\"Imp\nof fire\"") == look_of_row("\"Imp\nof ice\"")
 }
@@ -73,4 +80,10 @@ test "a change to the design that shows on this card changes the look" {
 
 test "a look is the same from one version of the program to the next" {
   expect look_of_row(imp) == "db5de8a9f199115e99d4851b790cdc49bf92c69658ff8096b19a9bc48a6cde6c"
+}
+
+test "so is the look of a card with curly quotes, accents or Cyrillic" {
+  text = "“Ève’s” ‘Гном’ – ×2…"
+  expect look_of_row("{text},,,{text},,,1,")
+    == "6057a1f996875d7b6f5d29b54a40bd5fdb85ad75a9268b5de46f4246f1c64906"
 }

@@ -2,6 +2,7 @@
 // PDF, so the letters that are measured here are the very ones that print.
 //
 // Only these files are ever read, so a table that's missing or cut short is a bug, and panics.
+part font_shapes
 
 pub type Weight = regular | bold
 
@@ -45,18 +46,15 @@ pub table postscript_name(weight: Weight) -> Str {
 // Returns none if the font has no glyph for the character.
 pub fn Weight.glyph(self, char: Char) -> Glyph? {
   file = @file()
-  tables = @tables()
-  id = try find_glyph_id(file, tables.characters, Int(char))
+  id = try find_glyph_id(file, @tables().characters, Int(char))
   advance = @advance(id)
-  start = u32_at(file, tables.locations + 4 * Int(id))
-  if start == u32_at(file, tables.locations + 4 * Int(id) + 4) {
-    return Glyph { weight: self, id, advance, left: 0, bottom: 0, right: 0, top: 0 }
-  }
+  outline = @outline(id)
+    else return Glyph { weight: self, id, advance, left: 0, bottom: 0, right: 0, top: 0 }
 
-  outline = tables.outlines + start
+  (original_weight, original_id) = originals[Int(self)][Int(id)]
   Glyph {
-    weight: self,
-    id: aliased_id(file, outline) else id,
+    weight: original_weight,
+    id: original_id,
     advance,
     left: i16_at(file, outline + 2),
     bottom: i16_at(file, outline + 4),
@@ -78,15 +76,15 @@ pub fn Weight.bounds(self) -> List<Int> {
 
 pub fn Glyph.has_ink(self) -> Bool { @left < @right }
 
-// Some outlines only point to another, as the Cyrillic А does to the Latin A. Following the pointer
-// gives both one id, so that swapping them doesn't change a card.
-fn aliased_id(file: [u8], outline: Int) -> u16? {
-  is_composite = i16_at(file, outline) < 0
-  if not is_composite { return none }
-
-  // These flags say that the part has a wide offset or a scale, or that more parts follow.
-  is_lone_part = (u16_at(file, outline + 10) & 0b1110_1001) == 0
-  if is_lone_part and u16_at(file, outline + 14) == 0 { u16_at(file, outline + 12) } else { none }
+// Returns where a glyph's outline is in the file, or none if it's blank.
+fn Weight.outline(self, id: u16) -> Int? {
+  tables = @tables()
+  start = u32_at(@file(), tables.locations + 4 * Int(id))
+  if start == u32_at(@file(), tables.locations + 4 * Int(id) + 4) {
+    none
+  } else {
+    tables.outlines + start
+  }
 }
 
 // Searches a cmap subtable of format 12, which is a sorted list of ranges of characters.

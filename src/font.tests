@@ -31,6 +31,11 @@ test "letters that share an outline share an id" {
   expect Weight.regular.glyph('Á')?.id != Weight.regular.glyph('A')?.id
 }
 
+test "so do glyphs whose outline the fonts store twice" {
+  expect Weight.regular.glyph('\u{2010}') == Weight.regular.glyph('-')
+  expect Weight.bold.glyph('★') == Weight.regular.glyph('★')
+}
+
 test "a character that the font lacks has no glyph" { expect Weight.bold.glyph('火') is none }
 
 test "every character can be looked up" {
