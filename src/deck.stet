@@ -24,7 +24,7 @@ pub data Deck { columns: List<Text> = [], cards: List<Card> = [] }
 pub data InvalidList { message: Text }
 
 pub fn Deck.parse(text: Str) -> Deck fails InvalidList {
-  var reader = csv.reader(text, csv.guess_separator(text))
+  var reader = csv.reader(text, separator_of(text))
   if not next_row(edit reader) {
     fail InvalidList { message: "it has no row of column names" }
   }
@@ -44,6 +44,15 @@ pub fn Deck.parse(text: Str) -> Deck fails InvalidList {
   }
 
   deck
+}
+
+// The guess takes any row for the header, so the lines inside quoted cells can mislead it. Here the
+// header comes first, and has to have the separator if it has any.
+fn separator_of(text: Str) -> csv.Separator {
+  guess = csv.guess_separator(text)
+  header = text.split('\n').first_where(line => not line.is_blank()) else return guess
+  from_header = csv.guess_separator(header)
+  if header.bytes.has(guess) or not header.bytes.has(from_header) { guess } else { from_header }
 }
 
 // Skips rows of empty cells, which spreadsheets often save.

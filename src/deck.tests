@@ -11,6 +11,10 @@ test "semicolons and tabs separate cells too" {
   expect Deck.parse("name\tcost\nImp\t2\n").cards[0].cell("cost") == "2"
 }
 
+test "the lines inside a cell aren't taken for rows with another separator" {
+  expect quantities("title|quantity|rules\n|0|\",\n,;\"\n|0|\",\n,;\"\n") == [0, 0]
+}
+
 test "empty rows are skipped, and a short row's other cells are empty" {
   deck = Deck.parse(",\nname,cost\n,\nImp\n,3\n")
   expect deck.cards.map(card => card.label()) == ["Imp", "Row 5"]
@@ -44,4 +48,53 @@ test "a list that would lose text is refused" {
   expect Deck.parse("name,Name\na,b\n") fails InvalidList { message: "two columns are named name" }
   expect Deck.parse("name\n\"Imp\n") fails InvalidList { .. }
   expect Deck.parse("") fails InvalidList { .. }
+}
+
+type Piece = word | accent | space | comma | semicolon | tab | bar | quote | line_break
+
+table spelling(piece: Piece) -> Str {
+  :word       => "Imp"
+  :accent     => "é"
+  :space      => " "
+  :comma      => ","
+  :semicolon  => ";"
+  :tab        => "\t"
+  :bar        => "|"
+  :quote      => "\""
+  :line_break => "\n"
+}
+
+type Separator = comma | semicolon | tab | bar
+
+// Some spreadsheets quote every cell, and others only those that need it.
+fn saved_cell(text: Str, separator: Str, quotes_all: Bool) -> Text {
+  needs_quotes = text.contains(separator) or text.contains("\"") or text.contains("\n")
+  if quotes_all or needs_quotes { "\"{text.replace("\"", "\"\"")}\"" } else { text }
+}
+
+test "every row, cell and quantity that a spreadsheet saves is read back" (
+  rows: List<(List<Piece>, Quantity, List<Piece>)>,
+  separated_by: Separator,
+  quotes_all: Bool,
+  ends_with_cr: Bool,
+) {
+  separator = [",", ";", "\t", "|"][Int(separated_by)]
+  cells: List<List<Text>> = rows.map(((title, quantity, rules)) => [
+    title.map(piece => spelling(piece)).join(""),
+    "{quantity}",
+    rules.map(piece => spelling(piece)).join(""),
+  ])
+
+  var list = ["title", "quantity", "rules"].join(separator)
+  for row in cells {
+    list.add(if ends_with_cr { "\r\n" } else { "\n" })
+    list.add(row.map(cell => saved_cell(cell, separator, quotes_all)).join(separator))
+  }
+
+  cards = Deck.parse(list).cards
+  expect cards.size == rows.size
+  for at, card in cards {
+    expect card.cell("title") == cells[at][0].trim() and card.cell("rules") == cells[at][2].trim()
+    expect card.quantity == rows[at].1
+  }
 }

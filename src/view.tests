@@ -222,3 +222,12 @@ test "any keys on a screen of any size leave a real frame and card selected" (
     expect run.design().frames.is_empty() or run.editor.app.selected_frame() is not none
   }
 }
+
+test "a list that's saved again stays on the same card, or else goes to the worst" {
+  var run = start("title\nImp\nOgre\nAdmiral of the Drowned Fleet\n")
+  run.press("N")
+  run.editor.app.reload(Deck.parse("title\nOgre\nImp\nAdmiral of the Drowned Fleet\n"))
+  expect run.shown_name() == "Ogre"
+  run.editor.app.reload(Deck.parse("title\nImp\nAdmiral of the Drowned Fleet\n"))
+  expect run.shown_name() == "Admiral of the Drowned Fleet"
+}
