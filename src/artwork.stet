@@ -74,6 +74,7 @@ proof fn same_ink_gives_same_side(ours: Side, these: [Part], theirs: Side, those
   require ours.is_ink_of(these) and theirs.is_ink_of(those) and leave_same_ink(these, those)
   claim identical(ours, theirs)
 
+  // A set has only one sorted order.
   same_members_sorted(ours.stamps, theirs.stamps, (a, b) => a.rank() < b.rank())
   same_members_sorted(ours.outlines, theirs.outlines, (a, b) => outline_rank(a) < outline_rank(b))
 }

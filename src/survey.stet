@@ -55,6 +55,11 @@ pub fn judge(design: Template, card: Card) -> Verdict {
     Fit { is_cut: part.is_cut(), has_problem: found.is_failing[at], fill: part.setting.fill }
   })
 
+  // Cut text is one of a frame's problems.
+  prove every at, part in laid_out.face {
+    not part.is_cut() or (not part.is_whole() and found.is_failing[at])
+  }
+
   back_fill = if laid_out.back.is_whole() { 0 } else { laid_out.back.setting.fill }
   fullest = max(fits.map(fit => fit.fill).max() else 0, back_fill)
   Verdict { fits, fullest, problems: found.problems, look: Artwork.of(laid_out).look() }
@@ -79,6 +84,7 @@ pub fn Survey.of(design: Template, cards: [Card]) -> Survey {
   verdicts = cards.map(card => judge(design, card))
   var listed = List<Size>()
   for at, verdict in verdicts {
+    // So far, the list has just the cards with problems.
     invariant every card in listed { card < at and not verdicts[card].problems.is_empty() }
     invariant every card in 0..at { verdicts[card].problems.is_empty() or listed.has(card) }
 

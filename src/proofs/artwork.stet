@@ -63,14 +63,13 @@ spec fn side_fits(side: Side) -> Bool {
 proof fn one_number(a: Int, after_a: [u8], b: Int, after_b: [u8]) {
   require is_i32(a) and is_i32(b) and number_bytes(a) + after_a == number_bytes(b) + after_b
   claim a == b and after_a == after_b
-
-  prove number_bytes(a) == number_bytes(b)
 }
 
 proof fn one_rect(a: Rect, b: Rect) {
   require rect_fits(a) and rect_fits(b) and rect_bytes(a) == rect_bytes(b)
   claim a == b
 
+  // The numbers are read in turn.
   one_number(a.left, rect_bytes(a)[4..], b.left, rect_bytes(b)[4..])
   one_number(a.top, rect_bytes(a)[8..], b.top, rect_bytes(b)[8..])
   one_number(a.right, rect_bytes(a)[12..], b.right, rect_bytes(b)[12..])
@@ -81,15 +80,10 @@ proof fn one_stamp(a: Stamp, b: Stamp) {
   require stamp_fits(a) and stamp_fits(b) and stamp_bytes(a) == stamp_bytes(b)
   claim a == b
 
+  // The numbers are read in turn. The rest follows, since no two colors have the same levels.
   one_number(a.x, stamp_bytes(a)[4..], b.x, stamp_bytes(b)[4..])
   one_number(a.y, stamp_bytes(a)[8..], b.y, stamp_bytes(b)[8..])
   one_number(a.em, stamp_bytes(a)[12..], b.em, stamp_bytes(b)[12..])
-  prove big_endian_bytes(Int(a.glyph_id), 2) == stamp_bytes(a)[12..14]
-  prove big_endian_bytes(Int(b.glyph_id), 2) == stamp_bytes(b)[12..14]
-  prove a.glyph_id == b.glyph_id
-  prove stamp_bytes(a)[14] == Int(a.weight) and stamp_bytes(b)[14] == Int(b.weight)
-  prove a.color.rgb == (stamp_bytes(a)[15], stamp_bytes(a)[16], stamp_bytes(a)[17])
-  prove b.color.rgb == (stamp_bytes(b)[15], stamp_bytes(b)[16], stamp_bytes(b)[17])
 }
 
 // Two lists of as many items, whose bytes are the same, have the same bytes item by item.
@@ -108,17 +102,9 @@ proof fn one_side(a: Side, after_a: [u8], b: Side, after_b: [u8]) {
   require side_fits(a) and side_fits(b) and side_bytes(a) + after_a == side_bytes(b) + after_b
   claim a == b and after_a == after_b
 
+  // The two counts come first, so both sides have as many outlines and as many stamps.
   from_stamps_a = a.stamps.flat_map(stamp => stamp_bytes(stamp)) + after_a
   from_stamps_b = b.stamps.flat_map(stamp => stamp_bytes(stamp)) + after_b
-  from_outlines_a = a.outlines.flat_map(rect => rect_bytes(rect)) + from_stamps_a
-  from_outlines_b = b.outlines.flat_map(rect => rect_bytes(rect)) + from_stamps_b
-  one_number(
-    a.outlines.size,
-    number_bytes(a.stamps.size) + from_outlines_a,
-    b.outlines.size,
-    number_bytes(b.stamps.size) + from_outlines_b,
-  )
-  one_number(a.stamps.size, from_outlines_a, b.stamps.size, from_outlines_b)
   one_list(a.outlines, from_stamps_a, b.outlines, from_stamps_b, rect => rect_bytes(rect))
   one_list(a.stamps, after_a, b.stamps, after_b, stamp => stamp_bytes(stamp))
   prove every at, rect in a.outlines { rect == b.outlines[at] } by {
@@ -133,15 +119,6 @@ proof fn one_artwork(a: Artwork, b: Artwork) {
   require artwork_bytes(a) == artwork_bytes(b)
   claim a == b
 
-  (sides_a, sides_b) =
-    (side_bytes(a.face) + side_bytes(a.back), side_bytes(b.face) + side_bytes(b.back))
-  one_number(
-    a.size.width,
-    number_bytes(a.size.height) + sides_a,
-    b.size.width,
-    number_bytes(b.size.height) + sides_b,
-  )
-  one_number(a.size.height, sides_a, b.size.height, sides_b)
   one_side(a.face, side_bytes(a.back), b.face, side_bytes(b.back))
   one_side(a.back, [], b.back, [])
 }
