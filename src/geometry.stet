@@ -13,6 +13,15 @@ pub fn Rect.contains(self, inner: Rect) -> Bool {
 
 // Rectangles that only touch don't overlap.
 pub fn Rect.overlaps(self, other: Rect) -> Bool {
+  claim if @left < @right
+      and @top < @bottom
+      and other.left < other.right
+      and other.top < other.bottom {
+    result
+      == (max(@left, other.left) < min(@right, other.right)
+        and max(@top, other.top) < min(@bottom, other.bottom))
+  }
+
   @left < other.right and other.left < @right and @top < other.bottom and other.top < @bottom
 }
 

@@ -140,6 +140,8 @@ pub fn Layout.inspect(self, card: Card) -> Findings {
     has_problem == not @problems_in_frame(at, card).is_empty()
   }
 
+  claim every at, part in @face { not part.is_cut() or result.is_failing[at] }
+
   // A card is listed for just these reasons.
   claim result.problems.is_empty()
     == (card.quantity is not none and @back.is_whole() and not result.is_failing.has(true))
@@ -168,6 +170,8 @@ spec fn has_columns_for(frame: Frame, card: Card) -> Bool {
 pub fn Layout.problems_in_frame(self, at: Size, card: Card) -> List<Problem> {
   require at < @face.size
   proved require every part in @face { stays_in_frame(part) }
+
+  claim if @face[at].is_cut() { not result.is_empty() }
 
   // A frame has a problem for just these reasons.
   claim result.is_empty()

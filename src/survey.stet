@@ -31,6 +31,7 @@ pub spec fn nothing_is_lost(design: Template, card: Card, printed: Layout) -> Bo
 
 pub fn judge(design: Template, card: Card) -> Verdict {
   claim if result.problems.is_empty() { nothing_is_lost(design, card, lay_out(design, card)) }
+  claim result.problems == lay_out(design, card).inspect(card).problems
   claim result.look == Artwork.of(lay_out(design, card)).look()
   claim result.fits.size == design.frames.size
   claim every at, part in lay_out(design, card).face {
@@ -54,11 +55,6 @@ pub fn judge(design: Template, card: Card) -> Verdict {
     part = laid_out.face[at]
     Fit { is_cut: part.is_cut(), has_problem: found.is_failing[at], fill: part.setting.fill }
   })
-
-  // Cut text is one of a frame's problems.
-  prove every at, part in laid_out.face {
-    not part.is_cut() or (not part.is_whole() and found.is_failing[at])
-  }
 
   back_fill = if laid_out.back.is_whole() { 0 } else { laid_out.back.setting.fill }
   fullest = max(fits.map(fit => fit.fill).max() else 0, back_fill)
