@@ -33,12 +33,21 @@ In the list of cards, `✗` marks one that doesn't fit, `*` one that looks diffe
 The design saves itself in `template.json`. Each printing makes a new PDF, from `sheets-001.pdf` on, and is noted in `printed.json`. Print the PDF on both sides, at actual size.
 
 ## How far it's checked
-These are proved:
-- **Text.** Unless a card is listed, every letter of its back and of each frame that it shows is placed inside its frame, and no frame hangs off the card. The list is never out of date with the design. Reading cells into letters, deciding which frames a card shows and measuring a letter's ink are only tested.
-- **The worst card.** After a resize, no card fills that frame more than the one that's shown. The measure of fullness is only tested.
-- **Quantities and backs.** Each card in a printing gets exactly its quantity of places on the sheets, and the others get none. Places are full size, within the margins and apart, and each has its own back exactly behind it, the right way up.
-- **Changes.** A card isn't changed if it was in the last printed deck with the same name and look, and is changed if no card there had its look. Cards are noted as printed only after their PDF is saved. What goes into a look, what's noted, and the `+` mark are only tested.
+The numbers are those of the rules in NOTES.md. The proofs start from the card list once it's been read, and stop at the sheets and artwork that the PDF is written from. They're about calls that finish, so they don't rule out a crash.
 
-The rest is tested, including the screen, the files and the writing of the PDF. A script reads printed PDFs back, and checks their text, quantities and backs against the card list. They haven't been tried in a PDF viewer or on a printer.
+These are proved:
+- **Text (1).** Unless a card is listed, every letter of its back and of each frame that it shows is in the artwork that goes to the PDF, inside its frame, and no frame hangs off the card. The artwork has no other letters or outlines. A card is listed just when it loses text, has something unprintable, has letters that collide, or lacks a column or a quantity, and that list is never out of date with the design. Reading cells into letters, deciding which frames a card shows and what its back says, wrapping lines and reading each glyph's box from the font are only tested.
+- **The worst card (2).** After a resize, if any card loses text in that frame, so does the one that's shown. If any has a problem there, so does the one that's shown. Among cards that fail alike, or if all fit, none is fuller. The measure of fullness is only tested.
+- **Quantities and backs (3, 4).** The file that a printing saves is written from sheets on which each card that you asked for has exactly its quantity of places, and the others have none. Each card is drawn from its own layout. Places are full size, within the margins and apart, and each has its own back exactly behind it, the right way up for the design's flip.
+- **Looks (5).** Two cards of one size, with the same glyphs and outlines in the same places, have the same look. Any difference in those gives another look, short of a collision of SHA-256. A card is marked by the look of the artwork that it prints from. It isn't changed if the last printing noted its name and look, and is changed if that noted no card with its look. That two glyphs count as one just when they have the same outline is only tested, on nearly every character that can be printed.
+- **What a printing notes (6).** Only a printing notes cards, and only after its PDF is saved. The cards on its sheets are then not changed. A changed card that was left out stays changed, unless a row with the same name and look was printed, and no other card becomes changed. The `+` mark, reading the note back, and what's left after a power cut or a failing disk are only tested.
+- **Your files (7).** The design and `printed.json` are the only files that are ever saved over, and none is removed or renamed. That those two are saved under the right names is only tested.
+
+The rest is tested, including the screen and the keys, reading the card list, and writing the PDF. The scripts in `test/` run the built program and read its PDFs back:
+- `printing.py` and `faces.py` check text, quantities and backs against the card list, with symbol rows, bold type, outlines and frames that only some cards show.
+- `playtests.py` edits a game at random, and checks that a printing of the changed cards has just those whose ink differs from the last one.
+- `glyphs.py` prints each character, and checks its outline and its look.
+
+The PDFs haven't been tried in a PDF viewer or on a printer.
 
 Cards are set in DejaVu Sans Condensed, whose license is in `fonts/`.
