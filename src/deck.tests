@@ -50,6 +50,12 @@ test "a list that would lose text is refused" {
   expect Deck.parse("") fails InvalidList { .. }
 }
 
+test "a comma outside quotes is refused, though the row's last cell is empty" {
+  expect Deck.parse("title,rules,notes\nImp,Draw, then discard.,\n") fails InvalidList {
+    message: "row 2 has more cells than there are columns",
+  }
+}
+
 type Piece = word | accent | space | comma | semicolon | tab | bar | quote | line_break
 
 table spelling(piece: Piece) -> Str {
