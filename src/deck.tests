@@ -104,3 +104,21 @@ test "every row, cell and quantity that a spreadsheet saves is read back" (
     expect card.quantity == rows[at].1
   }
 }
+
+test "a separator that's typed into any cell of a saved row never moves text unnoticed" (
+  before: List<Bool>,
+  after: List<Bool>,
+  separated_by: Separator,
+) {
+  separator = [",", ";", "\t", "|"][Int(separated_by)]
+  are_filled = [true] + before + [true] + after
+  header = List.filled_by(are_filled.size, at => "column {at}").join(separator)
+  var cells = are_filled.map(is_filled => Text(if is_filled { "Imp" } else { "" }))
+  saved = "{header}\n{cells.join(separator)}\n"
+  expect Deck.parse(saved).cards.size == 1
+
+  cells[1 + before.size] = "Draw{separator} then discard."
+  expect Deck.parse("{saved}{cells.join(separator)}\n") fails InvalidList {
+    message: "row 3 has more cells than there are columns",
+  }
+}
