@@ -34,7 +34,7 @@ test "an edit to the list that doesn't show in print keeps the look" {
 
 test "an edit to the list that shows in print changes the look" {
   (before, after) = each(
-    ("card.", "card,"),
+    ("Draw a card.", "\"Draw a card,\""),
     ("Draw a", "Drawa"),
     ("2 coin", "3 coin"),
     ("2 coin", "2 ◉"),

@@ -64,8 +64,9 @@ fn next_row(edit reader: csv.Reader) -> Bool {
 }
 
 fn Deck.read_card(self, headings: [Text], values: [Text], row: Size) -> Card {
-  // This usually means a comma outside quotes, and ignoring it would lose the end of the text.
-  if values.size > headings.size and not values[headings.size..].all(value => value.is_blank()) {
+  // This usually means a comma outside quotes, which moves the end of a text into the next column.
+  // The extra cell is then the row's last, so it may well be empty.
+  if values.size > headings.size {
     fail InvalidList { message: "row {row} has more cells than there are columns" }
   }
 
