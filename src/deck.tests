@@ -15,6 +15,14 @@ test "the lines inside a cell aren't taken for rows with another separator" {
   expect quantities("title|quantity|rules\n|0|\",\n,;\"\n|0|\",\n,;\"\n") == [0, 0]
 }
 
+test "a list with one column may have any other separator in its text" {
+  expect Deck.parse("title\nDraw; discard\nRun; hide\n").cards[0].name == "Draw; discard"
+}
+
+test "commas in a column's name don't hide the quantities of a list with semicolons" {
+  expect quantities("title;qty;cost, gain, loss, bonus\nImp;2;a, b\nOgre;3;c, d\n") == [2, 3]
+}
+
 test "empty rows are skipped, and a short row's other cells are empty" {
   deck = Deck.parse(",\nname,cost\n,\nImp\n,3\n")
   expect deck.cards.map(card => card.label()) == ["Imp", "Row 5"]
