@@ -78,6 +78,8 @@ table spelling(piece: Piece) -> Str {
   :line_break => "\n"
 }
 
+fn spelled(pieces: [Piece]) -> Text { pieces.map(piece => spelling(piece)).join("") }
+
 type Separator = comma | semicolon | tab | bar
 
 // Some spreadsheets quote every cell, and others only those that need it.
@@ -93,11 +95,8 @@ test "every row, cell and quantity that a spreadsheet saves is read back" (
   ends_with_cr: Bool,
 ) {
   separator = [",", ";", "\t", "|"][Int(separated_by)]
-  cells: List<List<Text>> = rows.map(((title, quantity, rules)) => [
-    title.map(piece => spelling(piece)).join(""),
-    "{quantity}",
-    rules.map(piece => spelling(piece)).join(""),
-  ])
+  cells: List<List<Text>> =
+    rows.map(((title, quantity, rules)) => [spelled(title), "{quantity}", spelled(rules)])
 
   var list = ["title", "quantity", "rules"].join(separator)
   for row in cells {
@@ -128,5 +127,29 @@ test "a separator that's typed into any cell of a saved row never moves text unn
   cells[1 + before.size] = "Draw{separator} then discard."
   expect Deck.parse("{saved}{cells.join(separator)}\n") fails InvalidList {
     message: "row 3 has more cells than there are columns",
+  }
+}
+
+test "a list is read back whatever its other columns are called, and however few it has" (
+  names: List<List<Piece>>,
+  rows: List<List<Piece>>,
+  separated_by: Separator,
+  quotes_all: Bool,
+) {
+  // A list with one column has no separator to show, so it's saved as if it had commas.
+  separator = if names.is_empty() { "," } else { [",", ";", "\t", "|"][Int(separated_by)] }
+  columns =
+    [Text("title")] + List.filled_by(names.size, at => "a{spelled(names[at]).lower_ascii()}{at}")
+  texts = rows.map(pieces => "a{spelled(pieces)}z")
+
+  var list = columns.map(column => saved_cell(column, separator, quotes_all)).join(separator)
+  for text in texts {
+    list.add("\n" + columns.map(_ => saved_cell(text, separator, quotes_all)).join(separator))
+  }
+
+  deck = Deck.parse(list)
+  expect deck.columns == columns
+  for column in columns {
+    expect deck.cards.map(card => Text(card.cell(column))) == texts
   }
 }
