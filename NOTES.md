@@ -17,7 +17,7 @@
 ## Other rules
 ### The card list
 - Column names and the values in conditions are compared without regard to case, and cells are trimmed.
-- Cells may be separated by commas, semicolons, tabs or bars, and the row of column names says which. A row with more cells than there are columns, or two columns with one name, makes the whole list unusable, and nothing prints until that's mended.
+- Cells may be separated by commas, semicolons, tabs or bars, and the row of column names says which. If it has several kinds, it's the one that sets apart a name or a quantity column. A row with more cells than there are columns, even empty ones, or two columns with one name, makes the whole list unusable, and nothing prints until that's mended.
 - A card is named by its `name` or `title`, or else by the first column. Names needn't be unique.
 - The quantity is in the first of `quantity`, `qty`, `copies` and `count` that the list has. With none of them, each card prints once.
 - A quantity is a whole number from 0 to 9,999. A card with any other, or a blank, is listed, and nothing prints until it's mended.

@@ -7,6 +7,8 @@ pub const max_quantity = 9999
 
 pub type Quantity = Int where 0 <= it <= max_quantity
 
+const separators: List<csv.Separator> = [',', ';', '\t', '|']
+
 // The first of these columns that the list has is the one that's used.
 const name_columns = ["name", "title"]
 const quantity_columns = ["quantity", "qty", "copies", "count"]
@@ -29,7 +31,7 @@ pub fn Deck.parse(text: Str) -> Deck fails InvalidList {
     fail InvalidList { message: "it has no row of column names" }
   }
 
-  headings = reader.row.map(heading => unicode.lower(unicode.trim(heading)))
+  headings = reader.row.map(heading => column_name(heading))
   var deck = Deck {}
   for heading in headings.filter(heading => not heading.is_empty()) {
     if deck.columns.has(heading) {
@@ -46,14 +48,25 @@ pub fn Deck.parse(text: Str) -> Deck fails InvalidList {
   deck
 }
 
-// The guess takes any row for the header, so the lines inside quoted cells can mislead it. Here the
-// header comes first, and has to have the separator if it has any.
+// The separator has to split the row of column names. If several do, it's the one that sets apart a
+// name or a quantity column. The guess only breaks ties, since the cells' text can mislead it.
 fn separator_of(text: Str) -> csv.Separator {
   guess = csv.guess_separator(text)
-  header = text.split('\n').first_where(line => not line.is_blank()) else return guess
-  from_header = csv.guess_separator(header)
-  if header.bytes.has(guess) or not header.bytes.has(from_header) { guess } else { from_header }
+  var best: csv.Separator = ',', best_rank = (0, false, 0)
+  for separator in separators {
+    var reader = csv.reader(text, separator)
+    has_header = next_row(edit reader) catch _ { false }
+    if not has_header or reader.row.size < 2 { continue }
+    known_count = reader.row.count(heading => is_known_column(column_name(heading)))
+    rank = (known_count, separator == guess, reader.row.size)
+    if rank > best_rank { (best, best_rank) = (separator, rank) }
+  }
+
+  best
 }
+
+fn column_name(heading: Str) -> Text { unicode.lower(unicode.trim(heading)) }
+fn is_known_column(name: Str) -> Bool { name_columns.has(name) or quantity_columns.has(name) }
 
 // Skips rows of empty cells, which spreadsheets often save.
 fn next_row(edit reader: csv.Reader) -> Bool {
