@@ -48,6 +48,12 @@ test "a card with no copies is neither taken as printed nor forgotten" {
   expect benched.statuses(deck("A:x:2")) == [:unchanged]
 }
 
+test "a card that was edited while it had no copies is unchanged once the edit is undone" {
+  benched = printed_in_full("A:x:2").after_printing(deck("A:y:0 B:z:1"), [0, 1])
+  expect benched.statuses(deck("A:y:2")) == [:changed]
+  expect benched.statuses(deck("A:x:2")) == [:unchanged]
+}
+
 test "a changed card that's left out stays changed, even if it looks like one that's printed" {
   now = deck("A:y:1 B:y:0")
   expect printed_in_full("A:x:1 B:z:1").after_printing(now, [1, 0]).statuses(now)
