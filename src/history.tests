@@ -99,3 +99,22 @@ test "printing what's changed or short always leaves her a whole deck" (
     }
   }
 }
+
+// Each of three cards has its own name and looks, and a version and a quantity at each playtest.
+test "a card is changed just when it doesn't look as it did when it was itself last printed" (
+  playtests: List<([(Few, Few); 3], Bool)>,
+) {
+  var history = History {}, on_paper: List<Look?> = [none, none, none]
+  for (rows, prints_all) in playtests {
+    cards = deck(List.filled_by(3, at => "{at}:{at}.{rows[at].0}:{rows[at].1}").join(" "))
+    statuses = history.statuses(cards)
+    var copies = List<Quantity>()
+    for at, card in cards {
+      expect (statuses[at] is :changed) == (on_paper[at] != card.identity.look)
+      copies.push(if prints_all or statuses[at] is :changed { card.quantity } else { 0 })
+      if copies[at] > 0 { on_paper[at] = card.identity.look }
+    }
+
+    history = history.after_printing(cards, copies)
+  }
+}

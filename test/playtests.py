@@ -2,7 +2,7 @@
 """Edits a game at random after each playtest, and prints only the cards that changed.
 
 To say which cards those should be, it prints one of every card in a scratch folder, and compares
-their ink with that of the last printing. So it doesn't rely on what the program puts in a look.
+their ink with that of their last printing. So it doesn't rely on what the program puts in a look.
 """
 import random
 from collections import Counter
@@ -76,8 +76,7 @@ def play(seed, seen):
 
         seen["some but not all"] += 0 < len(copies) < len(cards)
         seen["changed but left out"] += len(changed - set(copies))
-        if printed:
-            on_paper = {title: now[title] for title in now if title in copies or title not in changed}
+        on_paper |= {title: now[title] for title in copies}
 
         for card in rng.sample(cards, 4):
             edit_card(rng, card)
