@@ -35,7 +35,7 @@
 
 ### Printing
 - A card's look is the ink on both of its sides, and its size. The paper, the flip, the order of rows and anything that isn't printed don't count. Nor does the choice between characters with the same outline, such as the two hyphens, or ★ in either weight.
-- Cards are compared with the last printing only. So one that goes back to an earlier look is changed, and so is one that was out of the list during that printing. One that stayed in with a quantity of 0 is remembered.
+- A card is compared with its last printing only. So one that goes back to an earlier look is changed, and so is one that was out of the list during the latest printing. One that stayed in with a quantity of 0 is remembered, even if it was edited, until another card takes its look or is printed under its name.
 - A card that's renamed is unchanged if its name isn't printed. One that comes to look like another card, which is still in the list, is changed, until that card is changed or removed and its copies are spare.
 - Cards count as printed once their PDF is saved. A row with a quantity of 0 counts as printed along with another that has its name and its look.
 - If the card list changed just before the key to print was pressed, nothing is printed, so that she can see its problems first.

@@ -95,8 +95,8 @@ pub spec fn History.records(self, before: History, cards: [Current], copies: [Qu
   }
 }
 
-// Returns the history once so many copies of each card have been printed. It forgets the looks that
-// no card has now, since those copies have been replaced.
+// Returns the history once so many copies of each card have been printed. It forgets the looks of
+// the cards that have been replaced or removed.
 pub fn History.after_printing(self, cards: [Current], copies: [Quantity]) -> History {
   require copies.size == cards.size
 
@@ -135,5 +135,26 @@ pub fn History.after_printing(self, cards: [Current], copies: [Quantity]) -> His
     next.copies[look] = u32(if count == 0 { had } else { min(had + count, total) })
   }
 
+  for printed in @not_yet_replaced(cards, Set.of(next.cards)) {
+    next.cards.push(printed)
+    _ = next.copies.get_or_insert(printed.look, u32(@copies_of(printed.look)))
+  }
+
   next
+}
+
+// Returns what was last printed for the changed cards that a printing leaves out. Their old copies
+// are still theirs, unless another card has taken their look or been printed under their name.
+fn History.not_yet_replaced(self, cards: [Current], noted: Set<Identity>) -> List<Identity> {
+  were_printed = Set.of(@cards)
+  novel = cards.map(card => card.identity).filter(card => not were_printed.has(card))
+  left_out = Set.of(novel.filter(card => not noted.has(card)).map(card => card.name))
+  replaced = Set.of(novel.filter(card => noted.has(card)).map(card => card.name))
+  taken = Set.of(novel.map(card => card.look))
+  @cards.filter(
+    printed => not noted.has(printed)
+      and left_out.has(printed.name)
+      and not replaced.has(printed.name)
+      and not taken.has(printed.look)
+  )
 }

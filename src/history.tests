@@ -54,6 +54,13 @@ test "a card that was edited while it had no copies is unchanged once the edit i
   expect benched.statuses(deck("A:x:2")) == [:unchanged]
 }
 
+test "a card with no copies is forgotten if another has taken its copies or its place" {
+  for now in ["A:y:0 B:x:2", "A:y:0 A:z:2"] {
+    later = printed_in_full("A:x:2").after_printing(deck(now), [0, 2])
+    expect later.statuses(deck("A:x:2") + deck(now)[1..]) == [:changed, :unchanged]
+  }
+}
+
 test "a changed card that's left out stays changed, even if it looks like one that's printed" {
   now = deck("A:y:1 B:y:0")
   expect printed_in_full("A:x:1 B:z:1").after_printing(now, [1, 0]).statuses(now)
@@ -75,7 +82,7 @@ type Few = Int where 0 <= it <= 2
 test "printing what's changed or short always leaves her a whole deck" (
   decks: List<List<(Few, Few, Few)>>,
 ) {
-  var history = History {}, box = Map<Look, Int>()
+  var history = History {}, box = Map<Look, Int>(), owners = Set<Identity>()
   for rows in decks {
     cards = deck(rows.map(((name, look, quantity)) => "{name}:{look}:{quantity}").join(" "))
     statuses = history.statuses(cards)
@@ -87,8 +94,12 @@ test "printing what's changed or short always leaves her a whole deck" (
 
     history = history.after_printing(cards, copies)
 
-    // She throws away the cards that are no longer in the list.
-    box.retain((look, _) => cards.any(card => card.identity.look == look))
+    // She throws away the cards that are no longer in the list, unless they're only set aside.
+    owners.retain(
+      owner => cards.any(card => card.identity.name == owner.name and card.quantity == 0)
+    )
+    owners.extend(cards.map(card => card.identity))
+    box.retain((look, _) => owners.any(owner => owner.look == look))
     for at, card in cards { box.get_or_insert(card.identity.look, 0) += copies[at] }
     for look, count in box {
       expect count >= cards.sum(card => if card.identity.look == look { card.quantity } else { 0 })
