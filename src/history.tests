@@ -25,6 +25,11 @@ test "renaming, renumbering or reordering cards doesn't change them" {
   expect since("A:x:1 A:y:1", "A:y:1 A:x:1") == [:unchanged, :unchanged]
 }
 
+test "one of two rows with the same name and look can be renamed" {
+  expect since("A:x:1 A:x:1", "A:x:1 B:x:1") == [:unchanged, :unchanged]
+  expect since("A:x:1 A:x:0", "B:x:1 A:x:0") == [:unchanged, :unchanged]
+}
+
 test "a card that comes to look like another still needs printing" {
   expect since("A:x:1 B:y:1", "A:x:1 B:x:1") == [:unchanged, :changed]
 }
