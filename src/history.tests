@@ -134,3 +134,13 @@ test "a card is changed just when it doesn't look as it did when it was itself l
     history = history.after_printing(cards, copies)
   }
 }
+
+test "no renaming changes any card of a deck that's all printed" (
+  rows: List<(Few, Few, Few, Few)>,
+) {
+  before = rows.map(((name, _, look, quantity)) => "{name}:{look}:{quantity}").join(" ")
+  renamed = rows.map(((_, name, look, quantity)) => "{name}:{look}:{quantity}").join(" ")
+  if not since(before, before).has(:changed) {
+    expect since(before, renamed).all(status => status is :unchanged)
+  }
+}
