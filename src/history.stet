@@ -19,13 +19,13 @@ pub type Status = unchanged | short | changed
 // A card is unchanged if its look was printed for it, or for a card that has since been renamed,
 // changed or removed. Names alone can't say, since a name needn't be printed, or be unique.
 pub spec fn History.counts_as_changed(self, card: Identity, cards: [Current]) -> Bool {
-  every printed in @cards {
-    printed.look != card.look or (printed.name != card.name and is_among(printed, cards))
-  }
+  not @cards.has(card)
+    and not any printed in @cards { printed.look == card.look and @is_spare(printed, cards) }
 }
 
-spec fn is_among(identity: Identity, cards: [Current]) -> Bool {
-  any card in cards { card.identity == identity }
+// Says that more rows were printed with this name and look than the list has now.
+spec fn History.is_spare(self, printed: Identity, cards: [Current]) -> Bool {
+  @cards.count(each => each == printed) > cards.count(card => card.identity == printed)
 }
 
 fn History.find_changed(self, cards: [Current]) -> List<Bool> {
@@ -33,24 +33,18 @@ fn History.find_changed(self, cards: [Current]) -> List<Bool> {
   claim every at, card in cards { result[at] == @counts_as_changed(card.identity, cards) }
 
   were_printed = Set.of(@cards)
-  spare_looks = @spare_looks(cards)
+  spare_looks = Set.of(@spares(cards).map(spare => spare.look))
   cards.map(card => not were_printed.has(card.identity) and not spare_looks.has(card.identity.look))
 }
 
-// Returns the looks that were printed for cards that the deck no longer has.
-fn History.spare_looks(self, cards: [Current]) -> Set<Look> {
-  claim every printed in @cards { is_among(printed, cards) or result.has(printed.look) }
-  claim every look in result {
-    any printed in @cards { printed.look == look and not is_among(printed, cards) }
-  }
+// Returns what was printed for the rows that the list no longer has.
+fn History.spares(self, cards: [Current]) -> List<Identity> {
+  claim every printed: Identity { result.has(printed) == @is_spare(printed, cards) }
 
-  present = Set.of(cards.map(card => card.identity))
-  var looks = Set<Look>()
-  for printed in @cards {
-    if not present.has(printed) { looks.add(printed.look) }
-  }
-
-  looks
+  var surplus = Map<Identity, Int>()
+  for printed in @cards { surplus.get_or_insert(printed, 0) += 1 }
+  for card in cards { surplus.get_or_insert(card.identity, 0) -= 1 }
+  @cards.filter(printed => (surplus.get(printed) else 0) > 0)
 }
 
 pub fn History.statuses(self, cards: [Current]) -> List<Status> {
@@ -110,19 +104,25 @@ pub fn History.after_printing(self, cards: [Current], copies: [Quantity]) -> His
   }
 
   is_changed = @find_changed(cards)
+  var on_sheets = Set<Identity>()
+  for at, card in cards {
+    if copies[at] > 0 { on_sheets.add(card.identity) }
+  }
+
   var next = History {}, wanted = Map<Look, Int>(), added = Map<Look, Int>()
   for at, card in cards {
     invariant every done in 0..at {
-      (copies[done] == 0 and is_changed[done]) or next.cards.has(cards[done].identity)
+      (is_changed[done] and not on_sheets.has(cards[done].identity))
+        or next.cards.has(cards[done].identity)
     }
 
     invariant every noted in next.cards {
       any done in 0..at {
-        cards[done].identity == noted and (copies[done] > 0 or not is_changed[done])
+        cards[done].identity == noted and (on_sheets.has(noted) or not is_changed[done])
       }
     }
 
-    if copies[at] == 0 and is_changed[at] { continue }
+    if is_changed[at] and not on_sheets.has(card.identity) { continue }
     next.cards.push(card.identity)
     wanted.get_or_insert(card.identity.look, 0) += card.quantity
     added.get_or_insert(card.identity.look, 0) += copies[at]
