@@ -34,6 +34,11 @@ test "a card that comes to look like another still needs printing" {
   expect since("A:x:1 B:y:1", "A:x:1 B:x:1") == [:unchanged, :changed]
 }
 
+test "a card that takes over a look is changed, unless there are enough copies of it" {
+  expect since("A:x:1 B:y:3", "A:z:1 B:x:3") == [:changed, :changed]
+  expect since("A:x:3 B:y:3", "A:z:3 B:x:3") == [:changed, :unchanged]
+}
+
 test "a different quantity isn't a change, but a larger one leaves her short" {
   expect since("A:x:2 B:y:2", "A:x:1 B:y:3") == [:unchanged, :short]
   expect since("A:x:2", "A:x:2 A:x:1") == [:short, :short]
