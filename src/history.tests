@@ -89,10 +89,29 @@ test "going back to a look that was replaced is a change" {
 
 type Few = Int where 0 <= it <= 2
 
+// The paper cards that the designer has, and the rows that she keeps them for.
+type GameBox { copies: Map<Look, Int> = Map(), owners: Set<Identity> = Set() }
+
+// She throws away the cards that are no longer in the list, unless they're only set aside.
+fn GameBox.add_printing(edit self, cards: [Current], copies: [Quantity]) {
+  @owners.retain(
+    owner => cards.any(card => card.identity.name == owner.name and card.quantity == 0)
+  )
+  @owners.extend(cards.map(card => card.identity))
+  @copies.retain((look, _) => @owners.any(owner => owner.look == look))
+  for at, card in cards { @copies.get_or_insert(card.identity.look, 0) += copies[at] }
+}
+
+fn GameBox.has_whole_deck(self, cards: [Current]) -> Bool {
+  @copies.all((look, count) => {
+    count >= cards.sum(card => if card.identity.look == look { card.quantity } else { 0 })
+  })
+}
+
 test "printing what's changed or short always leaves her a whole deck" (
   decks: List<List<(Few, Few, Few)>>,
 ) {
-  var history = History {}, box = Map<Look, Int>(), owners = Set<Identity>()
+  var history = History {}, box = GameBox {}
   for rows in decks {
     cards = deck(rows.map(((name, look, quantity)) => "{name}:{look}:{quantity}").join(" "))
     statuses = history.statuses(cards)
@@ -104,17 +123,8 @@ test "printing what's changed or short always leaves her a whole deck" (
 
     history = history.after_printing(cards, copies)
 
-    // She throws away the cards that are no longer in the list, unless they're only set aside.
-    owners.retain(
-      owner => cards.any(card => card.identity.name == owner.name and card.quantity == 0)
-    )
-    owners.extend(cards.map(card => card.identity))
-    box.retain((look, _) => owners.any(owner => owner.look == look))
-    for at, card in cards { box.get_or_insert(card.identity.look, 0) += copies[at] }
-    for look, count in box {
-      expect count >= cards.sum(card => if card.identity.look == look { card.quantity } else { 0 })
-    }
-
+    box.add_printing(cards, copies)
+    expect box.has_whole_deck(cards)
     for at, status in history.statuses(cards) {
       expect status is :unchanged or cards[at].quantity == 0
     }
@@ -147,5 +157,22 @@ test "no renaming changes any card of a deck that's all printed" (
   renamed = rows.map(((_, name, look, quantity)) => "{name}:{look}:{quantity}").join(" ")
   if not since(before, before).has(:changed) {
     expect since(before, renamed).all(status => status is :unchanged)
+  }
+}
+
+// Each of three cards keeps its name and its quantity, and has any look at each playtest.
+test "if she only edits cards, printing just the changed ones leaves her a whole deck" (
+  quantities: [Few; 3],
+  playtests: List<[Few; 3]>,
+) {
+  var history = History {}, box = GameBox {}
+  for looks in playtests {
+    cards = deck(List.filled_by(3, at => "{at}:{looks[at]}:{quantities[at]}").join(" "))
+    statuses = history.statuses(cards)
+    copies: List<Quantity> =
+      List.filled_by(3, at => if statuses[at] is :changed { quantities[at] } else { 0 })
+    history = history.after_printing(cards, copies)
+    box.add_printing(cards, copies)
+    expect box.has_whole_deck(cards)
   }
 }
