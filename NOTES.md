@@ -18,7 +18,7 @@
 ### The card list
 - Column names and the values in conditions are compared without regard to case, and cells are trimmed.
 - Cells may be separated by commas, semicolons, tabs or bars, and the row of column names says which. If it has several kinds, it's the one that sets apart a name or a quantity column. A row with more cells than there are columns, even empty ones, or two columns with one name, makes the whole list unusable, and nothing prints until that's mended.
-- A card is named by its `name` or `title`, or else by the first column. Names needn't be unique.
+- A card is named by its `name` or `title`, or else by the first column that isn't its quantity. Names needn't be unique.
 - The quantity is in the first of `quantity`, `qty`, `copies` and `count` that the list has. With none of them, each card prints once.
 - A quantity is a whole number from 0 to 9,999. A card with any other, or a blank, is listed, and nothing prints until it's mended.
 
@@ -36,7 +36,7 @@
 ### Printing
 - A card's look is the ink on both of its sides, and its size. The paper, the flip, the order of rows and anything that isn't printed don't count. Nor does the choice between characters with the same outline, such as the two hyphens, or ★ in either weight.
 - A card is compared with its last printing only. So one that goes back to an earlier look is changed, and so is one that was out of the list during the latest printing. One that stayed in with a quantity of 0 is remembered, even if it was edited, until another card takes its look or is printed under its name.
-- A card that's renamed is unchanged if its name isn't printed. One that comes to look like another card, which is still in the list, is changed, until that card is changed or removed and its copies are spare.
+- A card that's renamed is unchanged if its name isn't printed. One that comes to look like another card, which is still in the list, is changed, until that card is changed or removed and its copies are spare. A card that was printed with another look stays changed if there are too few of those, and a card with a new name gets a `+`.
 - Cards count as printed once their PDF is saved. A row with a quantity of 0 counts as printed along with another that has its name and its look.
 - If the card list changed just before the key to print was pressed, nothing is printed, so that she can see its problems first.
 

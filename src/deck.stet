@@ -89,8 +89,7 @@ fn Deck.read_card(self, headings: [Text], values: [Text], row: Size) -> Card {
   }
 
   if @quantity_column() is some(column) { card.quantity = parse_quantity(card.cell(column)) }
-  name_column = @first_column_of(name_columns) else @columns.first() else ""
-  card.name = card.cell(name_column).words().list().join(" ")
+  card.name = card.cell(@name_column() else "").words().list().join(" ")
   card
 }
 
@@ -102,6 +101,11 @@ fn Deck.first_column_of(self, names: [Str]) -> Text? {
   }
 
   none
+}
+
+// A quantity is never a name, or a card would seem to be another one when its quantity changed.
+fn Deck.name_column(self) -> Text? {
+  @first_column_of(name_columns) else @columns.first_where(column => column != @quantity_column())
 }
 
 // Without such a column, each card prints once.

@@ -31,6 +31,7 @@ test "empty rows are skipped, and a short row's other cells are empty" {
 
 test "a card is named by the first column if there's no name or title" {
   expect Deck.parse("spell,cost\nZap,1\n").cards[0].name == "Zap"
+  expect Deck.parse("qty,spell\n2,Zap\n").cards[0].name == "Zap"
 }
 
 test "a quantity is a whole number from 0 to 9999, and is never guessed" {

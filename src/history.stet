@@ -16,11 +16,14 @@ pub History is Json { is_saved = true }
 // A card is `short` if it looks the same, but the list asks for more copies than were printed.
 pub type Status = unchanged | short | changed
 
-// A card is unchanged if its look was printed for it, or for a card that has since been renamed,
-// changed or removed. Names alone can't say, since a name needn't be printed, or be unique.
+// A card is unchanged if its look was printed for it, or for a row that has since been renamed,
+// changed or removed. Names alone can't say, since a name needn't be printed, or be unique. But if
+// its name was printed with another look, it may have been edited, so the copies have to go round.
 pub spec fn History.counts_as_changed(self, card: Identity, cards: [Current]) -> Bool {
-  not @cards.has(card)
-    and not any printed in @cards { printed.look == card.look and @is_spare(printed, cards) }
+  has_spare = any printed in @cards { printed.look == card.look and @is_spare(printed, cards) }
+  had_other_look = any printed in @cards { printed.name == card.name and @is_spare(printed, cards) }
+  wanted = cards.sum(each => if each.identity.look == card.look { each.quantity } else { 0 })
+  not @cards.has(card) and (not has_spare or (had_other_look and wanted > @copies_of(card.look)))
 }
 
 // Says that more rows were printed with this name and look than the list has now.
@@ -33,8 +36,17 @@ fn History.find_changed(self, cards: [Current]) -> List<Bool> {
   claim every at, card in cards { result[at] == @counts_as_changed(card.identity, cards) }
 
   were_printed = Set.of(@cards)
-  spare_looks = Set.of(@spares(cards).map(spare => spare.look))
-  cards.map(card => not were_printed.has(card.identity) and not spare_looks.has(card.identity.look))
+  spares = @spares(cards)
+  spare_looks = Set.of(spares.map(spare => spare.look))
+  spare_names = Set.of(spares.map(spare => spare.name))
+  var wanted = Map<Look, Int>()
+  for card in cards { wanted.get_or_insert(card.identity.look, 0) += card.quantity }
+  cards.map(card => {
+    Identity { name, look } = card.identity
+    has_too_few = (wanted.get(look) else 0) > @copies_of(look)
+    not were_printed.has(card.identity)
+      and (not spare_looks.has(look) or (spare_names.has(name) and has_too_few))
+  })
 }
 
 // Returns what was printed for the rows that the list no longer has.

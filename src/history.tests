@@ -39,6 +39,10 @@ test "a card that takes over a look is changed, unless there are enough copies o
   expect since("A:x:3 B:y:3", "A:z:3 B:x:3") == [:changed, :unchanged]
 }
 
+test "a card with a new name and more copies is only short" {
+  expect since("A:x:1 B:y:3", "C:x:3 B:y:3") == [:short, :unchanged]
+}
+
 test "a different quantity isn't a change, but a larger one leaves her short" {
   expect since("A:x:2 B:y:2", "A:x:1 B:y:3") == [:unchanged, :short]
   expect since("A:x:2", "A:x:2 A:x:1") == [:short, :short]
