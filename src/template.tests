@@ -32,6 +32,13 @@ test "a condition picks out cards, whatever their capitals" {
   expect cards.filter(card => condition.holds_for(card)).map(card => card.name).join(" ") == names
 }
 
+test "a condition holds however an accent was typed" {
+  card = Deck.parse("type\n{each("Épée", "E\u{301}pe\u{301}e")}\n").cards[0]
+  expect Condition.equals("type", "épée").holds_for(card)
+  expect not Condition.differs("type", "épée").holds_for(card)
+  expect not Condition.equals("type", "epee").holds_for(card)
+}
+
 test "frames stretch with the card" {
   var design = with_one_frame()
   design.resize_card(CardSize { width: 126, height: 44 })

@@ -166,6 +166,12 @@ test "a frame can be kept for cards with a certain value" {
   expect run.design() == start().design()
 }
 
+test "a value is offered once, however its accent was typed" {
+  var run = start("title\nÉpée\nE\u{301}pe\u{301}e\n")
+  run.press("i{down}\r")
+  expect run.screen.count("unless title is") == 1
+}
+
 test "a dialog takes the keys, and Esc closes it" {
   var run = after("{each("t", "s", "c", "i", "d", "p", "?")}xj")
   run.press(escape)
