@@ -16,7 +16,7 @@
 
 ## Other rules
 ### The card list
-- Column names and the values in conditions are compared without regard to case, and cells are trimmed.
+- Column names and the values in conditions are compared without regard to case, and cells are trimmed. In a value, it doesn't matter how an accent was typed.
 - Cells may be separated by commas, semicolons, tabs or bars, and the row of column names says which. If it has several kinds, it's the one that sets apart a name or a quantity column. A row with more cells than there are columns, even empty ones, or two columns with one name, makes the whole list unusable, and nothing prints until that's mended.
 - A card is named by its `name` or `title`, or else by the first column that isn't its quantity. Names needn't be unique.
 - The quantity is in the first of `quantity`, `qty`, `copies` and `count` that the list has. With none of them, each card prints once.

@@ -89,7 +89,7 @@ fn conditions_on(deck: Deck, column: Str) -> List<Condition> {
   var conditions: List<Condition> = [:filled(column), :empty(column)], seen = Set<Text>()
   for card in deck.cards {
     value = card.cell(column)
-    key = unicode.fold_simple(value)
+    key = unicode.name_key(value)
     if value.is_empty() or seen.has(key) { continue }
     seen.add(key)
     conditions.push(:equals(column, value))

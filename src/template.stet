@@ -190,8 +190,8 @@ pub fn Condition.holds_for(self, card: Card) -> Bool {
     :always => true
     :filled(column) => not card.cell(column).is_empty()
     :empty(column) => card.cell(column).is_empty()
-    :equals(column, value) => unicode.equals_no_case(card.cell(column), value)
-    :differs(column, value) => not unicode.equals_no_case(card.cell(column), value)
+    :equals(column, value) => unicode.name_key(card.cell(column)) == unicode.name_key(value)
+    :differs(column, value) => unicode.name_key(card.cell(column)) != unicode.name_key(value)
   }
 }
 
