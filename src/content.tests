@@ -29,6 +29,10 @@ test "a number in a row repeats the symbol after it, or else is printed" {
   expect from_symbols("99 coin", :regular).letters.size == 99
 }
 
+test "a number with a fraction prints as it is, and isn't reported" {
+  expect row_of("2.5 coin") == "2.5 ◉" and from_symbols("2.5 coin", :regular).unknown.is_empty()
+}
+
 test "a row reports a name that isn't a symbol" {
   expect from_symbols("2 swrod", :regular).unknown == ["swrod"] and row_of("2 swrod") == "2 swrod"
 }
