@@ -33,6 +33,26 @@ test "a number with a fraction prints as it is, and isn't reported" {
   expect row_of("2.5 coin") == "2.5 ◉" and from_symbols("2.5 coin", :regular).unknown.is_empty()
 }
 
+type Digit = Int where 0 <= it <= 9
+
+test "any number prints as it is in a row, and isn't reported" (
+  first: Digit,
+  more: List<Digit>,
+  fraction: List<Digit>,
+) {
+  digits = [first] + more
+  number = each("", "+", "-")
+    + digits.map(digit => "{digit}").join("")
+    + if fraction.is_empty() { "" } else { ".{fraction.map(digit => "{digit}").join("")}" }
+
+  expect row_of(number) == number and from_symbols(number, :regular).unknown.is_empty()
+}
+
+test "a word that only seems to be a number is reported" {
+  word = each("inf", "nan", "1e5", "2coin", "..", "1.2.3")
+  expect from_symbols(word, :regular).unknown == [word]
+}
+
 test "a row reports a name that isn't a symbol" {
   expect from_symbols("2 swrod", :regular).unknown == ["swrod"] and row_of("2 swrod") == "2 swrod"
 }
