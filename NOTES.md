@@ -26,7 +26,7 @@
 - A card is also listed if two frames' letters collide, if it has an unknown symbol or a character that can't be printed, or if a frame names a column that the list doesn't have.
 - Characters that the font lacks, right-to-left scripts and accents that don't combine with their letter print as �.
 - Lines break only at spaces and line breaks. A word that's too wide is cut off, and type never shrinks by itself. What's cut off is left out of the print.
-- In a symbol row, a number from 1 to 99 repeats the symbol after it. Any other number, or a single character, prints as it is.
+- In a symbol row, a number from 1 to 99 repeats the symbol after it. Any other number, such as 2.5, or a single character, prints as it is. A comma separates like a space, even inside a number, so `1,5 coin` is a 1 and five coins.
 - Frames are at least 3 mm each way, and type is 4 to 144 points. An outline takes 1 mm from each side of its frame.
 - In one frame, a card that loses text fits worst, then one with any other problem there, and then one that fits. Among equals, the fuller is worse.
 - Any change to the design, and not only a resize, shows the card that fits the selected frame worst.

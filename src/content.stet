@@ -100,8 +100,13 @@ fn find_symbol(name: Str) -> Symbol? { Symbol.from_name(name.trim().lower_ascii(
 fn Builder.add_word_of_row(edit self, word: Str) {
   @gap = :space
   if @add_symbol(word) { return }
-  is_literal = unicode.grapheme_count(word) == 1 or word.to_int() is not none
+  is_literal = unicode.grapheme_count(word) == 1 or is_number(word)
   if is_literal { @add_text(word) } else { @add_unknown(word) }
+}
+
+// to_float alone would also accept words such as inf and 1e5.
+fn is_number(word: Str) -> Bool {
+  word.to_float() is not none and not word.bytes.any(byte => byte.is_letter())
 }
 
 // Returns false if no symbol has that name.
