@@ -34,6 +34,10 @@ test "letters that won't print are struck out" {
   expect struck == ["WW"]
 }
 
+test "an ellipsis shows that there's more, even after an empty line" {
+  expect sketch([rules], "rules\n\"a\nb\nc\n\nd\"\n", (44, 6)).text().contains("c…")
+}
+
 test "a frame that the card doesn't have is drawn only while it's selected" {
   hidden = Frame { ..rules, condition: :empty("rules") }
   expect not sketch([hidden], "rules\nGo\n", (44, 6)).text().contains("┌")
