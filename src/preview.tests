@@ -38,6 +38,15 @@ test "an ellipsis shows that there's more, even after an empty line" {
   expect sketch([rules], "rules\n\"a\nb\nc\n\nd\"\n", (44, 6)).text().contains("c…")
 }
 
+test "the sketch has an ellipsis just when it leaves out a letter" (
+  are_filled: List<Bool>,
+  rows: u8,
+) {
+  text = "x" + are_filled.map(is_filled => if is_filled { "\nx" } else { "\n" }).join("")
+  screen = sketch([rules], "rules\n\"{text}\"\n", (44, 3 + Int(rows) % 20)).text()
+  expect screen.contains("…") == (screen.count("x") < text.count("x"))
+}
+
 test "a frame that the card doesn't have is drawn only while it's selected" {
   hidden = Frame { ..rules, condition: :empty("rules") }
   expect not sketch([hidden], "rules\nGo\n", (44, 6)).text().contains("┌")
