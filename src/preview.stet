@@ -101,9 +101,9 @@ fn draw_text(edit canvas: tui.Frame, part: Part, box: Cells) {
     :bottom => if spare_rows >= 2 { spare_rows - 1 } else { spare_rows }
   }
 
-  for line in marks.chunks_by(mark => mark.line) {
-    if line[0].line >= box.height { break }
-    has_more = line[0].line == box.height - 1 and line_count > box.height
+  shown = marks[..marks.partition_point(mark => mark.line < box.height)]
+  for line in shown.chunks_by(mark => mark.line) {
+    has_more = line[0].line == shown.last()?.line and shown.size < marks.size
     runs = line_runs(line, box.width - 2, has_more)
     width = runs.sum(run => unicode.display_width(run.text))
     spare_columns = box.width - 2 - width
