@@ -20,15 +20,27 @@ pub type Status = unchanged | short | changed
 // changed or removed. Names alone can't say, since a name needn't be printed, or be unique. But if
 // its name was printed with another look, it may have been edited, so the copies have to go round.
 pub spec fn History.counts_as_changed(self, card: Identity, cards: [Current]) -> Bool {
-  has_spare = any printed in @cards { printed.look == card.look and @is_spare(printed, cards) }
-  had_other_look = any printed in @cards { printed.name == card.name and @is_spare(printed, cards) }
-  wanted = cards.sum(each => if each.identity.look == card.look { each.quantity } else { 0 })
-  not @cards.has(card) and (not has_spare or (had_other_look and wanted > @copies_of(card.look)))
+  has_too_few = copies_with(card.look, cards) > @copies_of(card.look)
+  not @cards.has(card)
+    and (not @has_spare_look(card.look, cards)
+      or (@has_spare_name(card.name, cards) and has_too_few))
+}
+
+spec fn History.has_spare_look(self, look: Look, cards: [Current]) -> Bool {
+  any printed in @cards { printed.look == look and @is_spare(printed, cards) }
+}
+
+spec fn History.has_spare_name(self, name: Text, cards: [Current]) -> Bool {
+  any printed in @cards { printed.name == name and @is_spare(printed, cards) }
+}
+
+spec fn copies_with(look: Look, cards: [Current]) -> Int {
+  cards.sum(card => if card.identity.look == look { card.quantity } else { 0 })
 }
 
 // Says that more rows were printed with this name and look than the list has now.
 spec fn History.is_spare(self, printed: Identity, cards: [Current]) -> Bool {
-  @cards.count(each => each == printed) > cards.count(card => card.identity == printed)
+  @cards.count(each => each == printed) > identities(cards).count(each => each == printed)
 }
 
 fn History.find_changed(self, cards: [Current]) -> List<Bool> {
@@ -39,8 +51,9 @@ fn History.find_changed(self, cards: [Current]) -> List<Bool> {
   spares = @spares(cards)
   spare_looks = Set.of(spares.map(spare => spare.look))
   spare_names = Set.of(spares.map(spare => spare.name))
-  var wanted = Map<Look, Int>()
-  for card in cards { wanted.get_or_insert(card.identity.look, 0) += card.quantity }
+  prove every look: Look { spare_looks.has(look) == @has_spare_look(look, cards) }
+  prove every name: Text { spare_names.has(name) == @has_spare_name(name, cards) }
+  wanted = copies_wanted(cards)
   cards.map(card => {
     Identity { name, look } = card.identity
     has_too_few = (wanted.get(look) else 0) > @copies_of(look)
@@ -49,14 +62,42 @@ fn History.find_changed(self, cards: [Current]) -> List<Bool> {
   })
 }
 
+fn copies_wanted(cards: [Current]) -> Map<Look, Int> {
+  claim every look: Look { (result.get(look) else 0) == copies_with(look, cards) }
+
+  var wanted = Map<Look, Int>()
+  for at, card in cards {
+    invariant every look: Look { (wanted.get(look) else 0) == copies_with(look, cards[..at]) }
+
+    wanted.get_or_insert(card.identity.look, 0) += card.quantity
+  }
+
+  wanted
+}
+
 // Returns what was printed for the rows that the list no longer has.
 fn History.spares(self, cards: [Current]) -> List<Identity> {
   claim every printed: Identity { result.has(printed) == @is_spare(printed, cards) }
 
-  var surplus = Map<Identity, Int>()
-  for printed in @cards { surplus.get_or_insert(printed, 0) += 1 }
-  for card in cards { surplus.get_or_insert(card.identity, 0) -= 1 }
-  @cards.filter(printed => (surplus.get(printed) else 0) > 0)
+  (earlier, now) = (tally(@cards), tally(identities(cards)))
+  @cards.filter(printed => (earlier.get(printed) else 0) > (now.get(printed) else 0))
+}
+
+fn identities(cards: [Current]) -> List<Identity> { cards.map(card => card.identity) }
+
+fn tally(rows: [Identity]) -> Map<Identity, Int> {
+  claim every row: Identity { (result.get(row) else 0) == rows.count(each => each == row) }
+
+  var counts = Map<Identity, Int>()
+  for at, next in rows {
+    invariant every row: Identity {
+      (counts.get(row) else 0) == rows[..at].count(each => each == row)
+    }
+
+    counts.increment(next)
+  }
+
+  counts
 }
 
 pub fn History.statuses(self, cards: [Current]) -> List<Status> {
@@ -88,14 +129,15 @@ pub fn History.statuses(self, cards: [Current]) -> List<Status> {
 
 fn History.copies_of(self, look: Look) -> Int { Int(@copies.get(look) else 0) }
 
+// Rows with one name and one look can't be told apart, so a copy of one is a copy of each.
+spec fn is_on_sheets(row: Identity, cards: [Current], copies: [Quantity]) -> Bool {
+  any at, card in cards { card.identity == row and at < copies.size and copies[at] > 0 }
+}
+
 // Says what a printing of so many copies of each card does to the marks.
 pub spec fn History.records(self, before: History, cards: [Current], copies: [Quantity]) -> Bool {
   copies.size == cards.size and every card in cards {
-    // Rows with one name and one look can't be told apart, so a copy of one is a copy of each.
-    was_printed = any other_at, other in cards {
-      other.identity == card.identity and copies[other_at] > 0
-    }
-
+    was_printed = is_on_sheets(card.identity, cards, copies)
     @counts_as_changed(card.identity, cards)
       == (before.counts_as_changed(card.identity, cards) and not was_printed)
   }
@@ -115,58 +157,82 @@ pub fn History.after_printing(self, cards: [Current], copies: [Quantity]) -> His
       or any at, card in cards { card.identity == noted and copies[at] > 0 }
   }
 
-  is_changed = @find_changed(cards)
-  var on_sheets = Set<Identity>()
-  for at, card in cards {
-    if copies[at] > 0 { on_sheets.add(card.identity) }
+  noted = @noted_cards(cards, copies)
+  kept = @not_yet_replaced(cards, noted)
+  History { cards: noted + kept, copies: @copies_after(cards, copies, noted, kept) }
+}
+
+// Returns the rows that are on paper once so many copies of each card have been printed.
+fn History.noted_cards(self, cards: [Current], copies: [Quantity]) -> List<Identity> {
+  require copies.size == cards.size
+  claim every row: Identity {
+    result.has(row)
+      == (identities(cards).has(row)
+        and (is_on_sheets(row, cards, copies) or not @counts_as_changed(row, cards)))
   }
 
-  var next = History {}, wanted = Map<Look, Int>(), added = Map<Look, Int>()
+  claim every row: Identity {
+    result.count(each => each == row) <= identities(cards).count(each => each == row)
+  }
+
+  is_changed = @find_changed(cards)
+  var on_paper = Set<Identity>()
   for at, card in cards {
     invariant every done in 0..at {
-      (is_changed[done] and not on_sheets.has(cards[done].identity))
-        or next.cards.has(cards[done].identity)
+      if copies[done] > 0 or not is_changed[done] { on_paper.has(cards[done].identity) }
     }
 
-    invariant every noted in next.cards {
-      any done in 0..at {
-        cards[done].identity == noted and (on_sheets.has(noted) or not is_changed[done])
-      }
+    invariant every row in on_paper {
+      is_on_sheets(row, cards, copies) or not @counts_as_changed(row, cards)
     }
 
-    if is_changed[at] and not on_sheets.has(card.identity) { continue }
-    next.cards.push(card.identity)
-    wanted.get_or_insert(card.identity.look, 0) += card.quantity
-    added.get_or_insert(card.identity.look, 0) += copies[at]
+    if copies[at] > 0 or not is_changed[at] { on_paper.add(card.identity) }
   }
 
-  // Reprinted copies take the place of old ones, and don't count as spares.
-  for look, count in added {
-    had = @copies_of(look)
-    total = wanted.get(look) else panic("both maps have the same looks")
-    next.copies[look] = u32(if count == 0 { had } else { min(had + count, total) })
-  }
-
-  for printed in @not_yet_replaced(cards, Set.of(next.cards)) {
-    next.cards.push(printed)
-    _ = next.copies.get_or_insert(printed.look, u32(@copies_of(printed.look)))
-  }
-
-  next
+  identities(cards).filter(row => on_paper.has(row))
 }
 
 // Returns what was last printed for the changed cards that a printing leaves out. Their old copies
 // are still theirs, unless another card has taken their look or been printed under their name.
-fn History.not_yet_replaced(self, cards: [Current], noted: Set<Identity>) -> List<Identity> {
-  were_printed = Set.of(@cards)
-  novel = cards.map(card => card.identity).filter(card => not were_printed.has(card))
-  left_out = Set.of(novel.filter(card => not noted.has(card)).map(card => card.name))
-  replaced = Set.of(novel.filter(card => noted.has(card)).map(card => card.name))
+fn History.not_yet_replaced(self, cards: [Current], noted: [Identity]) -> List<Identity> {
+  claim every kept in result {
+    @cards.has(kept)
+      and not noted.has(kept)
+      and every card in cards { card.identity.look != kept.look or @cards.has(card.identity) }
+  }
+
+  (were_printed, are_noted) = (Set.of(@cards), Set.of(noted))
+  novel = identities(cards).filter(card => not were_printed.has(card))
+  left_out = Set.of(novel.filter(card => not are_noted.has(card)).map(card => card.name))
+  replaced = Set.of(novel.filter(card => are_noted.has(card)).map(card => card.name))
   taken = Set.of(novel.map(card => card.look))
   @cards.filter(
-    printed => not noted.has(printed)
+    printed => not are_noted.has(printed)
       and left_out.has(printed.name)
       and not replaced.has(printed.name)
       and not taken.has(printed.look)
   )
+}
+
+// Returns how many copies she has of each look that's noted or kept.
+fn History.copies_after(
+  self,
+  cards: [Current],
+  copies: [Quantity],
+  noted: [Identity],
+  kept: [Identity],
+) -> Map<Look, u32> {
+  are_noted = Set.of(noted)
+  wanted = copies_wanted(cards.filter(card => are_noted.has(card.identity)))
+  var added = Map<Look, Int>(), counts = Map<Look, u32>()
+  for at, card in cards { added.get_or_insert(card.identity.look, 0) += copies[at] }
+
+  // Reprinted copies take the place of old ones, and don't count as spares.
+  for row in noted + kept {
+    (had, count) = (@copies_of(row.look), added.get(row.look) else 0)
+    counts[row.look] =
+      u32(if count == 0 { had } else { min(had + count, wanted.get(row.look) else 0) })
+  }
+
+  counts
 }
