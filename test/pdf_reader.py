@@ -16,7 +16,7 @@ TOLERANCE = 0.002  # mm, since the PDF rounds to a thousandth of a point
 Glyph = namedtuple("Glyph", "char left top right bottom shape x y points color")
 Outline = namedtuple("Outline", "left top right bottom")  # the outer edge of the line
 Copy = namedtuple("Copy", "glyphs outlines left top right bottom is_upside_down")
-Page = namedtuple("Page", "width height copies")
+Page = namedtuple("Page", "width height copies cut_lines")
 
 
 class Font:
@@ -112,7 +112,8 @@ class Pdf:
         assert table.startswith("xref\n0 ")
         self.offsets = [None] + [int(at) for at in re.findall(r"(\d{10}) 00000 n \n", table)]
         assert f"/Size {len(self.offsets)} " in table
-        kids = re.search(r"/Kids \[(.*)\]", self.follow(self.follow(table, "Root")[0], "Pages")[0])
+        self.catalog = self.follow(table, "Root")[0]
+        kids = re.search(r"/Kids \[(.*)\]", self.follow(self.catalog, "Pages")[0])
         self.pages = [self.page(int(number)) for number in re.findall(r"(\d+) 0 R", kids[1])]
 
     def object(self, number):
@@ -170,7 +171,7 @@ class Pdf:
 
     def page(self, number):
         entries, _ = self.object(number)
-        page = Page(*self.size(entries, "MediaBox"), [])
+        page = Page(*self.size(entries, "MediaBox"), [], [])
         commands = self.follow(entries, "Contents")[1].decode()
         for scale, x, y, name in re.findall(r"q (-?1) 0 0 \1 (\S+) (\S+) cm /(\w+) Do Q", commands):
             width, height, glyphs, outlines = self.form(self.reference(entries, name))
@@ -178,6 +179,9 @@ class Pdf:
             left, right = sorted([x, x + int(scale) * width])
             top, bottom = sorted([y, y - int(scale) * height])
             page.copies.append(Copy(glyphs, outlines, left, top, right, bottom, scale == "-1"))
+        for numbers in re.findall(r"(\S+) (\S+) (\S+) (\S+) re S", commands):
+            x, y, wide, tall = (float(n) * MM for n in numbers)
+            page.cut_lines.append((x, page.height - y - tall, x + wide, page.height - y))
         return page
 
     def cards(self, flip):

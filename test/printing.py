@@ -7,13 +7,25 @@ import random
 from collections import Counter
 
 from driver import Cardfit
-from pdf_reader import TOLERANCE, Pdf, glyphs_in
+from pdf_reader import TOLERANCE, Pdf, are_near, glyphs_in
 
 WORDS = "draw jiffy (a) Épée Ångström card, 10 discard opponent's WWWWWWWWWWWW 100% \n".split(" ")
+PAPER = {"a4": (210, 297), "letter": (8.5 * 25.4, 11 * 25.4)}
+DUPLEX = {"long_edge": "DuplexFlipLongEdge", "short_edge": "DuplexFlipShortEdge"}
 
 
 def text_in(area, glyphs):
     return "".join(glyph.char for glyph in glyphs_in(area, glyphs))
+
+
+def check_sheets(pdf, paper, flip):
+    """Backs line up only on paper of the right size, and she cuts wherever the lines are."""
+    assert f"/Duplex /{DUPLEX[flip]} " in pdf.catalog and "/PrintScaling /None " in pdf.catalog
+    assert all(are_near((page.width, page.height), PAPER[paper]) for page in pdf.pages)
+    for front, back in zip(pdf.pages[::2], pdf.pages[1::2], strict=True):
+        assert not back.cut_lines
+        for face, cut_line in zip(front.copies, front.cut_lines, strict=True):
+            assert are_near(cut_line, (face.left, face.top, face.right, face.bottom))
 
 
 def check(seed, paper, flip):
@@ -43,8 +55,10 @@ def check(seed, paper, flip):
         program.press("\r", then="q quit")
         program.quit()
 
+    pdf = Pdf(f"{game}/sheets-001.pdf")
+    check_sheets(pdf, paper, flip)
     copies, cut = Counter(), set()
-    for face, behind in Pdf(f"{game}/sheets-001.pdf").cards(flip):
+    for face, behind in pdf.cards(flip):
         name = text_in(title, face.glyphs)
         copies[name] += 1
         if text_in(rules, face.glyphs) != "".join(cards[name][1].split()):
