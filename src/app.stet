@@ -25,6 +25,9 @@ pub type App {
   claim every method except [note_printing] { identical(@history, old @history) }
 
 pub fn App.new(take deck: Deck, take design: Template, take printed: History = History {}) -> App {
+  claim identical(result.deck.value, old deck) and identical(result.design, old design)
+  claim identical(result.history.value, old printed)
+
   found = Survey.of(design, deck.cards)
   shown = found.worst() else 0
   App {
@@ -85,6 +88,8 @@ pub fn App.step_card(edit self, by: Int) {
 
 // Takes up a new version of the card list, and stays on the same card if it's still there.
 pub fn App.reload(edit self, take deck: Deck) {
+  claim identical(@deck.value, old deck) and identical(@design, old @design)
+
   name = @shown_card()?.name
   is_in_place = deck.cards.get(@shown)?.name == name
   same_card = if is_in_place { @shown } else { deck.cards.find_where(card => card.name == name) }

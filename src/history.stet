@@ -100,6 +100,18 @@ fn tally(rows: [Identity]) -> Map<Identity, Int> {
   counts
 }
 
+spec fn History.copies_for_unchanged(self, look: Look, cards: [Current]) -> Int {
+  cards.sum(each => @copies_if_unchanged(each, look, cards))
+}
+
+spec fn History.copies_if_unchanged(self, card: Current, look: Look, cards: [Current]) -> Int {
+  if card.identity.look == look and not @counts_as_changed(card.identity, cards) {
+    card.quantity
+  } else {
+    0
+  }
+}
+
 pub fn History.statuses(self, cards: [Current]) -> List<Status> {
   claim result.size == cards.size
   claim every at, card in cards {
@@ -114,9 +126,20 @@ pub fn History.statuses(self, cards: [Current]) -> List<Status> {
     if @cards.all(printed => printed.look != card.identity.look) { result[at] is :changed }
   }
 
+  // Among the cards that aren't changed, those that share a look share its copies.
+  claim every at, card in cards {
+    (result[at] is :short)
+      == (result[at] is not :changed
+        and @copies_for_unchanged(card.identity.look, cards) > @copies_of(card.identity.look))
+  }
+
   is_changed = @find_changed(cards)
   var wanted = Map<Look, Int>()
   for at, card in cards {
+    invariant every look: Look {
+      (wanted.get(look) else 0) == cards[..at].sum(each => @copies_if_unchanged(each, look, cards))
+    }
+
     if not is_changed[at] { wanted.get_or_insert(card.identity.look, 0) += card.quantity }
   }
 

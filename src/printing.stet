@@ -18,7 +18,7 @@ table is_included(scope: Scope, status: Status) -> Bool {
   _                 | _        => false
 }
 
-spec fn copies_due(card: Card, status: Status, scope: Scope) -> Quantity? {
+pub spec fn copies_due(card: Card, status: Status, scope: Scope) -> Quantity? {
   match scope {
     :everything => card.quantity
     :changed => if status is :changed { card.quantity } else { 0 }

@@ -58,6 +58,11 @@ fn save_printing(path: Path, edit app: App, scope: Scope) -> Text {
   claim before pdf.write(job) { printing.lines_up(job, (old app).design) }
   claim before pdf.write(job) { printing.draws_the_deck(job, old app) }
 
+  // If any copy is due, it does try to save the sheets.
+  claim every at, card in (old app).deck.cards {
+    if printing.copies_due(card, (old app).statuses()[at], scope) != 0 { folder.save_sheets called }
+  }
+
   // Cards don't count as printed until their sheets are safe on the disk.
   claim before folder.save_history(_, _) { folder.save_sheets returned _ }
   claim identical(app, old app) or folder.save_sheets returned _
