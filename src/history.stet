@@ -51,8 +51,11 @@ fn History.find_changed(self, cards: [Current]) -> List<Bool> {
   spares = @spares(cards)
   spare_looks = Set.of(spares.map(spare => spare.look))
   spare_names = Set.of(spares.map(spare => spare.name))
+
+  // The two sets answer the rule's two questions about spares.
   prove every look: Look { spare_looks.has(look) == @has_spare_look(look, cards) }
   prove every name: Text { spare_names.has(name) == @has_spare_name(name, cards) }
+
   wanted = copies_wanted(cards)
   cards.map(card => {
     Identity { name, look } = card.identity
