@@ -11,9 +11,24 @@ const right = "\x1b[C"
 const shift_down = "\x1b[1;2B"
 const to_rules = "\t\t\t\t"
 
+const sample: Text = starter.sample_list.utf8_lossy()
+const admiral = "Admiral of the Drowned Fleet"
+
+// The sample's cards that have a power.
+const units: List<Text> = [
+  "Lamplighter",
+  "Harbor Guard",
+  "Smuggler",
+  "Tide Witch",
+  "Bell Diver",
+  admiral,
+  "Kraken",
+  "Ship's Surgeon",
+]
+
 type Run { editor: Editor, session: ui.Session, screen: Text = "" }
 
-fn start(list: Str = starter.sample_list.utf8_lossy()) -> Run {
+fn start(list: Str = sample) -> Run {
   deck = Deck.parse(list)
   var run = Run {
     editor: Editor { app: App.new(deck, starter.design_for(deck.columns)) },
@@ -38,6 +53,16 @@ fn after(keys: Str) -> Run {
 
 fn Run.design(self) -> template.Template { @editor.app.design }
 fn Run.shown_name(self) -> Text { @editor.app.shown_card()?.name else "" }
+
+fn Run.lists_only(self, names: [Text]) -> Bool {
+  app = @editor.app
+  app.survey.listed.map(at => app.deck.cards[at].name).sorted() == names.sorted()
+}
+
+fn Run.save_list(edit self, list: Str) {
+  @editor.app.reload(Deck.parse(list))
+  @press("")
+}
 
 test "it opens on the worst card, and lists all that don't fit" {
   screen = start().screen
@@ -92,6 +117,56 @@ test "resizing shows a card that fails in that frame, though another that fits i
   run.press("H")
   expect run.screen.contains("title: text, 54×7 mm at 4,4") and run.screen.contains("1 doesn't fit")
   expect run.shown_name() == "Admiral of the Fleet" and run.screen.contains("title runs into cost")
+}
+
+// Returns the sample with its rules selected, and made this many millimeters tall.
+fn with_rules_height(height: Int) -> Run { after("{to_rules}{"J".repeat(height - 27)}") }
+
+test "the cards whose power the rules' outline runs through are listed, and still print" {
+  var run = with_rules_height(36)
+  expect run.screen.contains("55×36 mm at 4,45") and run.screen.contains("8 don't fit")
+  expect run.lists_only(units) and units.has(run.shown_name())
+  expect run.screen.contains("outline of rules") and run.screen.contains("through power")
+
+  run.press("p")
+  expect run.screen.contains("✗ Kraken: the outline of rules runs through power  ")
+  expect run.screen.contains("all cards: 27 copies")
+  run.press("a")
+  expect run.editor.print_request == :everything
+}
+
+test "an outline lists cards just while it's on their letters, and lost text is still worse" {
+  var run = with_rules_height(32)
+  expect run.lists_only([admiral, "Mutiny"])
+  for _ in 33..=35 {
+    run.press("J")
+    expect run.lists_only(units + ["Mutiny"]) and run.shown_name() == "Mutiny"
+  }
+
+  // The two outlines now cross, and each power is within the rules' outline.
+  run.press("JJ")
+  expect run.screen.contains("55×37 mm") and run.lists_only([admiral])
+}
+
+test "resizing a frame shows a card whose letters its outline runs through" {
+  var run = with_rules_height(39)
+  expect run.lists_only([admiral])
+  run.save_list(sample.replace("skull sword,,", "skull sword,1,"))
+  expect run.lists_only([admiral, "Mutiny"])
+
+  run.press("\twN")
+  expect run.shown_name() != "Mutiny"
+  run.press("L")
+  expect run.screen.contains("power: text, 13×9 mm") and run.shown_name() == "Mutiny"
+  expect run.screen.contains("outline of power") and run.screen.contains("through rules")
+}
+
+test "an outline counts on a card whose cell is empty, until it's taken off" {
+  var run = with_rules_height(39)
+  run.press("\ti\r")
+  expect run.screen.contains("on every card") and run.lists_only([admiral, "Mutiny"])
+  run.press("o")
+  expect run.lists_only([admiral])
 }
 
 type Nudge = move(Way) | resize(Way) | next_frame | next_card
