@@ -58,6 +58,30 @@ pub spec fn letters_collide(part: Part, other: Part) -> Bool {
   }
 }
 
+// Says that the ink is on one of the four lines, 0.2 mm wide, that run just inside the edges.
+spec fn is_on_outline(ink: Rect, edges: Rect) -> Bool {
+  is_level = edges.top < ink.bottom and ink.top < edges.bottom
+  is_in_column = edges.left < ink.right and ink.left < edges.right
+  (is_level and edges.left < ink.right and ink.left < edges.left + 200)
+    or (is_level and edges.right - 200 < ink.right and ink.left < edges.right)
+    or (is_in_column and edges.top < ink.bottom and ink.top < edges.top + 200)
+    or (is_in_column and edges.bottom - 200 < ink.bottom and ink.top < edges.bottom)
+}
+
+// Says that the outline of one part prints through a letter of the other.
+spec fn outline_strikes(part: Part, other: Part) -> Bool {
+  part.is_shown and part.frame.is_outlined and any mark in other.setting.marks {
+    not mark.is_cut and is_on_outline(mark.ink(), part.frame.area.rect())
+  }
+}
+
+// Says that no outline prints through a letter, on either side, even one in its own frame.
+pub spec fn nothing_is_struck(printed: Layout) -> Bool {
+  not outline_strikes(printed.back, printed.back) and every part in printed.face {
+    every other in printed.face { not outline_strikes(part, other) }
+  }
+}
+
 // Says that the part has the cell's letters if the card shows the frame, and otherwise has none.
 spec fn is_filled_from(part: Part, frame: Frame, cell: Str, card: Card) -> Bool {
   part.frame == frame

@@ -31,6 +31,7 @@ pub spec fn nothing_is_lost(design: Template, card: Card, printed: Layout) -> Bo
 
 pub fn judge(design: Template, card: Card) -> Verdict {
   claim if result.problems.is_empty() { nothing_is_lost(design, card, lay_out(design, card)) }
+  claim if result.problems.is_empty() { layout.nothing_is_struck(lay_out(design, card)) }
   claim result.problems == lay_out(design, card).inspect(card).problems
   claim result.look == Artwork.of(lay_out(design, card)).look()
   claim result.fits.size == design.frames.size
@@ -66,6 +67,10 @@ pub fn Survey.of(design: Template, cards: [Card]) -> Survey {
   claim every at, card in cards { result.verdicts[at] == judge(design, card) }
   claim every at, card in cards {
     result.listed.has(at) or nothing_is_lost(design, card, lay_out(design, card))
+  }
+
+  claim every at, card in cards {
+    result.listed.has(at) or layout.nothing_is_struck(lay_out(design, card))
   }
 
   claim every at, card in cards {

@@ -15,7 +15,7 @@ TOLERANCE = 0.002  # mm, since the PDF rounds to a thousandth of a point
 # A glyph's `shape` is its outline in the embedded font, and `x` and `y` are where the pen is.
 Glyph = namedtuple("Glyph", "char left top right bottom shape x y points color")
 Outline = namedtuple("Outline", "left top right bottom")  # the outer edge of the line
-Copy = namedtuple("Copy", "glyphs outlines left top right bottom is_upside_down")
+Copy = namedtuple("Copy", "glyphs outlines line_width left top right bottom is_upside_down")
 Page = namedtuple("Page", "width height copies cut_lines")
 
 
@@ -167,18 +167,18 @@ class Pdf:
                     glyphs.append(Glyph(font.chars.get(glyph), *ink, font.shape(glyph), *pen))
                 case other:
                     assert other in (["BT"], ["ET"]), line
-        return width, height, glyphs, outlines
+        return width, height, glyphs, outlines, 2 * half
 
     def page(self, number):
         entries, _ = self.object(number)
         page = Page(*self.size(entries, "MediaBox"), [], [])
         commands = self.follow(entries, "Contents")[1].decode()
         for scale, x, y, name in re.findall(r"q (-?1) 0 0 \1 (\S+) (\S+) cm /(\w+) Do Q", commands):
-            width, height, glyphs, outlines = self.form(self.reference(entries, name))
+            width, height, *ink = self.form(self.reference(entries, name))
             x, y = float(x) * MM, page.height - float(y) * MM
             left, right = sorted([x, x + int(scale) * width])
             top, bottom = sorted([y, y - int(scale) * height])
-            page.copies.append(Copy(glyphs, outlines, left, top, right, bottom, scale == "-1"))
+            page.copies.append(Copy(*ink, left, top, right, bottom, scale == "-1"))
         for numbers in re.findall(r"(\S+) (\S+) (\S+) (\S+) re S", commands):
             x, y, wide, tall = (float(n) * MM for n in numbers)
             page.cut_lines.append((x, page.height - y - tall, x + wide, page.height - y))
