@@ -7,7 +7,7 @@
 - **Is a card that's taken out of the list, and put back after a printing, a changed card?** It is, though it looks as it did. That can't be told from a card that was given a new title and then its old one, which has to be printed again. The program could remember such cards, but would then leave out any that she had thrown away. A quantity of 0 sets a card aside without this.
 - **Should rows that share a name be told apart by their order?** They aren't. If four Goblins of power 1 go up to 2, and two of power 2 go up to 3, the first row is taken for the old Goblin of power 2 with more copies. It gets a `+` and not a `*`, so it prints only if she adds those cards.
 - **Should a word that's nearly as wide as its frame make a card the worst?** It doesn't until it's cut, since fullness counts the lines that are used. So a card at 20% can be the next to fail as a frame narrows. The longest word could count too, but would then outrank longer texts while she changes the height.
-- **Should a card be listed if another frame's outline crosses its letters, or if a condition names a value that no card has?** Neither is, since no letter is cut and both can be meant. But renaming a type in the list then silently takes its frame off those cards.
+- **Should a card be listed if a condition names a value that no card has?** It isn't, since that can be meant. But renaming a type in the list then silently takes its frame off those cards.
 
 ## Rules that must always hold
 1. My text is never cut off without that card being listed.
@@ -17,6 +17,7 @@
 5. A card counts as changed only when it would look different in print.
 6. A card that changed stays changed until its sheets have been saved, or I have spare copies of its new look.
 7. My card list and my earlier sheets are never overwritten.
+8. No outline ever prints through a letter or symbol without that card being listed.
 
 ## Other rules
 ### The card list
@@ -29,6 +30,8 @@
 
 ### Fitting
 - A card is also listed if two frames' letters collide, if it has an unknown symbol or a character that can't be printed, or if a frame names a column that the list doesn't have.
+- A card is listed if one frame's outline, which is the outer 0.2 mm of the frame, overlaps a letter or symbol that another frame prints. As when letters collide, a letter is the box around its ink, and it's a problem in both frames. The outline of a frame that's shown counts even if its cell is empty.
+- Letters may lie within another frame's outline if they're clear of its line, and two outlines may cross.
 - Characters that the font lacks, right-to-left scripts and accents that don't combine with their letter print as �.
 - Lines break only at spaces and line breaks. A word that's too wide is cut off, and type never shrinks by itself. What's cut off is left out of the print.
 - In a symbol row, a number from 1 to 99 repeats the symbol after it. Any other number, such as 2.5, or a single character, prints as it is. A comma separates like a space, even inside a number, so `1,5 coin` is a 1 and five coins.

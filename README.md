@@ -36,15 +36,17 @@ The design saves itself in `template.json`. Each printing makes a new PDF, from 
 The numbers are those of the rules in NOTES.md. The proofs start from the card list once it's been read, and stop at the sheets and artwork that the PDF is written from. They're about calls that finish, so they don't rule out a crash.
 
 These are proved:
-- **Text (1).** Unless a card is listed, every letter of its back and of each frame that it shows is in the artwork that goes to the PDF, inside its frame, and no frame hangs off the card. The artwork has no other letters or outlines. A card is listed just when it loses text, has something unprintable, has letters that collide with another frame's, or lacks a column or a quantity, and that list is never out of date with the design. Reading cells into letters, deciding which frames a card shows and what its back says, wrapping lines and reading each glyph's box from the font are only tested.
+- **Text (1).** Unless a card is listed, every letter of its back and of each frame that it shows is in the artwork that goes to the PDF, inside its frame, and no frame hangs off the card. The artwork has no other letters or outlines. A card is listed just when it loses text, has something unprintable, has letters that collide with another frame's letters or outline, or lacks a column or a quantity, and that list is never out of date with the design. Reading cells into letters, deciding which frames a card shows and what its back says, wrapping lines and reading each glyph's box from the font are only tested.
 - **The worst card (2).** After a resize, if any card loses text in that frame, so does the one that's shown. If any has a problem there, so does the one that's shown. Among cards that fail alike, or if all fit, none is fuller. The measure of fullness is only tested.
 - **Quantities and backs (3, 4).** The file that a printing saves is written from sheets on which each card that you asked for has exactly its quantity of places, and the others have none. Each card is drawn from its own layout. Places are full size, within the margins and apart, and each has its own back exactly behind it, the right way up for the design's flip. If any copy is due, the printing does try to save that file. The sizes of the papers and the cut lines are only tested.
 - **Looks (5).** Two cards of one size, with the same glyphs and outlines in the same places, have the same look. Any difference in those gives another look, short of a collision of SHA-256. A card is marked by the look of the artwork that it prints from. It isn't changed if the last printing noted its name and look, and is changed if that noted no card with its look. For the cases in between, such as a renamed card or one that takes over another's look, it's only tested that the marks leave you a whole deck. That two glyphs count as one just when they have the same outline is only tested, on nearly every character that can be printed.
 - **What a printing notes (6).** Only a printing notes cards, and only after its PDF is saved. The cards on its sheets are then not changed. A changed card that was left out stays changed, unless a row with the same name and look was printed, and no other card becomes changed. A card that isn't changed has a `+` just when such cards need more copies of its look than the note has. Counting those copies, remembering a changed card that was left out, reading the note back, and what's left after a power cut or a failing disk are only tested.
 - **Your files (7).** The design and `printed.json` are the only files that are ever saved over, and none is removed or renamed. That those two are saved under the right names is only tested.
+- **Outlines (8).** Unless a card is listed, no outline's line overlaps the box around any letter or symbol that prints on that side, even in its own frame. Where one does, both frames have a problem. That the PDF draws the line where it was measured is only tested.
 
 The rest is tested, including the screen and the keys, reading the card list, and writing the PDF. The scripts in `test/` run the built program and read its PDFs back:
 - `printing.py` and `faces.py` check text, quantities, backs and cut lines against the card list, with symbol rows, bold type, outlines and frames that only some cards show.
+- `outlines.py` prints frames that lie across each other, and checks that a card is listed just when its letters are cut off, collide or have a line through them.
 - `playtests.py` edits a game at random, and checks that a printing of the changed cards has just those whose ink differs from their last printing.
 - `glyphs.py` prints each character, and checks its outline and its look.
 

@@ -8,6 +8,9 @@ import ./typeset { Setting }
 const back_column = "back"
 const back_margin = 3  // mm
 
+// An outline's line runs just inside its frame's edge.
+pub const outline_width = 200  // micrometers
+
 // Keeps text clear of a frame's outline.
 const outline_padding = micrometers_per_mm
 
@@ -21,6 +24,7 @@ pub type Fault =
   | cut(text: Text)
   | unprintable(text: Text)
   | overlap(other_column: Text)
+  | strike(outline_column: Text, letters_column: Text)
   | missing_column(Text)
   | no_quantity
 
@@ -82,6 +86,10 @@ pub spec fn nothing_is_struck(printed: Layout) -> Bool {
   }
 }
 
+spec fn are_clear(part: Part, other: Part) -> Bool {
+  not (letters_collide(part, other) or outline_strikes(part, other) or outline_strikes(other, part))
+}
+
 // Says that the part has the cell's letters if the card shows the frame, and otherwise has none.
 spec fn is_filled_from(part: Part, frame: Frame, cell: Str, card: Card) -> Bool {
   part.frame == frame
@@ -101,6 +109,8 @@ pub fn lay_out(design: Template, card: Card) -> Layout {
 
   claim is_filled_from(result.back, back_frame(design.card), back_text(design, card), card)
   claim every part in result.face { stays_in_frame(part) }
+  claim every part in result.face { not outline_strikes(part, part) }
+  claim not outline_strikes(result.back, result.back)
 
   Layout {
     size: design.card,
@@ -111,6 +121,7 @@ pub fn lay_out(design: Template, card: Card) -> Layout {
 
 fn fill_frame(frame: Frame, cell: Str, card: Card) -> Part {
   claim is_filled_from(result, frame, cell, card) and stays_in_frame(result)
+  claim not outline_strikes(result, result)
   claim if frame.condition.holds_for(card) and result.is_whole() {
     prints_in_full(result, content_of(frame, cell))
   }
@@ -173,6 +184,12 @@ pub fn Layout.inspect(self, card: Card) -> Findings {
     every part in @face { part.is_whole() }
   }
 
+  claim if result.problems.is_empty() {
+    every at, part in @face {
+      every other_at, other in @face { other_at == at or not outline_strikes(part, other) }
+    }
+  }
+
   var problems = List<Problem>(), is_failing = List<Bool>()
   if card.quantity is none {
     problems.push(Problem { place: "quantity", fault: :no_quantity })
@@ -201,20 +218,15 @@ pub fn Layout.problems_in_frame(self, at: Size, card: Card) -> List<Problem> {
   claim result.is_empty()
     == (@face[at].is_whole()
       and has_columns_for(@face[at].frame, card)
-      and every other_at, other in @face {
-        other_at == at or not letters_collide(@face[at], other)
-      })
+      and every other_at, other in @face { other_at == at or are_clear(@face[at], other) })
 
   part = @face[at]
-  place = part.frame.column
   var overlaps = List<Problem>()
   for other_at, other in @face {
     invariant overlaps.is_empty()
-      == every done in 0..other_at { done == at or not letters_collide(part, @face[done]) }
+      == every done in 0..other_at { done == at or are_clear(part, @face[done]) }
 
-    if other_at != at and part.collides_with(other) {
-      overlaps.push(Problem { place, fault: :overlap(other.frame.column) })
-    }
+    if other_at != at { overlaps.append(part.problems_with(other)) }
   }
 
   part.losses() + missing_columns(part.frame, card) + overlaps
@@ -245,7 +257,32 @@ fn Part.losses(self) -> List<Problem> {
   losses
 }
 
-// Frames may overlap, as a cost does in the corner of a title, so long as their letters don't.
+// Frames may overlap, as a cost does in the corner of a title, so long as nothing prints on their
+// letters. If anything does, it's a problem in both frames, since resizing either may mend it.
+fn Part.problems_with(self, other: Part) -> List<Problem> {
+  proved require stays_in_frame(self) and stays_in_frame(other)
+  claim result.is_empty() == are_clear(self, other)
+
+  (ours, theirs) = (@frame.column, other.frame.column)
+  var faults = List<Fault>()
+  if @collides_with(other) { faults.push(:overlap(theirs)) }
+  if @strikes(other) { faults.push(:strike(ours, theirs)) }
+  if other.strikes(self) { faults.push(:strike(theirs, ours)) }
+  faults.map(fault => Problem { place: ours, fault })
+}
+
+fn Part.strikes(self, other: Part) -> Bool {
+  proved require stays_in_frame(other)
+  claim result == outline_strikes(self, other)
+
+  edges = @frame.area.rect()
+  if not (@is_shown and @frame.is_outlined and edges.overlaps(other.frame.area.rect())) {
+    return false
+  }
+
+  other.ink_in(edges).any(ink => not edges.inset(outline_width).contains(ink))
+}
+
 fn Part.collides_with(self, other: Part) -> Bool {
   proved require stays_in_frame(self) and stays_in_frame(other)
   claim result == letters_collide(self, other)
@@ -261,11 +298,23 @@ fn Part.ink_in(self, region: Rect) -> List<Rect> {
   })
 }
 
-pub fn Problem.describe(self) -> Text {
+// A strike is a problem in two frames, but is told only once.
+pub fn describe(problems: [Problem]) -> Text {
+  var told = List<Text>()
+  for problem in problems {
+    sentence = problem.describe()
+    if problem.fault is :strike(_, _) { told.push_unique(sentence) } else { told.push(sentence) }
+  }
+
+  told.join("; ")
+}
+
+fn Problem.describe(self) -> Text {
   match @fault {
     :cut(text) => "{@place} loses “{text}”"
     :unprintable(text) => "{@place} can't print {text}"
     :overlap(other) => "{@place} runs into {other}"
+    :strike(outline, letters) => "the outline of {outline} runs through {letters}"
     :missing_column(column) => "the list has no column {column}"
     :no_quantity => "quantity isn't a number from 0 to {max_quantity}"
   }

@@ -36,6 +36,26 @@ test "letters that print on top of each other are a problem" {
     == ["title runs into cost", "cost runs into title"]
 }
 
+// Its top edge is level with the middle of the title's letters.
+const box = Frame {
+  column: "power",
+  area: Area { x: 0, y: 5, width: 20, height: 9 },
+  is_outlined: true,
+}
+
+test "an outline through a letter or a symbol is a problem in both frames" {
+  expect problems_of([title, box], "title,power\n{each("Imp", "\{coin}")},\n")
+    == ["the outline of power runs through title", "the outline of power runs through title"]
+}
+
+test "an outline strikes nothing if its frame is hidden, or the letters are cut off" {
+  hidden = Frame { ..box, condition: :filled("power") }
+  expect problems_of([title, hidden], "title,power\nImp,\n").is_empty()
+
+  lower = Frame { ..box, area: Area { ..box.area, y: 7 } }
+  expect problems_of([title, lower], "title,power\n\"Imp\nÈve\",\n") == ["title loses “Ève”"]
+}
+
 test "a frame that's hidden on a card can't be a problem for it" {
   for_units = Frame { ..cost, condition: :equals("type", "unit") }
   expect problems_of([for_units], "type,cost\nspell,50 coin\n").is_empty()

@@ -3,6 +3,7 @@ import extra/term_ui as ui
 import extra/tui { Style }
 import ./app { App }
 import ./history { Status }
+import ./layout
 import ./typeset { full }
 
 pub const alarm = Style { color: :red, bold: true }
@@ -101,7 +102,7 @@ pub fn problems(app: App) {
   verdict = app.survey.verdicts.get(app.shown) else return
   if verdict.problems.is_empty() { return }
   ui.panel("This card", height: :at_most(6), border_style: Style { color: :red }, () => {
-    ui.text(verdict.problems.map(problem => problem.describe()).join("; "))
+    ui.text(layout.describe(verdict.problems))
   })
 }
 

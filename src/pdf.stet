@@ -3,10 +3,9 @@ import ./artwork { Artwork, Side }
 import ./content { Color }
 import ./font { Weight }
 import ./geometry { Rect, micrometers_per_mm }
+import ./layout { outline_width }
 import ./sheets { Place, Setup, Sheet }
 import ./template { CardSize }
-
-const outline_width = 200  // micrometers
 
 // The objects that others refer to before they're written.
 const catalog = 1

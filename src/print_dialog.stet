@@ -2,6 +2,7 @@
 import extra/term_ui as ui
 import ./app { App }
 import ./editor { Editor }
+import ./layout
 import ./panels { alarm, faint }
 import ./printing { Scope }
 
@@ -27,8 +28,8 @@ fn problem_list(app: App) {
     ui.label("{heading} fit, and will print like this (↑↓ scroll):", style: alarm)
     ui.scroll_list("problems", listed.size, height: :at_most(8), place => {
       at = listed[place]
-      problems = app.survey.verdicts[at].problems.map(problem => problem.describe())
-      ui.text("✗ {app.deck.cards[at].label()}: {problems.join("; ")}")
+      problems = layout.describe(app.survey.verdicts[at].problems)
+      ui.text("✗ {app.deck.cards[at].label()}: {problems}")
     })
   })
 }

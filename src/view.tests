@@ -54,6 +54,13 @@ fn after(keys: Str) -> Run {
 fn Run.design(self) -> template.Template { @editor.app.design }
 fn Run.shown_name(self) -> Text { @editor.app.shown_card()?.name else "" }
 
+// Returns what the panel of the shown card's problems says, on one line.
+fn Run.shown_problems(self) -> Text {
+  (_, panel) = @screen.cut_text("This card")
+  rows = (panel else "").lines().filter(line => line.ends_with("│"))
+  rows.filter_map(row => row.trim_suffix("│").split_text("│").list().last()?.trim()).join(" ")
+}
+
 fn Run.lists_only(self, names: [Text]) -> Bool {
   app = @editor.app
   app.survey.listed.map(at => app.deck.cards[at].name).sorted() == names.sorted()
@@ -126,7 +133,7 @@ test "the cards whose power the rules' outline runs through are listed, and stil
   var run = with_rules_height(36)
   expect run.screen.contains("55×36 mm at 4,45") and run.screen.contains("8 don't fit")
   expect run.lists_only(units) and units.has(run.shown_name())
-  expect run.screen.contains("outline of rules") and run.screen.contains("through power")
+  expect run.shown_problems() == "the outline of rules runs through power"
 
   run.press("p")
   expect run.screen.contains("✗ Kraken: the outline of rules runs through power  ")
@@ -158,7 +165,7 @@ test "resizing a frame shows a card whose letters its outline runs through" {
   expect run.shown_name() != "Mutiny"
   run.press("L")
   expect run.screen.contains("power: text, 13×9 mm") and run.shown_name() == "Mutiny"
-  expect run.screen.contains("outline of power") and run.screen.contains("through rules")
+  expect run.shown_problems() == "the outline of power runs through rules"
 }
 
 test "an outline counts on a card whose cell is empty, until it's taken off" {
