@@ -1,13 +1,7 @@
 # Notes
 
 ## Open questions
-- **Is a card whose quantity went up a changed card?** The spec says that only appearance counts, so it isn't. That would leave the designer short of copies without her knowing, so such a card is marked, and the print dialog offers to add it, in its full quantity.
-- **Does "fits worst" mean in the frame that's being resized, or anywhere on the card?** Resizing shows the card that fits that frame worst, since that's the one that says when to stop. The list beside it always has every card that fails anywhere.
-- **May a card that doesn't fit be printed?** Yes, since a playtest can't always wait. The print dialog lists it first.
-- **Is a card that's taken out of the list, and put back after a printing, a changed card?** It is, though it looks as it did. That can't be told from a card that was given a new title and then its old one, which has to be printed again. The program could remember such cards, but would then leave out any that she had thrown away. A quantity of 0 sets a card aside without this.
-- **Should rows that share a name be told apart by their order?** They aren't. If four Goblins of power 1 go up to 2, and two of power 2 go up to 3, the first row is taken for the old Goblin of power 2 with more copies. It gets a `+` and not a `*`, so it prints only if she adds those cards.
-- **Should a word that's nearly as wide as its frame make a card the worst?** It doesn't until it's cut, since fullness counts the lines that are used. So a card at 20% can be the next to fail as a frame narrows. The longest word could count too, but would then outrank longer texts while she changes the height.
-- **Should a card be listed if a condition names a value that no card has?** It isn't, since that can be meant. But renaming a type in the list then silently takes its frame off those cards.
+None.
 
 ## Rules that must always hold
 1. My text is never cut off without that card being listed.
@@ -23,6 +17,7 @@
 ### The card list
 - Column names and the values in conditions are compared without regard to case, and cells are trimmed. In a value, it doesn't matter how an accent was typed.
 - Cells may be separated by commas, semicolons, tabs or bars, and the row of column names says which. If it has several kinds, it's the one that sets apart a name or a quantity column. A row with more cells than there are columns, even empty ones, or two columns with one name, makes the whole list unusable, and nothing prints until that's mended.
+- A list that isn't UTF-8 is refused, with the advice to save it from the spreadsheet as “CSV UTF-8”.
 - A column with no name is ignored, with whatever is in it.
 - A card is named by its `name` or `title`, or else by the first column that isn't its quantity. Names needn't be unique.
 - The quantity is in the first of `quantity`, `qty`, `copies` and `count` that the list has. With none of them, each card prints once.
@@ -36,16 +31,26 @@
 - Lines break only at spaces and line breaks. A word that's too wide is cut off, and type never shrinks by itself. What's cut off is left out of the print.
 - In a symbol row, a number from 1 to 99 repeats the symbol after it. Any other number, such as 2.5, or a single character, prints as it is. A comma separates like a space, even inside a number, so `1,5 coin` is a 1 and five coins.
 - Frames are at least 3 mm each way, and type is 4 to 144 points. An outline takes 1 mm from each side of its frame.
+- “Fits worst” is about the frame that's being resized. Fullness counts the lines that are used, so a wide word doesn't count until it's cut.
 - In one frame, a card that loses text fits worst, then one with any other problem there, and then one that fits. Among equals, the fuller is worse.
 - The list of cards has those with problems first, the fullest at the top, and then the rest in the card list's order.
 - Any change to the design, and not only a resize, shows the card that fits the selected frame worst.
 - Cards are from 20×20 to 196×265 mm. Changing their size stretches the frames, but not the type.
 - A game with no design gets a frame for each of `title` (or `name`), `cost`, `type`, `symbols`, `rules` and `power` that it has.
 
+### Warnings
+- There's a warning for each frame that shows “if” or “unless” a column is some value, while no card has that value in that column. Values are compared as in conditions, and a card with a quantity of 0 counts. It names the frame, the column and the value.
+- There's none for “filled in” or “empty”, for a list with no cards, or for a column that the list lacks.
+- The main screen shows the warnings whichever frame is selected, in up to three rows at 80×24, and more on a taller screen. If they don't all fit, it shows the first and says how many more there are. The print dialog has them all, and scrolls if it has to.
+- A warning lists no card and stops no printing.
+
 ### Printing
+- A card that doesn't fit may be printed, once it's listed.
+- A higher quantity isn't a change. The card gets a `+`, and the print dialog offers to add it, in its full quantity.
 - A card's look is the ink on both of its sides, and its size. The paper, the flip, the order of rows and anything that isn't printed don't count. Nor does the choice between characters with the same outline, such as the two hyphens, or ★ in either weight.
-- A card is compared with its last printing only. So one that goes back to an earlier look is changed, and so is one that was out of the list during the latest printing. One that stayed in with a quantity of 0 is remembered, even if it was edited, until another card takes its look or is printed under its name.
+- A card is compared with its last printing only. So one that goes back to an earlier look is changed, and one that was out of the list during the latest printing comes back as changed. One that stayed in with a quantity of 0 is remembered, even if it was edited, until another card takes its look or is printed under its name.
 - A card that's renamed is unchanged if its name isn't printed. One that comes to look like another card, which is still in the list, is changed, until that card is changed or removed and its copies are spare. A card that was printed with another look stays changed if there are too few of those, and a card with a new name gets a `+`.
+- Rows that share a name aren't told apart by their order. So a row that's edited to look as another of that name did may get a `+` and not a `*`.
 - Cards count as printed once their PDF is saved. A row with a quantity of 0 counts as printed along with another that has its name and its look.
 - If the card list changed just before the key to print was pressed, nothing is printed, so that she can see its problems first.
 

@@ -32,6 +32,10 @@ In the list of cards, `✗` marks one that doesn't fit, `*` one that looks diffe
 
 The design saves itself in `template.json`. Each printing makes a new PDF, from `sheets-001.pdf` on, and is noted in `printed.json`. Print the PDF on both sides, at actual size.
 
+Printing only the changed cards has two limits:
+- A card that was out of the list during the latest printing comes back as changed, even if it looks the same. To set a card aside, give it a quantity of 0.
+- Rows that share a name aren't told apart by their order. If your Goblins of power 1 and 2 go up to 2 and 3, the first row is taken for the old Goblin of power 2, and gets a `+` if it needs more copies. So print the cards marked `+` too, with `m` in the print dialog.
+
 ## How far it's checked
 The numbers are those of the rules in NOTES.md. The proofs start from the card list once it's been read, and stop at the sheets and artwork that the PDF is written from. They're about calls that finish, so they don't rule out a crash.
 
