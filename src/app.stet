@@ -19,7 +19,7 @@ pub type App {
   past: List<Version> = [],
   future: List<Version> = [],
 }
-  // The list of cards that don't fit is never out of date.
+  // The list of cards that don't fit and the warnings are never out of date.
   claim identical(@survey.value, Survey.of(@design, @deck.cards))
   // Only a printing changes what counts as printed.
   claim every method except [note_printing] { identical(@history, old @history) }

@@ -3,6 +3,7 @@ import ./artwork { Artwork, Look }
 import ./deck { Card }
 import ./layout { Layout, Problem, back_frame, back_text, content_of, lay_out, prints_in_full }
 import ./template { Template }
+import ./warnings { Warning }
 
 // How one card fits one frame. `fill` is 0 if the card doesn't show the frame.
 pub data Fit { is_cut: Bool, has_problem: Bool, fill: Int }
@@ -15,7 +16,7 @@ pub Fit is Ordered
 pub data Verdict { fits: List<Fit>, fullest: Int, problems: List<Problem>, look: Look }
 
 // `listed` has the position of each card that has a problem, the worst first.
-pub data Survey { verdicts: List<Verdict>, listed: List<Size> }
+pub data Survey { verdicts: List<Verdict>, listed: List<Size>, warnings: List<Warning> }
 
 // Says that every letter of the card prints, on both sides.
 pub spec fn nothing_is_lost(design: Template, card: Card, printed: Layout) -> Bool {
@@ -82,6 +83,8 @@ pub fn Survey.of(design: Template, cards: [Card]) -> Survey {
     result.listed.has(at) == not verdict.problems.is_empty()
   }
 
+  claim result.warnings == warnings.find(design, cards)
+
   verdicts = cards.map(card => judge(design, card))
   var listed = List<Size>()
   for at, verdict in verdicts {
@@ -93,7 +96,7 @@ pub fn Survey.of(design: Template, cards: [Card]) -> Survey {
   }
 
   listed.sort_by(at => -verdicts[at].fullest)
-  Survey { verdicts, listed }
+  Survey { verdicts, listed, warnings: warnings.find(design, cards) }
 }
 
 // Returns the card that fits a frame worst, or none if there are no cards.
