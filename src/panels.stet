@@ -8,7 +8,7 @@ import ./typeset { full }
 
 pub const alarm = Style { color: :red, bold: true }
 pub const faint = Style { dim: true }
-const notice = Style { color: :yellow }
+pub const notice = Style { color: :yellow }
 const all_clear = Style { color: :green, bold: true }
 
 // This rounds up, so that text that's cut off never shows as 100%.
@@ -41,6 +41,26 @@ fn changes(app: App) {
   short = statuses.count(status => status is :short)
   ui.label("* {changed} changed", style: if changed > 0 { notice } else { faint })
   if short > 0 { ui.label("+ {short} with more copies", style: notice) }
+}
+
+// Shows all of the warnings if they fit in so many columns and rows, or else the first.
+pub fn warnings(app: App, columns: Size, rows: Int) {
+  require rows >= 2
+
+  messages = app.survey.warnings.map(warning => warning.describe())
+  if messages.sum(text => tui.wrap([tui.Run { text }], columns).size) <= rows {
+    for message in messages { ui.text(message, style: notice) }
+  } else {
+    others = messages.size - 1
+    ui.column(height: :at_most(rows - 1), () => ui.text(messages[0], style: notice))
+    count = if others > 0 {
+      "and {others.with_noun("more warning", "more warnings")}. "
+    } else {
+      ""
+    }
+
+    ui.label("  {count}Press p to see it all.", style: notice)
+  }
 }
 
 table status_sign(status: Status) -> Str {

@@ -9,13 +9,20 @@ import ./layout
 import ./panels
 import ./preview
 
+// What the card and the panels keep for themselves. Warnings may take the rest of the screen.
+const workspace_rows = 20
+
 // This runs again after every key or timer, so it changes the state only inside a handler.
 pub fn show(edit editor: Editor) {
   ui.intercept_keys(event => {
     editor.dialog is none and event is :key(key, mods) and press(edit editor, key, mods)
   })
 
-  workspace(edit editor.app, editor.shows_back)
+  ui.with_size((columns, rows) => {
+    panels.warnings(editor.app, columns, max(rows - workspace_rows, 2))
+    workspace(edit editor.app, editor.shows_back)
+  })
+
   status_line(editor)
   if editor.dialog is some(dialog) { dialogs.show(edit editor, dialog) }
 }

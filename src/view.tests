@@ -248,6 +248,83 @@ test "a frame can be kept for cards with a certain value" {
   expect run.design() == start().design()
 }
 
+const power_warning = "⚠ power shows on no card, since no card's type is “Unit”"
+const creatures: Text = sample.replace(",Unit,", ",Creature,")
+
+// Returns the sample with its power shown if type is Unit, and its title selected.
+fn with_power_for_units() -> Run {
+  var run = after("{shift_tab}i{down.repeat(3)}\r{down.repeat(2)}\r\t")
+  expect run.design().frames[5].condition == :equals("type", "Unit")
+  run
+}
+
+test "a value that's renamed in the list gets a warning, whichever frame is selected" {
+  var run = with_power_for_units()
+  expect run.editor.app.selected == 0 and not run.screen.contains("⚠")
+  run.save_list(creatures)
+  for _ in 0..6 {
+    expect run.screen.contains(power_warning) and run.lists_only([admiral, "Mutiny"])
+    run.press("\t")
+  }
+}
+
+test "a warning comes and goes with the list and the design" {
+  var run = with_power_for_units()
+  run.save_list(creatures + "Spare,0,unit,,,,,\n")
+  expect not run.screen.contains("⚠")
+  run.save_list(creatures)
+  expect run.screen.contains(power_warning)
+  run.press("{shift_tab}{each("i\r", "x")}")
+  expect not run.screen.contains("⚠")
+  run.press("u")
+  expect run.screen.contains(power_warning)
+}
+
+test "a column that's removed lists every card, in place of the warning" {
+  var run = after("\ti{down.repeat(3)}\r{down.repeat(7)}\r")
+  expect run.design().frames[1].condition == :differs("type", "Event")
+  run.save_list(sample.replace(",2,Event,", ",2,Weather,").replace(",1,Event,", ",1,Weather,"))
+  expect run.screen.contains("⚠ cost shows on every card, since no card's type is “Event”")
+
+  var list = copy sample
+  for cell in ["type", "Unit", "Tactic", "Event"] { list = list.replace(",{cell},", ",") }
+  run.save_list(list)
+  expect not run.screen.contains("⚠") and run.screen.contains("12 don't fit")
+  expect run.shown_problems().contains("the list has no column type")
+}
+
+// Adds a frame for each value, which shows if type is that value.
+fn Run.depend_on(edit self, values: [Text]) {
+  @editor.app.revise(
+    (edit design) => for value in values {
+      design.add(template.Frame { ..design.frames[0], condition: :equals("type", value) })
+    }
+  )
+
+  @press("")
+}
+
+fn numbered(count: Size) -> List<Text> { List.filled_by(count, at => "Kind {at}") }
+
+test "the screen has all the warnings if there's room, or else one and a count of the rest" {
+  (rows, count, shown) = each((24, 3, 3), (24, 4, 1), (40, 19, 19), (40, 20, 1), (12, 3, 1))
+  var run = start()
+  run.session.resize((80, rows))
+  run.depend_on(numbered(count))
+  expect run.screen.count("⚠") == shown and run.screen.contains("“Kind {shown - 1}”")
+  expect run.screen.contains("and {count - 1} more warnings") == (shown < count)
+}
+
+test "a long value is wrapped, and doesn't push the count or the cards off the screen" {
+  var run = start()
+  run.depend_on(["{"very ".repeat(20)}long"])
+  expect run.screen.contains("long”")
+  run.press("u")
+  run.depend_on(["very ".repeat(500), "Fort", "Ship"])
+  expect run.screen.contains("type is “very very") and run.screen.contains("and 2 more warnings")
+  expect run.screen.contains("✗ Admiral") and run.screen.contains("q quit")
+}
+
 test "a value is offered once, however its accent was typed" {
   var run = start("title\nÉpée\nE\u{301}pe\u{301}e\n")
   run.press("i{down}\r")
