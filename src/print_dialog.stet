@@ -3,19 +3,25 @@ import extra/term_ui as ui
 import ./app { App }
 import ./editor { Editor }
 import ./layout
-import ./panels { alarm, faint }
+import ./panels { alarm, faint, notice }
 import ./printing { Scope }
 
 pub fn show(edit editor: Editor) {
   ui.dialog("print", "Print", width: :fixed(74), gap: 1, () => {
     problem_list(editor.app)
+    warning_list(editor.app)
     if editor.list_problem is some(problem) {
       ui.text("Nothing can be printed: {problem}", style: alarm)
     } else {
       choices(edit editor)
     }
 
-    ui.label("Esc cancel", style: faint)
+    found = editor.app.survey
+    has_two_lists = not found.listed.is_empty() and not found.warnings.is_empty()
+    ui.label(
+      if has_two_lists { "Tab switch which list scrolls  Esc cancel" } else { "Esc cancel" },
+      style: faint,
+    )
     if ui.is_pressed(:escape) { editor.dialog = none }
   })
 }
@@ -31,6 +37,15 @@ fn problem_list(app: App) {
       problems = layout.describe(app.survey.verdicts[at].problems)
       ui.text("✗ {app.deck.cards[at].label()}: {problems}")
     })
+  })
+}
+
+// On a small screen the two lists shrink in proportion, so the limit leaves the cards some rows.
+fn warning_list(app: App) {
+  warnings = app.survey.warnings
+  if warnings.is_empty() { return }
+  ui.scroll_list("warnings", warnings.size, height: :at_most(24), at => {
+    ui.text(warnings[at].describe(), style: notice)
   })
 }
 

@@ -61,6 +61,9 @@ fn Run.shown_problems(self) -> Text {
   rows.filter_map(row => row.trim_suffix("│").split_text("│").list().last()?.trim()).join(" ")
 }
 
+// Returns the screen from the top of the print dialog on, which leaves out the warnings behind it.
+fn Run.dialog_text(self) -> Text { @screen.cut_text("╭ Print").1 else "" }
+
 fn Run.lists_only(self, names: [Text]) -> Bool {
   app = @editor.app
   app.survey.listed.map(at => app.deck.cards[at].name).sorted() == names.sorted()
@@ -323,6 +326,36 @@ test "a long value is wrapped, and doesn't push the count or the cards off the s
   run.depend_on(["very ".repeat(500), "Fort", "Ship"])
   expect run.screen.contains("type is “very very") and run.screen.contains("and 2 more warnings")
   expect run.screen.contains("✗ Admiral") and run.screen.contains("q quit")
+}
+
+test "the print dialog gives a warning before the choices, and still prints" {
+  var run = with_power_for_units()
+  run.save_list(creatures)
+  run.press("p")
+  expect run.dialog_text().cut_text("a  all cards: 27 copies").0.contains(power_warning)
+  expect run.screen.contains("2 cards don't fit")
+  run.press("a")
+  expect run.editor.print_request == :everything
+}
+
+test "the print dialog has every warning, however many there are and however many cards fail" {
+  var run = after(each("----{to_rules}--", "", "{to_rules}{"K".repeat(30)}"))
+  count = each(6, 60)
+  run.depend_on(numbered(count))
+  run.press("p")
+  is_failing = not run.editor.app.survey.listed.is_empty()
+  expect run.dialog_text().contains(if is_failing { "│ ✗ " } else { "Every card fits." })
+  expect run.screen.contains("all cards: 27 copies")
+
+  // A few warnings need no scrolling.
+  var seen = run.dialog_text()
+  run.press("\t")
+  for _ in 6..count {
+    run.press(down)
+    seen.add(run.dialog_text())
+  }
+
+  expect numbered(count).all(value => seen.contains("“{value}”"))
 }
 
 test "a value is offered once, however its accent was typed" {
