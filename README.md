@@ -20,7 +20,7 @@ Two of the sample's cards don't fit. Press Tab four times to select the rules, a
 | `u` `U` `p` `q` | undo, redo, print, quit |
 
 ## Your card list
-Save it from your spreadsheet as `cards.csv` (UTF-8) in a folder for the game. The screen follows the file each time that you save it.
+Save it from your spreadsheet as `cards.csv`, in the format “CSV UTF-8”, in a folder for the game. The screen follows the file each time that you save it.
 
     title,quantity,cost,rules,back
     Smuggler,3,2 coin,{tap}: Gain 2 {coin}.,

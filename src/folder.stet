@@ -34,7 +34,9 @@ pub fn add_sample_list(folder: Path) fails FileProblem {
 
 pub fn read_deck(folder: Path) -> Deck fails FileProblem {
   text = io.read_text("{folder}/cards.csv") catch e {
-    fail FileProblem { message: "can't read cards.csv: {e.reason}" }
+    problem = "can't read cards.csv: {e.reason}"
+    if e.reason is not :not_utf8 { fail FileProblem { message: problem } }
+    fail FileProblem { message: "{problem}. Save it as “CSV UTF-8” from your spreadsheet" }
   }
 
   Deck.parse(text) catch InvalidList(e) {

@@ -61,6 +61,37 @@ test "it says what's wrong with the card list" {
   expect main() == 1 and Log.lines.any(line => line.contains("row 2 has more cells"))
 }
 
+// Its title is Café, in Windows-1252.
+fn windows_list() -> List<u8> { concat(["title\nCaf", [0xe9], "\n"]) }
+
+test "a list that isn't UTF-8 is refused, and it says how to save it" {
+  Fs.files["game/cards.csv"] = windows_list()
+  expect run_with_keys("") == 1 and Log.lines.any(line => line.contains("CSV UTF-8"))
+}
+
+test "it says so on the screen too, if the list is saved that way later" {
+  run_as_written()
+  Stdin.after(4s, "pa")
+  Stdin.after(6s, "\x03")
+  _ = tasks.all(
+    () => main(),
+    () => {
+      _ = tasks.sleep(2s)
+      io.save("game/cards.csv", windows_list())
+    },
+  )
+
+  expect Stdout.out.contains("CSV UTF-8") and Stdout.out.contains("Nothing can be printed")
+  expect copies_in("sheets-001.pdf") is none
+}
+
+test "a list that's missing gets no advice on how to save it" {
+  _ = Fs.files.swap_remove("game/cards.csv")
+  Fs.files["game/notes.txt"] = []
+  expect run_with_keys("") == 1 and Log.lines.any(line => line.contains("can't read cards.csv"))
+  expect not Log.lines.any(line => line.contains("CSV UTF-8"))
+}
+
 test "the design is kept from one run to the next" {
   expect run_with_keys("JJq") == 0 and run_with_keys("Jq") == 0
   expect title_height() == 10
