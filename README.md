@@ -30,6 +30,8 @@ Any column can fill a frame. `quantity` says how many copies to print, and `back
 
 In the list of cards, `✗` marks one that doesn't fit, `*` one that looks different from its last printing, and `+` one that needs more copies than were printed. The percentage is how full its fullest frame is.
 
+A card also doesn't fit if one frame's outline runs through another's letters or symbols. A line that starts with `⚠` warns of a frame that depends on a value that no card has, as when you rename a type in the list. Press `i` on that frame to choose another value. A warning stops no printing.
+
 The design saves itself in `template.json`. Each printing makes a new PDF, from `sheets-001.pdf` on, and is noted in `printed.json`. Print the PDF on both sides, at actual size.
 
 Printing only the changed cards has two limits:
@@ -47,6 +49,7 @@ These are proved:
 - **What a printing notes (6).** Only a printing notes cards, and only after its PDF is saved. The cards on its sheets are then not changed. A changed card that was left out stays changed, unless a row with the same name and look was printed, and no other card becomes changed. A card that isn't changed has a `+` just when such cards need more copies of its look than the note has. Counting those copies, remembering a changed card that was left out, reading the note back, and what's left after a power cut or a failing disk are only tested.
 - **Your files (7).** The design and `printed.json` are the only files that are ever saved over, and none is removed or renamed. That those two are saved under the right names is only tested.
 - **Outlines (8).** Unless a card is listed, no outline's line overlaps the box around any letter or symbol that prints on that side, even in its own frame. Where one does, both frames have a problem. That the PDF draws the line where it was measured is only tested.
+- **Warnings.** A frame gets a warning just when the list has cards and the condition's column, and a condition such as “if type is Unit” holds for no card, or one such as “unless type is Event” holds for all. The warning has that frame, column and value, and is never out of date. Comparing values, the warning's wording and its place on the screen are only tested.
 
 The rest is tested, including the screen and the keys, reading the card list, and writing the PDF. The scripts in `test/` run the built program and read its PDFs back:
 - `printing.py` and `faces.py` check text, quantities, backs and cut lines against the card list, with symbol rows, bold type, outlines and frames that only some cards show.

@@ -23,6 +23,10 @@ pub fn find(design: Template, cards: [Card]) -> List<Warning> {
     not is_stranded(frame, cards) or any warning in result { warning.is_about(frame) }
   }
 
+  claim every warning in result {
+    any frame in design.frames { is_stranded(frame, cards) and warning.is_about(frame) }
+  }
+
   design.frames.filter_map(frame => warning_for(frame, cards))
 }
 
