@@ -298,15 +298,20 @@ fn Part.ink_in(self, region: Rect) -> List<Rect> {
   })
 }
 
-// A strike is a problem in two frames, but is told only once.
+// A strike is a problem in two frames, but is told only once. Strikes come first, since a quote of
+// lost text can take all the room that there is.
 pub fn describe(problems: [Problem]) -> Text {
-  var told = List<Text>()
+  var strikes = List<Text>(), others = List<Text>()
   for problem in problems {
     sentence = problem.describe()
-    if problem.fault is :strike(_, _) { told.push_unique(sentence) } else { told.push(sentence) }
+    if problem.fault is :strike(_, _) {
+      strikes.push_unique(sentence)
+    } else {
+      others.push(sentence)
+    }
   }
 
-  told.join("; ")
+  (strikes + others).join("; ")
 }
 
 fn Problem.describe(self) -> Text {

@@ -171,6 +171,13 @@ test "resizing a frame shows a card whose letters its outline runs through" {
   expect run.shown_problems() == "the outline of power runs through rules"
 }
 
+test "a long text that's lost doesn't push an outline's problem out of the card's panel" {
+  var run = start("rules,power\n{"Draw a card. ".repeat(60)},1\n")
+  run.press("J".repeat(9))
+  expect run.shown_problems().contains("the outline of rules runs through power")
+  expect run.shown_problems().contains("rules loses")
+}
+
 test "an outline counts on a card whose cell is empty, until it's taken off" {
   var run = with_rules_height(39)
   run.press("\ti\r")
