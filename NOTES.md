@@ -12,6 +12,8 @@ None.
 6. A card that changed stays changed until its sheets have been saved, or I have spare copies of its new look.
 7. My card list and my earlier sheets are never overwritten.
 8. No outline ever prints through a letter or symbol without that card being listed.
+9. My type is never smaller than I allowed, or smaller than that card needs.
+10. A card that fits without shrinking prints just as it would if nothing could shrink, and doesn't become changed.
 
 ## Other rules
 ### The card list
@@ -28,15 +30,26 @@ None.
 - A card is listed if one frame's outline, which is the outer 0.2 mm of the frame, overlaps a letter or symbol that another frame prints. As when letters collide, a letter is the box around its ink, and it's a problem in both frames. The outline of a frame that's shown counts even if its cell is empty.
 - Letters may lie within another frame's outline if they're clear of its line, and two outlines may cross.
 - Characters that the font lacks, right-to-left scripts and accents that don't combine with their letter print as �.
-- Lines break only at spaces and line breaks. A word that's too wide is cut off, and type never shrinks by itself. What's cut off is left out of the print.
+- Lines break only at spaces and line breaks. A word that's too wide is cut off. What's cut off is left out of the print.
 - In a symbol row, a number from 1 to 99 repeats the symbol after it. Any other number, such as 2.5, or a single character, prints as it is. A comma separates like a space, even inside a number, so `1,5 coin` is a 1 and five coins.
 - Frames are at least 3 mm each way, and type is 4 to 144 points. An outline takes 1 mm from each side of its frame.
-- “Fits worst” is about the frame that's being resized. Fullness counts the lines that are used, so a wide word doesn't count until it's cut.
-- In one frame, a card that loses text fits worst, then one with any other problem there, and then one that fits. Among equals, the fuller is worse.
+- “Fits worst” is about the frame that's being resized. Fullness counts the lines that are used, so a wide word doesn't count until it's cut. It's measured at the size that prints, as is every percentage.
+- In one frame, a card that loses text fits worst, then one with any other problem there, and then one that fits. Among equals, the one with the smaller type is worse, and then the fuller.
+- When no card is listed, the worst in the deck is the one that shrank by the most points in any one frame, and among equals the fullest.
 - The list of cards has those with problems first, the fullest at the top, and then the rest in the card list's order.
 - Any change to the design, and not only a resize, shows the card that fits the selected frame worst.
 - Cards are from 20×20 to 196×265 mm. Changing their size stretches the frames, but not the type.
 - A game with no design gets a frame for each of `title` (or `name`), `cost`, `type`, `symbols`, `rules` and `power` that it has.
+
+### Shrinking
+- A frame's smallest size is in whole points, from 4 up to its full size. It starts at the full size, as it does in a design that was saved without one, and such a frame doesn't shrink.
+- Changing the full size doesn't make a frame shrink. One that shrinks keeps its smallest size, until the full size comes down to that, when it stops shrinking.
+- On each card, a frame takes the first size, going down by half points, at which it loses no text and its letters are clear of other frames' outlines and letters. If no size is clear, it takes the largest that loses no text. If every size loses text, it takes the smallest.
+- Frames that don't shrink are in place first, and so are all outlines. The others take their sizes from last to first in Tab order, and each keeps clear only of the letters already in place.
+- All of a frame's letters and symbols have one size, and print as if it were the frame's full size. It depends only on the card and the design as they are now.
+- Backs never shrink, and a frame hasn't shrunk on a card that doesn't show it. Type doesn't shrink for something that can't be printed, and a card isn't listed for having shrunk.
+- If the selected frame can shrink, its line gives the smallest size, and the size on the card that's shown or else that the card doesn't show it. That line may take two rows.
+- The print dialog says how many cards have shrunk type, if any have, and the smallest size that any has shrunk to. That's of the whole list, whichever cards are then printed, and a card with a quantity of 0 counts.
 
 ### Warnings
 - There's a warning for each frame that shows “if” or “unless” a column is some value, while no card has that value in that column. Values are compared as in conditions, and a card with a quantity of 0 counts. It names the frame, the column and the value.
