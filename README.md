@@ -15,6 +15,7 @@ Two of the sample's cards don't fit. Press Tab four times to select the rules, a
 | `t` `s` `x` | add a text box, add a symbol row, remove the frame |
 | `c` `i` | tie it to another column, show it only on some cards |
 | `+` `-` `b` `a` `v` `o` | type size, bold, alignment across and down, outline |
+| `<` `>` | lower or raise the smallest size that its type may shrink to |
 | `n` `N` `w` `f` | next, previous and worst card, flip the card over |
 | `d` | card size, text on the back, paper, and which edge the printer flips |
 | `u` `U` `p` `q` | undo, redo, print, quit |

@@ -14,6 +14,7 @@ const key_guide = """
   ←↑↓→ hjkl  move the frame            c       tie it to another column
   Shift+←↑↓→ resize it, as do HJKL     i       show it only on some cards
   + / -      larger / smaller type     x       remove it
+  < / >      lower / raise the smallest size that its type may shrink to
   b / o      bold / outline            u / U   undo / redo
   a / v      align across / down       n / N   next / previous card
   f          flip the card over        w       worst card in the deck

@@ -97,6 +97,19 @@ test "the design is kept from one run to the next" {
   expect title_height() == 10
 }
 
+test "a smallest size is kept from one run to the next" {
+  expect run_with_keys("<<q") == 0 and run_with_keys("<q") == 0
+  expect folder.read_design("game")?.frames.map(frame => frame.style.smallest) == [10, none]
+}
+
+test "a design whose smallest size is out of range is refused and left alone" {
+  style = each(`{"points":9,"smallest":10}`, `{"points":9,"smallest":3}`)
+  area = `{"x":0,"y":0,"width":9,"height":9}`
+  saved = `{"frames":[{"column":"a","area":` + area + `,"style":` + style + `}]}`
+  Fs.files["game/template.json"] = copy saved.bytes
+  expect run_with_keys("q") == 1 and Fs.files["game/template.json"] == saved
+}
+
 test "a design that can't be saved is printed at the end" {
   Fs.free_bytes = 0
   expect run_with_keys("Jq") == 1
@@ -185,6 +198,19 @@ test "only the cards that changed since the last printing are printed, in full" 
 test "a change to the design that's undone leaves nothing changed" {
   expect run_with_keys("pa\rjupc\rq") == 0 and copies_in("sheets-002.pdf") is none
   expect run_with_keys("jpc\rq") == 0 and copies_in("sheets-002.pdf") == 3
+}
+
+// The program wrote these two files before type could shrink.
+const earlier_design: Text = `{"card":{"width":63,"height":88},"frames":[{"column":"title","kind":"text","area":{"x":4,"y":4,"width":55,"height":7},"style":{"points":13,"weight":"bold","align":"left","anchor":"middle"},"is_outlined":false,"condition":"always"},{"column":"rules","kind":"text","area":{"x":4,"y":45,"width":55,"height":27},"style":{"points":9,"weight":"regular","align":"left","anchor":"top"},"is_outlined":true,"condition":"always"}],"back_text":"Playtest","paper":"a4","flip":"long_edge"}`
+const earlier_history: Text = `{"cards":[{"name":"Imp","look":"512f5d89ff880df8b745881b7a2aedf209a03d63a4ad341210d9362bddb14b8f"},{"name":"Admiral of the Drowned Fleet","look":"05c8d38049f1cd9562528dd1681a8abcd9b80debf65b0a15e40b1be6260d40b0"}],"copies":{"512f5d89ff880df8b745881b7a2aedf209a03d63a4ad341210d9362bddb14b8f":2,"05c8d38049f1cd9562528dd1681a8abcd9b80debf65b0a15e40b1be6260d40b0":1}}`
+
+test "a game that was printed before type could shrink has nothing that shrinks or is changed" {
+  write_list("Imp,2,Draw.\nAdmiral of the Drowned Fleet,1,Smash.\n")
+  Fs.files["game/template.json"] = copy earlier_design.bytes
+  Fs.files["game/printed.json"] = copy earlier_history.bytes
+  app = sync.open("game").app
+  expect app.design.frames.map(frame => frame.style.can_shrink()) == [false, false]
+  expect app.statuses() == [:unchanged, :unchanged] and app.survey.listed == [1]
 }
 
 test "a card with more copies isn't changed, but can be added to the printing" {

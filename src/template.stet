@@ -34,15 +34,33 @@ pub type Kind = text | symbols
 pub type Align = left | center | right
 pub type Anchor = top | middle | bottom
 
+// `points` is the full size. A frame has a `smallest` size only if its type can shrink.
 pub data Style {
   points: Points = 9,
+  smallest: Points? = none,
   weight: Weight = :regular,
   align: Align = :left,
   anchor: Anchor = :top,
 }
+  where smallest is not some(least) or least < points,
+    "the smallest size must be below the full size"
 
-// Type stops at its smallest and its largest size.
-pub fn Style.enlarge(edit self, by: Int) { @points = Points.of(@points + by) else @points }
+pub fn Style.can_shrink(self) -> Bool { @smallest is not none }
+pub fn Style.smallest_points(self) -> Points { @smallest else @points }
+
+// The full size stops at the limits of Points. If it comes down to the smallest size, the type
+// stops shrinking.
+pub fn Style.enlarge(edit self, by: Int) {
+  points = Points.of(@points + by) else return
+  if @smallest is some(least) and least >= points { @smallest = none }
+  @points = points
+}
+
+// The smallest size stops at the lower limit of Points, and at the full size.
+pub fn Style.raise_smallest(edit self, by: Int) {
+  least = Points.of(@smallest_points() + by) else return
+  @smallest = if least < @points { least } else { none }
+}
 
 pub fn Style.toggle_bold(edit self) {
   @weight = if @weight is :bold { :regular } else { :bold }

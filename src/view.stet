@@ -113,6 +113,8 @@ fn press_in_workspace(edit app: App, key: tui.Key, mods: tui.Mods) -> Bool {
     :char('w') => app.show_worst()
     :char('+' | '=') => app.change_frame((edit frame) => frame.style.enlarge(1))
     :char('-') => app.change_frame((edit frame) => frame.style.enlarge(-1))
+    :char('>') => app.change_frame((edit frame) => frame.style.raise_smallest(1))
+    :char('<') => app.change_frame((edit frame) => frame.style.raise_smallest(-1))
     :char('b') => app.change_frame((edit frame) => frame.style.toggle_bold())
     :char('a') => app.change_frame((edit frame) => frame.style.next_align())
     :char('v') => app.change_frame((edit frame) => frame.style.next_anchor())

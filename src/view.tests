@@ -226,6 +226,36 @@ test "keys change the selected frame's style" {
   expect frame.is_outlined
 }
 
+// Returns the title's full size, and its smallest if it can shrink.
+fn Run.title_sizes(self) -> (Int, Int?) {
+  style = @design().frames[0].style
+  (style.points, style.smallest)
+}
+
+test "the smallest size stops at its limits, and only < makes a frame shrink" {
+  var run = after(">")
+  expect run.design() == start().design()
+  run.press("-+")
+  expect run.title_sizes() == (13, none)
+  run.press("<".repeat(12))
+  expect run.title_sizes() == (13, 4)
+  run.press(">".repeat(8))
+  expect run.title_sizes() == (13, 12)
+  run.press("--++")
+  expect run.title_sizes() == (13, none)
+}
+
+test "a frame keeps its smallest size until that meets the full size" {
+  expect after("<<<+").title_sizes() == (14, 10) and after("<<<--").title_sizes() == (11, 10)
+  expect after("<<<---").title_sizes() == (10, none) and after("<>+").title_sizes() == (14, none)
+}
+
+test "a smallest size can be undone and redone, and a key at its limit isn't a change" {
+  expect after("<<u").title_sizes() == (13, 12) and after("<<uuU").title_sizes() == (13, 12)
+  expect after("<-u").title_sizes() == (13, 12) and after("j>u").design() == start().design()
+  expect after("{"<".repeat(12)}u").title_sizes() == (13, 5)
+}
+
 test "changes can be undone and redone, and a key that changes nothing isn't one" {
   expect after("\txhhhhhhhhuuuuuuuuu").design() == start().design()
   expect after("\txu").editor.app.selected == 1
@@ -235,7 +265,7 @@ test "changes can be undone and redone, and a key that changes nothing isn't one
 }
 
 test "keys for a frame do nothing once the last is removed" {
-  expect after("xxxxxxxjJ+b").design().frames.is_empty()
+  expect after("xxxxxxxjJ+<>b").design().frames.is_empty()
 }
 
 test "a new frame is tied to the chosen column, put where there's room, and selected" {
@@ -380,6 +410,7 @@ test "a dialog takes the keys, and Esc closes it" {
 test "the help fits the screen" {
   screen = after("?").screen
   expect screen.contains("add a text box / symbol row") and screen.contains("Esc close")
+  expect screen.contains("< / >") and screen.contains("its type may shrink to")
 }
 
 test "the print dialog lists the cards that don't fit, and counts the sheets" {
@@ -418,7 +449,7 @@ test "any keys on a screen of any size leave a real frame and card selected" (
   columns: u8,
   rows: u8,
 ) {
-  keys = "hjklHJKL+-baovxuUtscidpfnNw?\t\r\r\r\x1b\x1b".char_list().map(key => "{key}") + [down]
+  keys = "hjklHJKL+-<>baovxuUtscidpfnNw?\t\r\r\r\x1b\x1b".char_list().map(key => "{key}") + [down]
   var run = start("title,cost,rules\nImp,coin,Draw a card.\nOgre,2 star,\n")
   run.session.resize((Int(columns) / 2, Int(rows) / 6))
   for choice in choices {
