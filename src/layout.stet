@@ -1,8 +1,10 @@
 // Lays out both sides of one card, and finds what's wrong with it.
-import ./content { Content, spell }
+part shrinking
+
+import ./content { Content, Letter, spell }
 import ./deck { Card, max_quantity }
 import ./geometry { Rect, micrometers_per_mm }
-import ./template { CardSize, Frame, Style, Template }
+import ./template { CardSize, Frame, HalfPoints, Style, Template }
 import ./typeset { Setting }
 
 const back_column = "back"
@@ -112,9 +114,11 @@ pub fn lay_out(design: Template, card: Card) -> Layout {
   claim every part in result.face { not outline_strikes(part, part) }
   claim not outline_strikes(result.back, result.back)
 
+  var face = design.frames.map(frame => fill_frame(frame, card.cell(frame.column), card))
+  shrink_to_fit(edit face)
   Layout {
     size: design.card,
-    face: design.frames.map(frame => fill_frame(frame, card.cell(frame.column), card)),
+    face,
     back: fill_frame(back_frame(design.card), back_text(design, card), card),
   }
 }
@@ -128,9 +132,12 @@ fn fill_frame(frame: Frame, cell: Str, card: Card) -> Part {
 
   is_shown = frame.condition.holds_for(card)
   shown = if is_shown { content_of(frame, cell) } else { Content {} }
-  room = frame.area.rect().inset(if frame.is_outlined { outline_padding } else { 0 })
-  setting = typeset.set(shown.letters, frame.style, room)
+  setting = typeset.set(shown.letters, frame.style.full_size(), frame.style, room_in(frame))
   Part { frame, is_shown, setting, unknown: shown.unknown }
+}
+
+fn room_in(frame: Frame) -> Rect {
+  frame.area.rect().inset(if frame.is_outlined { outline_padding } else { 0 })
 }
 
 pub fn content_of(frame: Frame, cell: Str) -> Content {

@@ -10,12 +10,16 @@ const cost = Frame {
   style: Style { align: :right },
 }
 
-// Returns what's wrong with the first card of the list.
-fn problems_of(frames: [Frame], list: Str) -> List<Text> {
+fn design_of(frames: [Frame]) -> Template {
   var design = Template.new()
   for frame in frames { design.add(frame) }
+  design
+}
+
+// Returns what's wrong with the first card of the list.
+fn problems_of(frames: [Frame], list: Str) -> List<Text> {
   card = Deck.parse(list).cards[0]
-  lay_out(design, card).inspect(card).problems.map(problem => problem.describe())
+  lay_out(design_of(frames), card).inspect(card).problems.map(problem => problem.describe())
 }
 
 test "a card that fits has no problems, though its frames overlap" {
@@ -77,4 +81,64 @@ test "a back has the card's own text or else the deck's, and has to fit too" {
   cards = Deck.parse("title,back\nImp,\nStorm,Event\n").cards
   expect cards.map(card => back_text(Template.new(), card)) == ["Playtest", "Event"]
   expect problems_of([], "back\nIncomprehensibilities_\n")[0].starts_with("back loses")
+}
+
+fn Frame.down_to(self, smallest: template.Points) -> Frame {
+  Frame { ..self, style: Style { ..@style, smallest } }
+}
+
+// Returns the size of each frame's type on the first card of the list, in points.
+fn sizes_of(frames: [Frame], list: Str) -> List<F64> {
+  lay_out(design_of(frames), Deck.parse(list).cards[0]).face
+    .map(part => F64(part.setting.size) / 2.0)
+}
+
+const long_title = "The Most Dreadful Imp of the Pit"
+
+test "type shrinks only as far as it has to, and no further than it may" {
+  list = "title\n{long_title} and the Deep\n"
+  expect sizes_of([title.down_to(4)], "title\nImp\n") == [9.0]
+  expect sizes_of([title.down_to(4)], list) == [7.5] and problems_of([title.down_to(4)], list) == []
+  expect sizes_of([title.down_to(8)], list) == [8.0]
+  expect problems_of([title.down_to(8)], list) == ["title loses “Deep”"]
+}
+
+test "a frame gives way to one that's later or doesn't shrink" {
+  list = "title,cost\n{long_title},4 coin\n"
+  expect sizes_of([title.down_to(4), each(cost, cost.down_to(4))], list) == [8.5, 9.0]
+  expect sizes_of([cost, title.down_to(4)], list) == [9.0, 8.5]
+  expect sizes_of([cost.down_to(4), title.down_to(4)], list) == [7.5, 9.0]
+}
+
+test "type keeps clear of the outline of a frame whose letters aren't in place yet" {
+  corner = Frame { ..box, area: Area { x: 44, y: 0, width: 15, height: 9 } }.down_to(4)
+  expect sizes_of([corner, title.down_to(4)], "title,power\n{long_title},\n") == [9.0, 7.5]
+}
+
+test "type takes the first size that's clear, though the next one down isn't" {
+  // At 9 points, the line passes between two words.
+  corner = Frame { ..box, area: Area { x: 45, y: 0, width: 15, height: 9 } }
+  larger = Frame { ..title, style: Style { points: 10 } }
+  expect sizes_of([larger.down_to(4), corner], "title,power\n{long_title},\n") == [9.0, 9.0]
+}
+
+test "if no size is clear, type shrinks only until it loses no text" {
+  frames = [title.down_to(7), box]
+  expect sizes_of(frames, "title,power\nImp,\n") == [9.0, 9.0]
+  expect sizes_of(frames, "title,power\n{long_title} and the Deep,\n") == [7.5, 9.0]
+}
+
+test "type doesn't shrink where it's hidden, or for what can't be printed" {
+  hidden = Frame { ..title, condition: :empty("title") }
+  expect sizes_of([hidden.down_to(4)], "title\n{long_title.repeat(9)}\n") == [9.0]
+  expect sizes_of([cost.down_to(4)], "cost\ncion\n") == [9.0]
+}
+
+test "type that has shrunk is set just as if that were its full size" {
+  card = Deck.parse("title\n{long_title} \{coin}\n").cards[0]
+  style = Style { points: 13, align: each(template.Align.all), anchor: each(template.Anchor.all) }
+  shrunk = lay_out(design_of([Frame { ..title, style }.down_to(4)]), card).face[0]
+  fixed =
+    lay_out(design_of([Frame { ..title, style: Style { ..style, points: 10 } }]), card).face[0]
+  expect shrunk.setting == fixed.setting
 }

@@ -30,6 +30,10 @@ pub type Length = Int where min_frame_length <= it <= 265
 pub data Area { x: Position, y: Position, width: Length, height: Length }
 
 pub type Points = Int where 4 <= it <= 144
+
+// A design's sizes are whole points, but type shrinks by halves.
+pub type HalfPoints = Int where 8 <= it <= 288
+
 pub type Kind = text | symbols
 pub type Align = left | center | right
 pub type Anchor = top | middle | bottom
@@ -47,6 +51,8 @@ pub data Style {
 
 pub fn Style.can_shrink(self) -> Bool { @smallest is not none }
 pub fn Style.smallest_points(self) -> Points { @smallest else @points }
+pub fn Style.full_size(self) -> HalfPoints { 2 * @points }
+pub fn Style.smallest_size(self) -> HalfPoints { 2 * @smallest_points() }
 
 // The full size stops at the limits of Points. If it comes down to the smallest size, the type
 // stops shrinking.

@@ -2,7 +2,7 @@
 import ./content { Letter }
 import ./font
 import ./geometry { Rect }
-import ./template { Points, Style }
+import ./template { HalfPoints, Style }
 
 // The `fill` of text that takes up all of its room.
 pub const full = 10_000
@@ -13,7 +13,7 @@ pub data Mark { letter: Letter, x: Int, y: Int, em: Int, line: Size, is_cut: Boo
 
 // `fill` measures how much of the room the text needs. It counts the last line by its length, so
 // that it can also rank texts that have the same number of lines.
-pub data Setting { marks: List<Mark>, fill: Int }
+pub data Setting { size: HalfPoints, marks: List<Mark>, fill: Int }
 
 // Where a letter's cell starts and ends along its line.
 data Span { line: Size, start: Int, end: Int }
@@ -23,13 +23,13 @@ data Spot { x: Int, y: Int, line: Size, has_room: Bool }
 
 // The wrapping only proposes places. Whether a letter prints is decided here, from its ink, so no
 // slip in the wrapping can lose a letter unnoticed.
-pub fn set(letters: [Letter], style: Style, room: Rect) -> Setting {
+pub fn set(letters: [Letter], size: HalfPoints, style: Style, room: Rect) -> Setting {
   claim result.marks.size == letters.size
   claim every at, mark in result.marks { mark.letter == letters[at] }
   claim every mark in result.marks { mark.is_cut or room.contains(mark.ink()) }
 
-  em = em_size(style.points)
-  (spots, fill) = arrange(letters, style, room)
+  em = em_size(size)
+  (spots, fill) = arrange(letters, em, style, room)
   var marks = List<Mark>()
   for at, letter in letters {
     spot = spots[at]
@@ -37,7 +37,7 @@ pub fn set(letters: [Letter], style: Style, room: Rect) -> Setting {
     marks.push(Mark { ..mark, is_cut: not (spot.has_room and room.contains(mark.ink())) })
   }
 
-  Setting { marks, fill }
+  Setting { size, marks, fill }
 }
 
 // Says that the glyph's box in the font is inside the rectangle, once it's scaled with no rounding.
@@ -62,7 +62,7 @@ pub fn Mark.ink(self) -> Rect {
   }
 }
 
-fn em_size(points: Points) -> Int { points * 25_400 / 72 }
+fn em_size(size: HalfPoints) -> Int { size * 25_400 / 144 }
 
 // Converts font units to micrometers, rounding up.
 fn scale(units: Int, em: Int) -> Int { (units * em).ceil_div(font.units_per_em) }
@@ -75,9 +75,8 @@ fn cell_width(letter: Letter, em: Int) -> Int {
 }
 
 // Returns a spot for each letter, and the fill.
-fn arrange(letters: [Letter], style: Style, room: Rect) -> (List<Spot>, Int) {
-  em = em_size(style.points)
-  spans = wrap(letters, style, room.width())
+fn arrange(letters: [Letter], em: Int, style: Style, room: Rect) -> (List<Spot>, Int) {
+  spans = wrap(letters, em, room.width())
   last = spans.last() else return ([], 0)
   var line_widths = List.filled(last.line + 1, 0)
   for span in spans { line_widths[span.line] = span.end }
@@ -132,9 +131,7 @@ fn share(needed: Int, available: Int) -> Int { (needed * full).ceil_div(availabl
 
 // Breaks lines between words. A word that's wider than a line runs over its end, since a cost of 10
 // that was split in two would seem to fit.
-fn wrap(letters: [Letter], style: Style, width: Int) -> List<Span> {
-  em = em_size(style.points)
-
+fn wrap(letters: [Letter], em: Int, width: Int) -> List<Span> {
   // Symbols have no bold form, and with one space for both weights, a row of them doesn't move.
   space_glyph = font.Weight.regular.glyph(' ') else panic("the font has a space")
   space = scale(space_glyph.advance, em)

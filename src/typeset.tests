@@ -3,7 +3,12 @@ import ./template { Area }
 
 // At 9 points a line is 3.7 mm tall, an o is 1.75 mm wide and a space is 0.9 mm.
 fn set_in(text: Str, width: Int, height: Int, style: Style = Style {}) -> Setting {
-  set(from_text(text, style.weight).letters, style, Area { x: 0, y: 0, width, height }.rect())
+  set(
+    from_text(text, style.weight).letters,
+    style.full_size(),
+    style,
+    Area { x: 0, y: 0, width, height }.rect(),
+  )
 }
 
 fn Setting.lines(self) -> List<Text> {
@@ -54,7 +59,8 @@ test "text is cut just when it's more than full, and letters keep their order" (
   style: Style,
   area: Area,
 ) {
-  setting = set(from_text(words.join(" "), style.weight).letters, style, area.rect())
+  setting =
+    set(from_text(words.join(" "), style.weight).letters, style.full_size(), style, area.rect())
   expect setting.marks.any(mark => mark.is_cut) == (setting.fill > full)
   for at in 1..setting.marks.size {
     (before, after) = (setting.marks[at - 1], setting.marks[at])
@@ -77,5 +83,7 @@ test "text that fits still fits in a larger frame" (
     bottom: room.bottom + 100 * Int(taller),
   }
 
-  expect set(letters, style, room).fill > full or set(letters, style, larger).fill <= full
+  size = style.full_size()
+  expect set(letters, size, style, room).fill > full
+    or set(letters, size, style, larger).fill <= full
 }

@@ -215,6 +215,66 @@ test "shrinking a frame lists every card that it now cuts off" {
   expect after("{to_rules}{"K".repeat(30)}").screen.contains("12 don't fit")
 }
 
+// Returns the size in points at which a frame prints on each card where that isn't its full size.
+fn Run.shrunk_in(self, frame: Size) -> List<Text> {
+  @editor.app.deck.cards.filter_map(card => {
+    part = layout.lay_out(@design(), card).face[frame]
+    if part.setting.size == part.frame.style.full_size() { return none }
+    "{card.name} {F64(part.setting.size) / 2.0}"
+  })
+}
+
+test "rules shrink and grow back as their frame is resized, on just the card that needs it" {
+  var run = after("{to_rules}<")
+  expect run.shrunk_in(4) == ["Mutiny 8"] and run.lists_only([admiral, "Mutiny"])
+  expect run.shown_problems() == "rules loses “draw that many cards, and you lose 2 ♥.”"
+  run.press("<")
+  expect run.shrunk_in(4) == ["Mutiny 7.5"] and run.lists_only([admiral])
+  run.press("JJJ")
+  expect run.screen.contains("55×30 mm") and run.shrunk_in(4) == ["Mutiny 8"]
+  run.press("KKKKKK")
+  expect run.shrunk_in(4) == ["Mutiny 7"] and run.lists_only([admiral])
+  run.press("KK")
+  expect run.screen.contains("55×22 mm") and run.shrunk_in(4) == ["Mutiny 7"]
+  expect run.lists_only([admiral, "Mutiny"])
+}
+
+test "rules shrink away from another frame's outline, but not for their own" {
+  var run = with_rules_height(39)
+  run.save_list(sample.replace("skull sword,,", "skull sword,1,"))
+  expect run.lists_only([admiral, "Mutiny"])
+  run.press("<<")
+  expect run.shrunk_in(4) == ["Mutiny 8.5"] and run.lists_only([admiral])
+  run.save_list(sample)
+  expect run.shrunk_in(4) == []
+  run.press("KKK")
+  expect run.screen.contains("55×36 mm") and run.lists_only(units) and run.shrunk_in(4) == []
+  expect run.shown_problems() == "the outline of rules runs through power"
+}
+
+test "a title gives way to the type in its corner, even if that could shrink too" {
+  var run = after("\t\t{"k".repeat(8)}")
+  expect run.screen.contains("type: text, 20×7 mm at 39,4")
+  run.press("{shift_tab}{shift_tab}<<<")
+  expect run.shrunk_in(0) == ["{admiral} 10"] and run.lists_only([admiral, "Mutiny"])
+  expect run.shown_problems().contains("title runs into type")
+  run.press("<<<<")
+  expect run.shrunk_in(0) == ["{admiral} 9"] and run.lists_only(["Mutiny"])
+  run.press("\t\t<<<")
+  expect run.shrunk_in(0) == ["{admiral} 9"] and run.shrunk_in(2) == []
+  expect run.design().frames[2].style.smallest == 6 and run.lists_only(["Mutiny"])
+}
+
+test "a row of symbols shrinks too" {
+  var run = after("\t<<<<")
+  run.save_list(sample.replace("Kraken,1,Unit,5 coin", "Kraken,1,Unit,8 coin"))
+  expect run.shrunk_in(1) == ["Kraken 11.5"] and run.lists_only([admiral, "Mutiny"])
+  run.save_list(sample.replace("Kraken,1,Unit,5 coin", "Kraken,1,Unit,10 coin"))
+  expect run.shrunk_in(1) == ["Kraken 10"] and run.lists_only([admiral, "Kraken", "Mutiny"])
+  run.press("p")
+  expect run.screen.contains("✗ Kraken: cost loses “◉”")
+}
+
 test "smaller type can make the whole deck fit" {
   expect after("----{to_rules}--").screen.contains("all fit")
 }
