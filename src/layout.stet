@@ -174,6 +174,9 @@ pub fn Part.is_whole(self) -> Bool {
 
 pub fn Part.is_cut(self) -> Bool { @setting.marks.any(mark => mark.is_cut) }
 
+// Returns how many half points smaller than its full size the type is.
+pub fn Part.shrinkage(self) -> Int { @frame.style.full_size() - @setting.size }
+
 // `card` is the card of which it's the layout.
 pub fn Layout.inspect(self, card: Card) -> Findings {
   proved require every part in @face { stays_in_frame(part) }

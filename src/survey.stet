@@ -5,8 +5,9 @@ import ./layout { Layout, Problem, back_frame, back_text, content_of, lay_out, p
 import ./template { Template }
 import ./warnings { Warning }
 
-// How one card fits one frame. `fill` is 0 if the card doesn't show the frame.
-pub data Fit { is_cut: Bool, has_problem: Bool, fill: Int }
+// How one card fits one frame. `shrinkage` is in half points. It and `fill` are 0 if the card
+// doesn't show the frame.
+pub data Fit { is_cut: Bool, has_problem: Bool, shrinkage: Int, fill: Int }
 
 // A greater fit is a worse one, by its fields in order. Fullness comes last, since a short title
 // can run into a cost where a long one has none to run into.
@@ -40,6 +41,7 @@ pub fn judge(design: Template, card: Card) -> Verdict {
     result.fits[at].is_cut == part.is_cut()
       and result.fits[at].has_problem
         == not lay_out(design, card).problems_in_frame(at, card).is_empty()
+      and result.fits[at].shrinkage == part.shrinkage()
       and result.fits[at].fill == part.setting.fill
   }
 
@@ -55,13 +57,21 @@ pub fn judge(design: Template, card: Card) -> Verdict {
   found = laid_out.inspect(card)
   fits = List.filled_by(laid_out.face.size, at => {
     part = laid_out.face[at]
-    Fit { is_cut: part.is_cut(), has_problem: found.is_failing[at], fill: part.setting.fill }
+    Fit {
+      is_cut: part.is_cut(),
+      has_problem: found.is_failing[at],
+      shrinkage: part.shrinkage(),
+      fill: part.setting.fill,
+    }
   })
 
   back_fill = if laid_out.back.is_whole() { 0 } else { laid_out.back.setting.fill }
   fullest = max(fits.map(fit => fit.fill).max() else 0, back_fill)
   Verdict { fits, fullest, problems: found.problems, look: Artwork.of(laid_out).look() }
 }
+
+// Returns the most that the type has shrunk in any one frame.
+pub fn Verdict.shrinkage(self) -> Int { @fits.map(fit => fit.shrinkage).max() else 0 }
 
 pub fn Survey.of(design: Template, cards: [Card]) -> Survey {
   claim result.verdicts.size == cards.size
@@ -111,11 +121,11 @@ pub fn Survey.worst_in(self, frame: Size) -> Size? {
   @verdicts.find_max_by(verdict => verdict.fits[frame])
 }
 
-// Returns the worst card that has a problem, or else the tightest.
+// Returns the worst card that has a problem, or else the fullest of those that shrank the most.
 pub fn Survey.worst(self) -> Size? {
   if @listed.first() is some(worst) {
     worst
   } else {
-    @verdicts.find_max_by(verdict => verdict.fullest)
+    @verdicts.find_max_by(verdict => (verdict.shrinkage(), verdict.fullest))
   }
 }

@@ -1,5 +1,5 @@
 import ./deck { Deck }
-import ./template { Area, Frame }
+import ./template { Area, Frame, Style }
 
 fn survey_of(list: Str) -> Survey {
   var design = Template.new()
@@ -38,4 +38,44 @@ test "when every card fits, the worst is the tightest" {
 test "an empty deck has no worst card" {
   found = survey_of("title,rules\n")
   expect found.worst() is none and found.worst_in(0) is none
+}
+
+// Both frames can shrink to 4 points, the title from 9 and the rules from 14.
+fn shrinking_survey_of(list: Str) -> Survey {
+  var design = Template.new()
+  design.add(Frame {
+    column: "title",
+    area: Area { x: 0, y: 0, width: 20, height: 4 },
+    style: Style { smallest: 4 },
+    condition: :differs("rules", "Hide."),
+  })
+
+  design.add(Frame {
+    column: "rules",
+    area: Area { x: 0, y: 9, width: 20, height: 6 },
+    style: Style { points: 14, smallest: 4 },
+  })
+
+  Survey.of(design, Deck.parse("title,rules\n{list}").cards)
+}
+
+test "in a frame, smaller type is worse than a tighter fit, and any problem is worse than both" {
+  list = "oooooooooooo,\nooooooooooooo,\n{"o".repeat(99)},Hide.\n"
+  found = shrinking_survey_of(list)
+  (fuller, smaller) = (found.verdicts[0].fits[0], found.verdicts[1].fits[0])
+  expect fuller.fill > smaller.fill and 0 < fuller.shrinkage < smaller.shrinkage
+  expect found.worst_in(0) == 1 and found.verdicts[2].shrinkage() == 0
+  expect shrinking_survey_of(list + "火,\n").worst_in(0) == 3
+  expect shrinking_survey_of(list + "火,\n{"o".repeat(99)},\n").worst_in(0) == 4
+}
+
+test "when every card fits, the worst shrank by the most points in one frame, then is the fullest" {
+  // The first has the smallest type, and has shrunk the most in all.
+  list = "oooooooooooooo,oooooooo\nImp,ooooooooo\n"
+  found = shrinking_survey_of(list)
+  expect found.verdicts.map(verdict => verdict.fits.map(fit => fit.shrinkage)) == [[4, 3], [0, 6]]
+  expect found.listed.is_empty() and found.worst() == 1
+  tied = shrinking_survey_of(list + "oooooooooooo,ooooooooo\n")
+  expect tied.verdicts[2].shrinkage() == 6 and tied.worst() == 2
+  expect shrinking_survey_of(list + "火,\n").worst() == 2
 }

@@ -61,6 +61,13 @@ fn Run.shown_problems(self) -> Text {
   rows.filter_map(row => row.trim_suffix("│").split_text("│").list().last()?.trim()).join(" ")
 }
 
+// Returns the first row of the panels beside the card that has this text.
+fn Run.row_of(self, text: Str) -> Text {
+  rows = @screen.lines().filter(line => line.ends_with("│"))
+  panels = rows.filter_map(row => row.trim_suffix("│").split_text("│").list().last())
+  panels.first_where(row => row.contains(text)) else panic("no row has {text}:\n{@screen}")
+}
+
 // Returns the screen from the top of the print dialog on, which leaves out the warnings behind it.
 fn Run.dialog_text(self) -> Text { @screen.cut_text("╭ Print").1 else "" }
 
@@ -263,6 +270,22 @@ test "a title gives way to the type in its corner, even if that could shrink too
   run.press("\t\t<<<")
   expect run.shrunk_in(0) == ["{admiral} 9"] and run.shrunk_in(2) == []
   expect run.design().frames[2].style.smallest == 6 and run.lists_only(["Mutiny"])
+}
+
+// Returns the sample with a title that's 30 mm wide, and can shrink to 6 points.
+fn with_narrow_title() -> Run { after("{"<".repeat(7)}{"H".repeat(25)}") }
+
+test "the card with the smallest type is shown, though another is fuller" {
+  var run = with_narrow_title()
+  expect run.screen.contains("30×7 mm") and run.shown_name() == admiral
+  expect run.shrunk_in(0) == ["Harbor Guard 12", "{admiral} 8.5", "Ship's Surgeon 11"]
+  expect run.row_of("Admiral").contains("87%") and run.row_of("title ").contains("99%")
+  run.press("{to_rules}<<")
+  expect run.screen.contains("all fit") and run.shown_name() == "Mutiny"
+  run.press("w")
+  expect run.shown_name() == admiral
+  run.press("nnnn")
+  expect run.row_of("Ship's Surgeon").contains("99%")
 }
 
 test "a row of symbols shrinks too" {
