@@ -111,6 +111,7 @@ fn report(edit editor: Editor, message: Str) {
 fn help(edit editor: Editor) {
   ui.dialog("help", "Help", width: :fixed(78), gap: 1, () => {
     ui.column(() => for line in key_guide.lines() { ui.label(line) })
+    ui.text("↓ marks a card whose type has shrunk. Beside a frame, it counts them.")
     ui.text("In cards.csv, write symbols as “2 coin, sword” in a row or \{coin} in text.")
     ui.text(Symbol.all.map(symbol => "{symbol.char}\u{a0}{symbol.name}").join("  "))
     ui.label("Esc close", style: faint)

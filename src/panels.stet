@@ -4,6 +4,7 @@ import extra/tui { Style }
 import ./app { App }
 import ./history { Status }
 import ./layout
+import ./template { Frame, in_points }
 import ./typeset { full }
 
 pub const alarm = Style { color: :red, bold: true }
@@ -69,7 +70,7 @@ table status_sign(status: Status) -> Str {
   :changed   => "*"
 }
 
-// Lists each frame with how full it gets on the card that fits it worst.
+// Lists each frame with the number of cards that it cuts and has shrunk on, and how full it gets.
 pub fn frames(edit app: App) {
   count = app.design.frames.size
   ui.panel("Frames, at their fullest", height: :fixed(count.clamp(1, 6) + 2), () => {
@@ -82,12 +83,14 @@ fn frame_row(app: App, at: Size) {
   frame = app.design.frames[at]
   fills = app.survey.verdicts.map(verdict => verdict.fits[at].fill)
   cut_count = fills.count(fill => fill > full)
+  shrunk_count = app.survey.verdicts.count(verdict => verdict.fits[at].shrinkage > 0)
   ui.row(gap: 1, () => {
     ui.label(
       if frame.condition is :always { frame.column } else { "{frame.column}?" },
       width: :fill,
     )
     if cut_count > 0 { ui.label("✗ cuts {cut_count}", style: alarm) }
+    if shrunk_count > 0 { ui.label("↓ {shrunk_count}", style: notice) }
     ui.label(percent(fills.max() else 0), align: :right, width: :fixed(6))
   })
 }
@@ -111,6 +114,7 @@ fn card_row(app: App, at: Size, status: Status) {
   (sign, style) = if verdict.problems.is_empty() { (" ", Style {}) } else { ("✗", alarm) }
   ui.row(gap: 1, () => {
     ui.label("{sign} {card.label()}", style: style, width: :fill)
+    if verdict.shrinkage() > 0 { ui.label("↓", style: notice) }
     ui.label(status_sign(status), style: notice)
     ui.label(if card.quantity is some(quantity) { "×{quantity}" } else { "×?" })
     ui.label(percent(verdict.fullest), style: style, align: :right, width: :fixed(5))
@@ -126,14 +130,23 @@ pub fn problems(app: App) {
   })
 }
 
-// Describes the selected frame in one line.
+// Describes the selected frame in one line, which may wrap once if it has three sizes to give.
 pub fn selection(app: App) {
   frame = app.selected_frame() else return ui.label("")
   area = frame.area
   kind = if frame.kind is :text { "text" } else { "symbols" }
   place = "{area.width}×{area.height} mm at {area.x},{area.y}"
-  ui.label(
-    "{frame.column}: {kind}, {place}, {frame.style.points} pt, {frame.condition.describe()}",
-    style: Style { color: :cyan },
-  )
+  line = "{frame.column}: {kind}, {place}, {sizes(app, frame)}, {frame.condition.describe()}"
+  style = Style { color: :cyan }
+  if not frame.style.can_shrink() { return ui.label(line, style: style) }
+  ui.column(height: :at_most(2), () => ui.text(line, style: style))
+}
+
+fn sizes(app: App, frame: Frame) -> Text {
+  full_size = "{frame.style.points} pt"
+  smallest = frame.style.smallest else return full_size
+  card = app.shown_card() else return "{full_size} (smallest {smallest})"
+  part = layout.lay_out(app.design, card).face[app.selected]
+  here = if part.is_shown { "here {in_points(part.setting.size)}" } else { "hidden here" }
+  "{full_size} (smallest {smallest}, {here})"
 }

@@ -34,6 +34,8 @@ pub type Points = Int where 4 <= it <= 144
 // A design's sizes are whole points, but type shrinks by halves.
 pub type HalfPoints = Int where 8 <= it <= 288
 
+pub fn in_points(size: HalfPoints) -> F64 { F64(size) / 2.0 }
+
 pub type Kind = text | symbols
 pub type Align = left | center | right
 pub type Anchor = top | middle | bottom

@@ -288,6 +288,48 @@ test "the card with the smallest type is shown, though another is fuller" {
   expect run.row_of("Ship's Surgeon").contains("99%")
 }
 
+test "the frame's line gives its sizes" {
+  var run = after("<<<")
+  expect run.screen.contains("55×7 mm at 4,4, 13 pt (smallest 10, here 10), on every card")
+  run.press("n")
+  expect run.screen.contains("13 pt (smallest 10, here 13)")
+  run.press("{to_rules}<<")
+  expect run.screen.contains("9 pt (smallest 7, here 7.5)")
+  run.press(">>")
+  expect run.screen.contains("at 4,45, 9 pt, on every card")
+}
+
+test "it wraps if it has to, and gives no size for a card that hasn't the frame" {
+  var run = after("{shift_tab}<N")
+  expect run.shown_name() == "Mutiny" and run.screen.contains("14 pt (smallest 13, hidden here)")
+  expect run.screen.words().list().join(" ").contains("if power is filled in ? help")
+  run.save_list("power\n")
+  expect run.screen.contains("14 pt (smallest 13), if power is filled in")
+}
+
+test "the lists say where type has shrunk, beside their other marks" {
+  var run = with_narrow_title()
+  expect run.row_of("title ").contains("↓ 3") and not run.row_of("rules ").contains("↓")
+  expect run.row_of("Admiral").contains("↓ * ×1") and not run.row_of("Mutiny").contains("↓")
+  run.press("{to_rules}<")
+  expect run.row_of("rules ").contains("✗ cuts 1 ↓ 1") and run.row_of("✗ Mutiny").contains("↓ * ×2")
+}
+
+test "a frame's name and both of its counts can be read for 2,000 cards" {
+  var run = start("symbols\n{"99 coin\n".repeat(2000)}")
+  run.press("<")
+  expect run.row_of("symbols").contains("✗ cuts 2000 ↓ 2000")
+}
+
+test "the sketch breaks its lines at the size that prints" {
+  expect start().screen.contains("Admiral of the…")
+  expect after("<<<").screen.contains("┣Admiral of the Drowned Fleet ")
+  var run = with_narrow_title()
+  run.session.resize((100, 40))
+  run.press("")
+  expect run.screen.contains("Admiral of the ━") and run.screen.contains("Drowned Fleet ━")
+}
+
 test "a row of symbols shrinks too" {
   var run = after("\t<<<<")
   run.save_list(sample.replace("Kraken,1,Unit,5 coin", "Kraken,1,Unit,8 coin"))
