@@ -4,6 +4,7 @@ import sockets { FakeSignals }
 import system { FakeDisk, FakeEnv, FakeLog, FakeStdin, FakeStdout }
 import tasks
 import unix { FakeTerminal }
+import ./starter
 
 fn disk_with_game() -> FakeDisk {
   var disk = FakeDisk.new()
@@ -198,6 +199,23 @@ test "only the cards that changed since the last printing are printed, in full" 
 test "a change to the design that's undone leaves nothing changed" {
   expect run_with_keys("pa\rjupc\rq") == 0 and copies_in("sheets-002.pdf") is none
   expect run_with_keys("jpc\rq") == 0 and copies_in("sheets-002.pdf") == 3
+}
+
+// Returns the names of the cards that are changed when the game is next opened.
+fn changed_cards() -> List<Text> {
+  app = sync.open("game").app
+  statuses = app.statuses()
+  List
+    .filled_by(statuses.size, at => at)
+    .filter(at => statuses[at] is :changed)
+    .map(at => app.deck.cards[at].name)
+}
+
+test "only the card whose type shrinks is changed, and printed again" {
+  Fs.files["game/cards.csv"] = copy starter.sample_list
+  expect run_with_keys("pa\r<<<q") == 0 and changed_cards() == ["Admiral of the Drowned Fleet"]
+  expect run_with_keys("pc\rq") == 0 and copies_in("sheets-002.pdf") == 1
+  expect sync.open("game").app.design.frames[0].style.smallest == 10 and changed_cards() == []
 }
 
 // The program wrote these two files before type could shrink.

@@ -5,10 +5,12 @@ import ./editor { Editor }
 import ./layout
 import ./panels { alarm, faint, notice }
 import ./printing { Scope }
+import ./template { in_points }
 
 pub fn show(edit editor: Editor) {
   ui.dialog("print", "Print", width: :fixed(74), gap: 1, () => {
     problem_list(editor.app)
+    shrunk_count(editor.app)
     warning_list(editor.app)
     if editor.list_problem is some(problem) {
       ui.text("Nothing can be printed: {problem}", style: alarm)
@@ -38,6 +40,15 @@ fn problem_list(app: App) {
       ui.text("✗ {app.deck.cards[at].label()}: {problems}")
     })
   })
+}
+
+fn shrunk_count(app: App) {
+  smallest = app.survey.smallest_shrunk() else return
+  count = app.survey.verdicts.count(verdict => verdict.shrinkage() > 0)
+  ui.label(
+    "{count.with_noun("card has", "cards have")} shrunk type, down to {in_points(smallest)} pt.",
+    style: notice,
+  )
 }
 
 // On a small screen the two lists shrink in proportion, so the limit leaves the cards some rows.

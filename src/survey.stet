@@ -2,12 +2,12 @@
 import ./artwork { Artwork, Look }
 import ./deck { Card }
 import ./layout { Layout, Problem, back_frame, back_text, content_of, lay_out, prints_in_full }
-import ./template { Template }
+import ./template { HalfPoints, Template }
 import ./warnings { Warning }
 
-// How one card fits one frame. `shrinkage` is in half points. It and `fill` are 0 if the card
-// doesn't show the frame.
-pub data Fit { is_cut: Bool, has_problem: Bool, shrinkage: Int, fill: Int }
+// How one card fits one frame. `shrinkage` is how far `size` is below the frame's full size. It and
+// `fill` are 0 if the card doesn't show the frame.
+pub data Fit { is_cut: Bool, has_problem: Bool, shrinkage: Int, size: HalfPoints, fill: Int }
 
 // A greater fit is a worse one, by its fields in order. Fullness comes last, since a short title
 // can run into a cost where a long one has none to run into.
@@ -42,6 +42,7 @@ pub fn judge(design: Template, card: Card) -> Verdict {
       and result.fits[at].has_problem
         == not lay_out(design, card).problems_in_frame(at, card).is_empty()
       and result.fits[at].shrinkage == part.shrinkage()
+      and result.fits[at].size == part.setting.size
       and result.fits[at].fill == part.setting.fill
   }
 
@@ -61,6 +62,7 @@ pub fn judge(design: Template, card: Card) -> Verdict {
       is_cut: part.is_cut(),
       has_problem: found.is_failing[at],
       shrinkage: part.shrinkage(),
+      size: part.setting.size,
       fill: part.setting.fill,
     }
   })
@@ -119,6 +121,14 @@ pub fn Survey.worst_in(self, frame: Size) -> Size? {
   }
 
   @verdicts.find_max_by(verdict => verdict.fits[frame])
+}
+
+// Returns the smallest size that any type has shrunk to, or none if none has.
+pub fn Survey.smallest_shrunk(self) -> HalfPoints? {
+  @verdicts
+    .flat_map(verdict => verdict.fits.filter(fit => fit.shrinkage > 0))
+    .map(fit => fit.size)
+    .min()
 }
 
 // Returns the worst card that has a problem, or else the fullest of those that shrank the most.

@@ -231,6 +231,39 @@ fn Run.shrunk_in(self, frame: Size) -> List<Text> {
   })
 }
 
+fn Run.note_all_printed(edit self) {
+  cards = @editor.app.current_cards()
+  printed = @editor.app.history.after_printing(cards, cards.map(card => card.quantity))
+  @editor.app.note_printing(printed)
+}
+
+test "a long title shrinks until it's whole, and no other card changes" {
+  var run = start()
+  run.note_all_printed()
+  run.press("<<")
+  expect run.shrunk_in(0) == ["{admiral} 11"] and run.shown_problems() == "title loses “Fleet”"
+  run.press("<")
+  expect run.shown_name() == admiral and run.shrunk_in(0) == ["{admiral} 10"]
+  expect run.row_of("Admiral").contains("↓ * ×1   96%") and run.lists_only(["Mutiny"])
+  expect run.screen.contains("* 1 changed")
+}
+
+test "a card that has shrunk isn't changed by other sizes that leave it as it was" {
+  var run = after("<<<")
+  run.note_all_printed()
+  run.press("<<<<")
+  expect run.title_sizes() == (13, 6) and run.screen.contains("* 0 changed")
+  run.press("+")
+  expect run.title_sizes() == (14, 6) and run.screen.contains("* 11 changed")
+  expect run.shrunk_in(0) == ["{admiral} 10"] and not run.row_of("Admiral").contains("*")
+  run.press("u")
+  expect run.screen.contains("* 0 changed")
+  run.save_list(sample.replace(admiral, "Admiral"))
+  run.press("nnnnnn")
+  expect run.shown_name() == "Admiral" and run.screen.contains("13 pt (smallest 6, here 13)")
+  expect run.shrunk_in(0) == [] and not run.row_of("Admiral").contains("↓")
+}
+
 test "rules shrink and grow back as their frame is resized, on just the card that needs it" {
   var run = after("{to_rules}<")
   expect run.shrunk_in(4) == ["Mutiny 8"] and run.lists_only([admiral, "Mutiny"])
@@ -542,6 +575,31 @@ test "the print dialog lists the cards that don't fit, and counts the sheets" {
   screen = after("p").screen
   expect screen.contains("✗ Admiral of the Drowned Fleet: title loses “Drowned Fleet”")
   expect screen.contains("✗ Mutiny: rules loses") and screen.contains("27 copies on 3 sheets")
+}
+
+test "the print dialog counts the cards with shrunk type, and gives its smallest size" {
+  var run = with_narrow_title()
+  run.press("{to_rules}<<p")
+  expect run.dialog_text().contains("4 cards have shrunk type, down to 7.5 pt.")
+
+  // The rules are smaller than the title, but haven't shrunk.
+  expect after("<<<p").dialog_text().contains("1 card has shrunk type, down to 10 pt.")
+  expect not after(each("p", "\t<<<p")).dialog_text().contains("shrunk")
+}
+
+test "it has room for that beside many problems and warnings" {
+  var run = after("{to_rules}<{"K".repeat(30)}")
+  run.depend_on(numbered(60))
+  run.press("p")
+  for text in [
+    "│ ✗ ",
+    "12 cards have shrunk type",
+    "“Kind 0”",
+    "all cards: 27 copies",
+    "Esc cancel",
+  ] {
+    expect run.dialog_text().contains(text)
+  }
 }
 
 test "nothing is printed while a card has no quantity" {
