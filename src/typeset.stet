@@ -18,6 +18,12 @@ pub data Setting { size: HalfPoints, marks: List<Mark>, fill: Int }
 // Where a letter's cell starts and ends along its line.
 data Span { line: Size, start: Int, end: Int }
 
+// What comes before the first letter.
+const no_span = Span { line: 0, start: 0, end: 0 }
+
+// Symbols have no bold form, and with one space for both weights, a row of them doesn't move.
+const space_glyph = font.Weight.regular.glyph(' ') else panic("the font has a space")
+
 // Where the wrapping would put a letter, and whether it found room for it.
 data Spot { x: Int, y: Int, line: Size, has_room: Bool }
 
@@ -38,6 +44,19 @@ pub fn set(letters: [Letter], size: HalfPoints, style: Style, room: Rect) -> Set
   }
 
   Setting { size, marks, fill }
+}
+
+// A quick way to rule out a size, which stops at the first letter that has no room. If it returns
+// false, `set` may still cut a letter.
+pub fn overflows(letters: [Letter], size: HalfPoints, room: Rect) -> Bool {
+  em = em_size(size)
+  var span = no_span
+  for at in 0..letters.size {
+    span = span.next(letters[at..], em, room.width())
+    if span.end > room.width() or (span.line + 1) * line_height(em) > room.height() { return true }
+  }
+
+  false
 }
 
 // Says that the glyph's box in the font is inside the rectangle, once it's scaled with no rounding.
@@ -67,6 +86,8 @@ fn em_size(size: HalfPoints) -> Int { size * 25_400 / 144 }
 // Converts font units to micrometers, rounding up.
 fn scale(units: Int, em: Int) -> Int { (units * em).ceil_div(font.units_per_em) }
 
+fn line_height(em: Int) -> Int { scale(font.ascent + font.descent, em) }
+
 // A letter's cell is widened to hold ink that overhangs it, such as the tail of a j.
 fn overhang(letter: Letter, em: Int) -> Int { scale(max(-Int(letter.glyph.left), 0), em) }
 
@@ -89,9 +110,8 @@ fn arrange(letters: [Letter], em: Int, style: Style, room: Rect) -> (List<Spot>,
   }
 
   first_height = scale(above, em) + scale(below, em)
-  line_height = scale(font.ascent + font.descent, em)
-  line_limit = max((room.height() - first_height).floor_div(line_height) + 1, 0)
-  spare_height = max(room.height() - first_height - last.line * line_height, 0)
+  line_limit = max((room.height() - first_height).floor_div(line_height(em)) + 1, 0)
+  spare_height = max(room.height() - first_height - last.line * line_height(em), 0)
   first_baseline = room.top + scale(above, em) + match style.anchor {
     :top => 0
     :middle => spare_height / 2
@@ -109,7 +129,7 @@ fn arrange(letters: [Letter], em: Int, style: Style, room: Rect) -> (List<Spot>,
 
     spots.push(Spot {
       x: room.left + indent + span.start + overhang(letters[at], em),
-      y: first_baseline + span.line * line_height,
+      y: first_baseline + span.line * line_height(em),
       line: span.line,
       has_room: span.line < line_limit and span.end <= room.width(),
     })
@@ -129,28 +149,30 @@ fn arrange(letters: [Letter], em: Int, style: Style, room: Rect) -> (List<Spot>,
 
 fn share(needed: Int, available: Int) -> Int { (needed * full).ceil_div(available) }
 
-// Breaks lines between words. A word that's wider than a line runs over its end, since a cost of 10
-// that was split in two would seem to fit.
 fn wrap(letters: [Letter], em: Int, width: Int) -> List<Span> {
-  // Symbols have no bold form, and with one space for both weights, a row of them doesn't move.
-  space_glyph = font.Weight.regular.glyph(' ') else panic("the font has a space")
-  space = scale(space_glyph.advance, em)
-  var spans = List<Span>(), line: Size = 0, pen = 0
-  for at, letter in letters {
-    match letter.gap {
-      :joined => {}
-      :no_break_space => pen += space
-      :space if pen + space + word_width(letters[at..], em, space) <= width => pen += space
-      :space => (line, pen) = (line + 1, 0)
-      :line_breaks(count) => (line, pen) = (line + count, 0)
-    }
-
-    end = pen + cell_width(letter, em)
-    spans.push(Span { line, start: pen, end })
-    pen = end
+  var spans = List<Span>(), span = no_span
+  for at in 0..letters.size {
+    span = span.next(letters[at..], em, width)
+    spans.push(span)
   }
 
   spans
+}
+
+// Returns the span of the first of these letters, which comes after this span. Lines break between
+// words. A word that's wider than a line runs over its end, since a cost of 10 that was split in
+// two would seem to fit.
+fn Span.next(self, letters: [Letter], em: Int, width: Int) -> Span {
+  space = scale(space_glyph.advance, em)
+  (line, start) = match letters[0].gap {
+    :joined => (@line, @end)
+    :no_break_space => (@line, @end + space)
+    :space if @end + space + word_width(letters, em, space) <= width => (@line, @end + space)
+    :space => (@line + 1, 0)
+    :line_breaks(count) => (@line + count, 0)
+  }
+
+  Span { line, start, end: start + cell_width(letters[0], em) }
 }
 
 // Returns the width of the word that these letters start with.

@@ -87,3 +87,14 @@ test "text that fits still fits in a larger frame" (
   expect set(letters, size, style, room).fill > full
     or set(letters, size, style, larger).fill <= full
 }
+
+test "a size is ruled out only if it cuts a letter" (words: List<Text>, style: Style, area: Area) {
+  letters = from_text(words.join(" "), style.weight).letters
+  is_cut = set(letters, style.full_size(), style, area.rect()).marks.any(mark => mark.is_cut)
+  expect is_cut or not overflows(letters, style.full_size(), area.rect())
+}
+
+test "text that's too long, too wide or too tall is ruled out" {
+  (text, width, height) = each(("oo oo go oo", 9, 7), ("100", 4, 20), ("oo", 8, 3))
+  expect overflows(from_text(text, :regular).letters, 18, Area { x: 0, y: 0, width, height }.rect())
+}
