@@ -18,7 +18,7 @@ fn fitted(face: [Part], at: Size) -> Part {
   letters = part.setting.marks.map(mark => mark.letter)
   var largest_uncut: Part? = if part.is_cut() { none } else { part }
   for size in reverse style.smallest_size()..style.full_size() {
-    if typeset.overflows(letters, size, room_in(part.frame)) { continue }
+    if largest_uncut is none and typeset.overflows(letters, size, room_in(part.frame)) { continue }
     tried = part.refilled(letters, size)
     if tried.is_cut() { continue }
     if tried.is_clear_in(face, at) { return tried }

@@ -37,6 +37,7 @@ pub fn set(letters: [Letter], size: HalfPoints, style: Style, room: Rect) -> Set
   em = em_size(size)
   (spots, fill) = arrange(letters, em, style, room)
   var marks = List<Mark>()
+  marks.reserve(letters.size)
   for at, letter in letters {
     spot = spots[at]
     mark = Mark { letter, x: spot.x, y: spot.y, em, line: spot.line, is_cut: false }
@@ -119,6 +120,7 @@ fn arrange(letters: [Letter], em: Int, style: Style, room: Rect) -> (List<Spot>,
   }
 
   var spots = List<Spot>()
+  spots.reserve(spans.size)
   for at, span in spans {
     spare_width = max(room.width() - line_widths[span.line], 0)
     indent = match style.align {
@@ -151,6 +153,7 @@ fn share(needed: Int, available: Int) -> Int { (needed * full).ceil_div(availabl
 
 fn wrap(letters: [Letter], em: Int, width: Int) -> List<Span> {
   var spans = List<Span>(), span = no_span
+  spans.reserve(letters.size)
   for at in 0..letters.size {
     span = span.next(letters[at..], em, width)
     spans.push(span)

@@ -1,6 +1,7 @@
 #!/usr/bin/env python3
 """Resizes and prints a deck far larger than a real one, and says how long that took."""
 import csv
+import json
 import os
 import time
 
@@ -33,3 +34,18 @@ with Cardfit("game") as program:
 
 pages = Pdf("game/sheets-001.pdf").pages
 assert sum(len(page.copies) for page in pages[::2]) == 3 * (CARDS - 1) + 9999
+
+# The rules may now have any size at all, which is the most that there can be to try.
+with open("game/template.json") as file:
+    design = json.load(file)
+design["frames"][3]["style"].update(points=144, smallest=4)
+with open("game/template.json", "w") as file:
+    json.dump(design, file)
+
+with Cardfit("game") as program:
+    timed("opening with type that shrinks", lambda: program.wait_for("1 doesn't fit"))
+    timed("19 resizes", lambda: program.press("\t\t\t" + "J" * 19, then="55×27 mm"))
+    program.press("p", then="1,500 cards have shrunk type, down to 4 pt.")
+    timed("printing", lambda: program.press("c", then="sheets-002.pdf"))
+    program.press("\r", then="* 0 changed")
+    program.quit()
