@@ -98,6 +98,7 @@ spec fn is_filled_from(part: Part, frame: Frame, cell: Str, card: Card) -> Bool 
     and part.is_shown == frame.condition.holds_for(card)
     and if part.is_shown {
       part.setting.marks.map(mark => mark.letter) == content_of(frame, cell).letters
+        and part.unknown == content_of(frame, cell).unknown
     } else {
       part.setting.marks.is_empty()
     }
@@ -113,8 +114,14 @@ pub fn lay_out(design: Template, card: Card) -> Layout {
   claim every part in result.face { stays_in_frame(part) }
   claim every part in result.face { not outline_strikes(part, part) }
   claim not outline_strikes(result.back, result.back)
+  claim every at, part in result.face {
+    has_allowed_size(part) and has_best_size(part, result.face, at)
+  }
 
-  var face = design.frames.map(frame => fill_frame(frame, card.cell(frame.column), card))
+  claim result.back.shrinkage() == 0
+  claim if all_fit(full_size_face(design, card)) { result.face == full_size_face(design, card) }
+
+  var face = full_size_face(design, card)
   shrink_to_fit(edit face)
   Layout {
     size: design.card,
@@ -123,9 +130,14 @@ pub fn lay_out(design: Template, card: Card) -> Layout {
   }
 }
 
+fn full_size_face(design: Template, card: Card) -> List<Part> {
+  design.frames.map(frame => fill_frame(frame, card.cell(frame.column), card))
+}
+
 fn fill_frame(frame: Frame, cell: Str, card: Card) -> Part {
   claim is_filled_from(result, frame, cell, card) and stays_in_frame(result)
   claim not outline_strikes(result, result)
+  claim has_allowed_size(result) and result.shrinkage() == 0
   claim if frame.condition.holds_for(card) and result.is_whole() {
     prints_in_full(result, content_of(frame, cell))
   }

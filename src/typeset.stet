@@ -31,8 +31,13 @@ data Spot { x: Int, y: Int, line: Size, has_room: Bool }
 // slip in the wrapping can lose a letter unnoticed.
 pub fn set(letters: [Letter], size: HalfPoints, style: Style, room: Rect) -> Setting {
   claim result.marks.size == letters.size
+  claim result.size == size and every mark in result.marks { mark.em == size * 25_400 / 144 }
   claim every at, mark in result.marks { mark.letter == letters[at] }
   claim every mark in result.marks { mark.is_cut or room.contains(mark.ink()) }
+  claim wrap(letters, em_size(size), room.width()) returns _
+  claim every at, span in wrap(letters, em_size(size), room.width()) {
+    if span.is_beyond(room, em_size(size)) { result.marks[at].is_cut }
+  }
 
   em = em_size(size)
   (spots, fill) = arrange(letters, em, style, room)
@@ -50,14 +55,28 @@ pub fn set(letters: [Letter], size: HalfPoints, style: Style, room: Rect) -> Set
 // A quick way to rule out a size, which stops at the first letter that has no room. If it returns
 // false, `set` may still cut a letter.
 pub fn overflows(letters: [Letter], size: HalfPoints, room: Rect) -> Bool {
+  claim every style: Style {
+    if result and set(letters, size, style, room) returns setting {
+      any mark in setting.marks { mark.is_cut }
+    }
+  }
+
   em = em_size(size)
   var span = no_span
   for at in 0..letters.size {
+    invariant if wrap(letters, em, room.width()) returns spans {
+      span == if at == 0 { no_span } else { spans[at - 1] }
+    }
+
     span = span.next(letters[at..], em, room.width())
-    if span.end > room.width() or (span.line + 1) * line_height(em) > room.height() { return true }
+    if span.is_beyond(room, em) { return true }
   }
 
   false
+}
+
+fn Span.is_beyond(self, room: Rect, em: Int) -> Bool {
+  @end > room.width() or (@line + 1) * line_height(em) > room.height()
 }
 
 // Says that the glyph's box in the font is inside the rectangle, once it's scaled with no rounding.
@@ -98,6 +117,12 @@ fn cell_width(letter: Letter, em: Int) -> Int {
 
 // Returns a spot for each letter, and the fill.
 fn arrange(letters: [Letter], em: Int, style: Style, room: Rect) -> (List<Spot>, Int) {
+  require em > 0
+  claim result.0.size == letters.size and wrap(letters, em, room.width()) returns _
+  claim every at, span in wrap(letters, em, room.width()) {
+    if span.is_beyond(room, em) { not result.0[at].has_room }
+  }
+
   spans = wrap(letters, em, room.width())
   last = spans.last() else return ([], 0)
   var line_widths = List.filled(last.line + 1, 0)
@@ -106,12 +131,16 @@ fn arrange(letters: [Letter], em: Int, style: Style, room: Rect) -> (List<Spot>,
   // A few letters, such as those with two accents, reach beyond the usual height of a line.
   var above = font.ascent, below = font.descent
   for letter in letters {
+    invariant above >= font.ascent and below >= font.descent
+
     above = max(above, Int(letter.glyph.top))
     below = max(below, -Int(letter.glyph.bottom))
   }
 
   first_height = scale(above, em) + scale(below, em)
   line_limit = max((room.height() - first_height).floor_div(line_height(em)) + 1, 0)
+  prove 0 < line_height(em) <= first_height
+  prove line_limit == 0 or line_limit * line_height(em) <= room.height()
   spare_height = max(room.height() - first_height - last.line * line_height(em), 0)
   first_baseline = room.top + scale(above, em) + match style.anchor {
     :top => 0
@@ -122,6 +151,9 @@ fn arrange(letters: [Letter], em: Int, style: Style, room: Rect) -> (List<Spot>,
   var spots = List<Spot>()
   spots.reserve(spans.size)
   for at, span in spans {
+    invariant spots.size == at
+    invariant every k in 0..at { not (spans[k].is_beyond(room, em) and spots[k].has_room) }
+
     spare_width = max(room.width() - line_widths[span.line], 0)
     indent = match style.align {
       :left => 0
@@ -152,9 +184,19 @@ fn arrange(letters: [Letter], em: Int, style: Style, room: Rect) -> (List<Spot>,
 fn share(needed: Int, available: Int) -> Int { (needed * full).ceil_div(available) }
 
 fn wrap(letters: [Letter], em: Int, width: Int) -> List<Span> {
+  claim result.size == letters.size
+  claim every at, span in result {
+    span == (if at == 0 { no_span } else { result[at - 1] }).next(letters[at..], em, width)
+  }
+
   var spans = List<Span>(), span = no_span
   spans.reserve(letters.size)
   for at in 0..letters.size {
+    invariant spans.size == at and span == if at == 0 { no_span } else { spans[at - 1] }
+    invariant every k in 0..at {
+      spans[k] == (if k == 0 { no_span } else { spans[k - 1] }).next(letters[k..], em, width)
+    }
+
     span = span.next(letters[at..], em, width)
     spans.push(span)
   }
