@@ -129,9 +129,22 @@ spec fn App.hides_no_failure(self) -> Bool {
   }
 }
 
+// Says that among the cards that fail as it does, the one that's shown has the smallest type in the
+// selected frame, and is the fullest of those with that size.
+spec fn App.shows_smallest_type(self) -> Bool {
+  if @selected >= @design.frames.size or @deck.cards.is_empty() { return true }
+  @shown < @deck.cards.size and every verdict in @survey.verdicts {
+    (fit, shown) = (verdict.fits[@selected], @survey.verdicts[@shown].fits[@selected])
+    if fit.is_cut == shown.is_cut and fit.has_problem == shown.has_problem {
+      fit.size > shown.size or (fit.size == shown.size and fit.fill <= shown.fill)
+    }
+  }
+}
+
 fn App.adopt(edit self, take design: Template, selected: Size) {
   claim @design == old design and @shows_worst_fit()
   claim @hides_no_failure()
+  claim @shows_smallest_type()
 
   @survey = Frozen.of(Survey.of(design, @deck.cards))
   @design = design
@@ -182,7 +195,7 @@ pub fn App.move_frame(edit self, right: Int, down: Int) {
 }
 
 pub fn App.resize_frame(edit self, wider: Int, taller: Int) {
-  claim @shows_worst_fit() and @hides_no_failure()
+  claim @shows_worst_fit() and @hides_no_failure() and @shows_smallest_type()
   claim @selected == old @selected or old @selected >= (old @design).frames.size
 
   @revise_selected((edit design, at) => design.resize(at, wider, taller))

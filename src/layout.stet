@@ -118,6 +118,7 @@ pub fn lay_out(design: Template, card: Card) -> Layout {
     has_allowed_size(part) and has_best_size(part, result.face, at)
   }
 
+  claim every at in 0..result.face.size { is_no_smaller_than_needed(result.face, at) }
   claim result.back.shrinkage() == 0
   claim if all_fit(full_size_face(design, card)) { result.face == full_size_face(design, card) }
 

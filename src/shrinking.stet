@@ -41,6 +41,19 @@ spec fn has_best_size(part: Part, face: [Part], at: Int) -> Bool {
   }
 }
 
+// Says that at each larger size, the frame would lose text or clash with another, as they print.
+spec fn is_no_smaller_than_needed(face: [Part], at: Size) -> Bool {
+  part = face[at]
+  every size: HalfPoints {
+    if part.setting.size < size <= part.frame.style.full_size()
+        and part.refilled(part.letters(), size) returns larger {
+      larger.is_cut() or any other_at, other in face {
+        other_at != at and (letters_collide(larger, other) or outline_strikes(other, larger))
+      }
+    }
+  }
+}
+
 // Says that the parts differ only in the size of their type.
 spec fn is_resized(part: Part, original: Part) -> Bool {
   part.frame == original.frame

@@ -46,6 +46,10 @@ pub fn judge(design: Template, card: Card) -> Verdict {
       and result.fits[at].fill == part.setting.fill
   }
 
+  claim every at, fit in result.fits {
+    fit.size + fit.shrinkage == 2 * design.frames[at].style.points
+  }
+
   claim every fit in result.fits {
     if fit.is_cut { fit.has_problem }
   }
@@ -73,7 +77,12 @@ pub fn judge(design: Template, card: Card) -> Verdict {
 }
 
 // Returns the most that the type has shrunk in any one frame.
-pub fn Verdict.shrinkage(self) -> Int { @fits.map(fit => fit.shrinkage).max() else 0 }
+pub fn Verdict.shrinkage(self) -> Int {
+  claim every fit in @fits { fit.shrinkage <= result }
+  claim result == 0 or any fit in @fits { fit.shrinkage == result }
+
+  @fits.map(fit => fit.shrinkage).max() else 0
+}
 
 pub fn Survey.of(design: Template, cards: [Card]) -> Survey {
   claim result.verdicts.size == cards.size
@@ -133,6 +142,14 @@ pub fn Survey.smallest_shrunk(self) -> HalfPoints? {
 
 // Returns the worst card that has a problem, or else the fullest of those that shrank the most.
 pub fn Survey.worst(self) -> Size? {
+  claim if @listed.is_empty() and not @verdicts.is_empty() {
+    result is some(worst) and worst < @verdicts.size and every verdict in @verdicts {
+      verdict.shrinkage() < @verdicts[worst].shrinkage()
+        or (verdict.shrinkage() == @verdicts[worst].shrinkage()
+          and verdict.fullest <= @verdicts[worst].fullest)
+    }
+  }
+
   if @listed.first() is some(worst) {
     worst
   } else {
