@@ -55,6 +55,7 @@ These are proved:
 The rest is tested, including the screen and the keys, reading the card list, and writing the PDF. The scripts in `test/` run the built program and read its PDFs back:
 - `printing.py` and `faces.py` check text, quantities, backs and cut lines against the card list, with symbol rows, bold type, outlines and frames that only some cards show.
 - `outlines.py` prints frames that lie across each other, and checks that a card is listed just when its letters are cut off, collide or have a line through them.
+- `shrinking.py` prints such frames with and without a smallest size, and checks the size of every glyph, which cards are listed, and that a card that fitted keeps its ink.
 - `playtests.py` edits a game at random, and checks that a printing of the changed cards has just those whose ink differs from their last printing.
 - `glyphs.py` prints each character, and checks its outline and its look.
 
