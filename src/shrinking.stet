@@ -62,6 +62,7 @@ spec fn is_resized(part: Part, original: Part) -> Bool {
     and part.letters() == original.letters()
 }
 
+// What's true of a part at each step.
 spec fn is_sound(part: Part) -> Bool {
   has_allowed_size(part) and stays_in_frame(part) and not outline_strikes(part, part)
 }
@@ -72,6 +73,7 @@ spec fn all_fit(face: [Part]) -> Bool {
   }
 }
 
+// `face` starts with every frame at its full size.
 fn shrink_to_fit(edit face: List<Part>) {
   proved require every part in face { is_sound(part) and part.shrinkage() == 0 }
   claim face.size == (old face).size
@@ -80,11 +82,9 @@ fn shrink_to_fit(edit face: List<Part>) {
   claim if all_fit(old face) { face == old face }
 
   for at in reverse 0..face.size {
-    invariant face.size == (old face).size
     invariant every k, part in face { is_resized(part, (old face)[k]) and is_sound(part) }
     invariant every k in 0..at { face[k] == (old face)[k] }
     invariant every k in at..face.size { has_best_size(face[k], face, k) }
-    invariant if all_fit(old face) { face == old face }
 
     if face[at].frame.style.can_shrink() { face[at] = fitted(face, at) }
   }
@@ -123,6 +123,7 @@ fn fitted(face: [Part], at: Size) -> Part {
       }
     }
 
+    // The quick test only saves work while the type is still too large.
     if largest_uncut is none and typeset.overflows(letters, size, room_in(part.frame)) { continue }
     tried = part.refilled(letters, size)
     if tried.is_cut() { continue }
