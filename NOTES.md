@@ -1,19 +1,21 @@
 # Notes
 
 ## Open questions
-None.
+- Should choosing faces only mark the cards that were printed with backs as changed? It doesn't, since their faces are on paper and a sleeve hides the back. Going the other way does mark the cards that were last printed without backs.
 
 ## Rules that must always hold
 1. My text is never cut off without that card being listed.
 2. When I resize a frame, no card fits it worse than the one that I'm shown.
 3. Each card prints in exactly the quantity that I stated.
-4. When I flip a sheet, each card has its own back exactly behind it.
+4. When I flip a sheet that's printed with backs, each card has its own back exactly behind it.
 5. A card counts as changed only when it would look different in print.
 6. A card that changed stays changed until its sheets have been saved, or I have spare copies of its new look.
 7. My card list and my earlier sheets are never overwritten.
 8. No outline ever prints through a letter or symbol without that card being listed.
 9. My type is never smaller than I allowed, or smaller than that card needs.
 10. A card that fits without shrinking prints just as it would if nothing could shrink, and doesn't become changed.
+11. Leaving out the backs never moves, drops or alters a face on my sheets.
+12. A game that prints faces and backs works just as it did before there was a choice.
 
 ## Other rules
 ### The card list
@@ -60,12 +62,22 @@ None.
 ### Printing
 - A card that doesn't fit may be printed, once it's listed.
 - A higher quantity isn't a change. The card gets a `+`, and the print dialog offers to add it, in its full quantity.
-- A card's look is the ink on both of its sides, and its size. The paper, the flip, the order of rows and anything that isn't printed don't count. Nor does the choice between characters with the same outline, such as the two hyphens, or ★ in either weight.
+- A card's look is the ink on the sides that print, and its size. The paper, the flip, the order of rows and anything that isn't printed don't count. Nor does the choice between characters with the same outline, such as the two hyphens, or ★ in either weight.
 - A card is compared with its last printing only. So one that goes back to an earlier look is changed, and one that was out of the list during the latest printing comes back as changed. One that stayed in with a quantity of 0 is remembered, even if it was edited, until another card takes its look or is printed under its name.
 - A card that's renamed is unchanged if its name isn't printed. One that comes to look like another card, which is still in the list, is changed, until that card is changed or removed and its copies are spare. A card that was printed with another look stays changed if there are too few of those, and a card with a new name gets a `+`.
 - Rows that share a name aren't told apart by their order. So a row that's edited to look as another of that name did may get a `+` and not a `*`.
 - Cards count as printed once their PDF is saved. A row with a quantity of 0 counts as printed along with another that has its name and its look.
 - If the card list changed just before the key to print was pressed, nothing is printed, so that she can see its problems first.
+
+### Faces only
+- A new game prints faces and backs, and so does a design that was saved without the choice. It's a change to the design, like the paper and the flip.
+- With faces only, the PDF has just each sheet's page of faces, with its cut lines, and asks the printer for one side of the paper.
+- The print dialog then says that there will be no backs, and the message after printing says to print on one side, and names no flip.
+- No card is then listed for its back, and its percentage is that of its face. A frame on the face that's tied to the `back` column counts like any other.
+- A card that's flipped over is then blank, and says that its back isn't printed. The back's text and the flip are kept, and can still be set.
+- With faces only, a card's face is compared with its last printing, whether or not that had backs. So neither making the choice nor editing a back changes a card.
+- With faces and backs, a card that was last printed without its back is changed, and so is one whose back was edited in the meantime. The others keep their marks.
+- A `printed.json` from before there was a choice doesn't tell faces from backs. Until the next printing, a face counts as printed only if a card has both sides as they were printed when the game is opened.
 
 ### Files
 - `cards.csv` can't be a link to a file outside the folder.
