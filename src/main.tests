@@ -103,6 +103,17 @@ test "a smallest size is kept from one run to the next" {
   expect folder.read_design("game")?.frames.map(frame => frame.style.smallest) == [10, none]
 }
 
+// Opens the deck setup, presses the keys there and closes it, and then goes on with other keys.
+fn run_after_setup(setup_keys: Str, keys: Str) -> u8 {
+  Stdin.after(500ms, "d{setup_keys}\x1b")
+  run_with_keys(keys)
+}
+
+test "the choice of faces only is kept from one run to the next" {
+  expect run_after_setup("o", "uUq") == 0 and sync.open("game").app.design.sides is :faces_only
+  expect run_after_setup("o", "q") == 0 and sync.open("game").app.design.sides is :faces_and_backs
+}
+
 test "a design whose smallest size is out of range is refused and left alone" {
   style = each(`{"points":9,"smallest":10}`, `{"points":9,"smallest":3}`)
   area = `{"x":0,"y":0,"width":9,"height":9}`
@@ -229,6 +240,11 @@ test "a game that was printed before type could shrink has nothing that shrinks 
   app = sync.open("game").app
   expect app.design.frames.map(frame => frame.style.can_shrink()) == [false, false]
   expect app.statuses() == [:unchanged, :unchanged] and app.survey.listed == [1]
+}
+
+test "a design that was saved before there was a choice prints faces and backs" {
+  Fs.files["game/template.json"] = copy earlier_design.bytes
+  expect sync.open("game").app.design.sides is :faces_and_backs
 }
 
 test "a card with more copies isn't changed, but can be added to the printing" {

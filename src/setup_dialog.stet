@@ -1,4 +1,4 @@
-// The dialogs for what all the cards share: their size, their back and their paper.
+// The dialogs for what all the cards share: their size, their back and how they're printed.
 import unicode
 import extra/term_ui as ui
 import ./editor { Editor }
@@ -14,6 +14,7 @@ pub fn show(edit editor: Editor) {
       ui.label("b  back's text   {design.back_text}")
       ui.label("p  paper         {design.paper.title}")
       ui.label("f  flip on the   {design.flip.title}")
+      ui.label("o  print         {design.sides.title}")
     })
 
     ui.label("Esc close", style: faint)
@@ -26,6 +27,12 @@ pub fn show(edit editor: Editor) {
     if ui.is_pressed(:char('f')) {
       editor.app.revise((edit next) => {
         next.flip = if next.flip is :long_edge { :short_edge } else { :long_edge }
+      })
+    }
+
+    if ui.is_pressed(:char('o')) {
+      editor.app.revise((edit next) => {
+        next.sides = if next.sides is :faces_only { :faces_and_backs } else { :faces_only }
       })
     }
 

@@ -23,6 +23,12 @@ pub table Flip | title: Str {
   short_edge   | "short edge"
 }
 
+// Which sides of the cards are printed.
+pub table Sides   | title: Str {
+  faces_and_backs | "faces and backs"
+  faces_only      | "faces only"
+}
+
 const min_frame_length = 3
 
 pub type Position = Int where 0 <= it <= 265
@@ -100,6 +106,7 @@ pub type Template {
   pub back_text: Text = "Playtest",  // for cards that have no back of their own
   pub paper: Paper = :a4,
   pub flip: Flip = :long_edge,
+  pub sides: Sides = :faces_and_backs,
 }
   // No frame hangs over the edge of the card, where its text would be cut away with the paper.
   claim every frame in @frames { frame.area.is_on(@card) }

@@ -616,6 +616,44 @@ test "the setup changes the paper, the flip and the card's size" {
   expect run.design().flip == :short_edge
 }
 
+// Presses the keys in the deck setup, and closes it.
+fn Run.set_up(edit self, keys: Str) {
+  @press("d{keys}")
+  @press(escape)
+}
+
+fn Run.setup_says(edit self, text: Str) -> Bool {
+  @press("d")
+  is_said = @screen.contains(text)
+  @press(escape)
+  is_said
+}
+
+test "o in the setup switches between faces and backs and faces only, and changes nothing else" {
+  var run = after("d")
+  expect run.screen.contains("o  print         faces and backs")
+  run.press("o")
+  expect run.screen.contains("o  print         faces only")
+  run.press("o")
+  expect run.screen.contains("faces and backs") and run.design() == start().design()
+}
+
+test "the choice of faces only can be undone and redone" {
+  var run = start()
+  run.set_up("o")
+  run.press("u")
+  expect run.setup_says("faces and backs")
+  run.press("U")
+  expect run.setup_says("faces only")
+}
+
+test "with faces only, the back's text and the flip can be set, and are kept" {
+  var run = after("dofb{clear_input}Tides\r")
+  expect ["faces only", "short edge", "Tides"].all(text => run.screen.contains(text))
+  run.press("o")
+  expect run.design() == after("dfb{clear_input}Tides\r").design()
+}
+
 test "f shows the back, until a frame is changed" {
   var run = after("db{clear_input}Tides \{moon}\r")
   run.press(escape)
