@@ -1,10 +1,13 @@
 // These tests run the real main on a fake terminal. Time is simulated, so waiting takes no time.
+import codec
+import sha256
 import sim
 import sockets { FakeSignals }
 import system { FakeDisk, FakeEnv, FakeLog, FakeStdin, FakeStdout }
 import tasks
 import unix { FakeTerminal }
 import ./starter
+import ./template { Sides }
 
 fn disk_with_game() -> FakeDisk {
   var disk = FakeDisk.new()
@@ -245,6 +248,46 @@ test "a game that was printed before type could shrink has nothing that shrinks 
 test "a design that was saved before there was a choice prints faces and backs" {
   Fs.files["game/template.json"] = copy earlier_design.bytes
   expect sync.open("game").app.design.sides is :faces_and_backs
+}
+
+fn write_sample() { Fs.files["game/cards.csv"] = copy starter.sample_list }
+
+// Returns how many sides of cards are placed on each page of a PDF.
+fn pages_in(name: Str) -> List<Int> {
+  pieces = Fs.files["game/{name}"].utf8_lossy().split_text("/MediaBox").list()
+  pieces[..pieces.size - 1].map(piece => piece.count(" Do Q"))
+}
+
+test "with faces only, each choice in the print dialog gives a page for each sheet" {
+  write_sample()
+  expect run_after_setup("o", "pa\rq") == 0 and pages_in("sheets-001.pdf") == [9, 9, 9]
+
+  edited = starter.sample_list.replace("moon,1,", "moon,2,")
+  Fs.files["game/cards.csv"] = edited
+  expect changed_cards() == ["Smuggler"]
+  expect run_with_keys("pc\rq") == 0 and pages_in("sheets-002.pdf") == [3]
+
+  Fs.files["game/cards.csv"] = edited.replace("Kraken,1", "Kraken,2")
+  expect run_with_keys("pm\rq") == 0 and pages_in("sheets-003.pdf") == [2]
+}
+
+test "the message after printing says which sides of the paper to print on" {
+  (sides, advice) = each(
+    (Sides.faces_and_backs, "both sides of A4 paper, flipped on the long edge."),
+    (Sides.faces_only, "one side of A4 paper."),
+  )
+  var editor = sync.open("game")
+  editor.app.revise((edit design) => design.sides = sides)
+  sync.print("game", edit editor, :everything)
+  expect editor.dialog
+    == :report("sheets-001.pdf has 3 copies on 1 sheet.\nPrint it at actual size on {advice}")
+}
+
+test "with backs, the sample's PDF is the one that was made before there was a choice" {
+  write_sample()
+  expect run_after_setup(each("", "oo"), "pa\rq") == 0
+  expect codec.hex(sha256.sha256(Fs.files["game/sheets-001.pdf"]))
+    == "83607fb925232094407b7b4fd01027fd93ff83d23cdab7d602dfbe9f1f7b6355"
 }
 
 test "a card with more copies isn't changed, but can be added to the printing" {

@@ -1,11 +1,12 @@
-// Writes sheets as a PDF, with a page for the front of each sheet and then one for its back.
+// Writes sheets as a PDF, with a page for the front of each sheet and then one for its back, if
+// backs are printed.
 import ./artwork { Artwork, Side }
 import ./content { Color }
 import ./font { Weight }
 import ./geometry { Rect, micrometers_per_mm }
 import ./layout { outline_width }
 import ./sheets { Place, Setup, Sheet }
-import ./template { CardSize }
+import ./template { CardSize, Flip, Sides }
 
 // The objects that others refer to before they're written.
 const catalog = 1
@@ -15,10 +16,18 @@ const page_tree = 2
 type Document { bytes: List<u8>, offsets: List<Int> }
 
 // All that goes into a PDF. `artworks` has the artwork of each card that's on the sheets.
-pub data Job { setup: Setup, sheets: List<Sheet>, artworks: Map<Size, Artwork> }
+pub data Job { setup: Setup, sides: Sides, sheets: List<Sheet>, artworks: Map<Size, Artwork> }
+
+// Without backs, a printer that's set to use both sides would put one page's faces behind
+// another's.
+table duplex(sides: Sides, flip: Flip) -> Str {
+  :faces_only      | _           => "Simplex"
+  :faces_and_backs | :long_edge  => "DuplexFlipLongEdge"
+  :faces_and_backs | :short_edge => "DuplexFlipShortEdge"
+}
 
 pub fn write(job: Job) -> List<u8> {
-  Job { setup, sheets, artworks } = job
+  Job { setup, sides, sheets, artworks } = job
 
   // The second line tells other programs that the file isn't text.
   var document = Document { bytes: concat(["%PDF-1.7\n%âãÏÓ\n"]), offsets: [0, 0] }
@@ -29,19 +38,22 @@ pub fn write(job: Job) -> List<u8> {
   var faces = Map<Size, Int>(), backs = Map<Size, Int>()
   for card, artwork in artworks {
     faces[card] = document.add_form(artwork.face, artwork.size, fonts)
-    backs[card] = document.add_form(artwork.back, artwork.size, fonts)
+    if sides.has_backs() {
+      backs[card] = document.add_form(artwork.back, artwork.size, fonts)
+    }
   }
 
   var pages = List<Int>()
   for sheet in sheets {
     pages.push(document.add_page(sheet.front, faces, setup, has_cut_lines: true))
-    pages.push(document.add_page(sheet.back, backs, setup, has_cut_lines: false))
+    if sides.has_backs() {
+      pages.push(document.add_page(sheet.back, backs, setup, has_cut_lines: false))
+    }
   }
 
   kids = pages.map(page => "{page} 0 R").join(" ")
   document.put(page_tree, "<< /Type /Pages /Count {pages.size} /Kids [{kids}] >>")
-  duplex = if setup.flip is :long_edge { "DuplexFlipLongEdge" } else { "DuplexFlipShortEdge" }
-  preferences = "<< /PrintScaling /None /Duplex /{duplex} >>"
+  preferences = "<< /PrintScaling /None /Duplex /{duplex(sides, setup.flip)} >>"
   document.put(
     catalog,
     "<< /Type /Catalog /Pages {page_tree} 0 R /ViewerPreferences {preferences} >>",

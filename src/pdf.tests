@@ -2,13 +2,17 @@
 import ./deck { Deck }
 import ./layout
 import ./starter
-import ./template { Flip }
 
-fn print_one(flip: Flip) -> List<u8> {
+fn print_one(flip: Flip, sides: Sides = :faces_and_backs) -> List<u8> {
   deck = Deck.parse("title\nAj\n")
   artwork = Artwork.of(layout.lay_out(starter.design_for(deck.columns), deck.cards[0]))
   setup = Setup { card: CardSize {}, paper: :a4, flip }
-  write(Job { setup, sheets: sheets.impose([2], setup), artworks: Map.of_pairs([(0, artwork)]) })
+  write(Job {
+    setup,
+    sides,
+    sheets: sheets.impose([2], setup),
+    artworks: Map.of_pairs([(0, artwork)]),
+  })
 }
 
 test "a sheet is two A4 pages, with a placement for each side of each copy" {
@@ -20,6 +24,12 @@ test "a sheet is two A4 pages, with a placement for each side of each copy" {
 
 test "backs are turned for a flip about the short edge" {
   expect print_one(:short_edge).utf8_lossy().count("q -1 0 0 -1 ") == 2
+}
+
+test "with faces only a sheet is one page, for one side of the paper" {
+  text = print_one(each(Flip.all), :faces_only).utf8_lossy()
+  expect text.count("/MediaBox") == 1 and text.count("q 1 0 0 1 ") == 2 and text.count(" Do Q") == 2
+  expect text.count("/Subtype /Form") == 1 and text.contains("/Duplex /Simplex")
 }
 
 test "the cross-reference table points at each object" {

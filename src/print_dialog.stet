@@ -70,6 +70,7 @@ fn choices(edit editor: Editor) {
   }
 
   ui.column(() => {
+    if not editor.app.design.sides.has_backs() { ui.label("Faces only: there will be no backs.") }
     choice(edit editor, 'a', :everything, "all cards")
     choice(edit editor, 'c', :changed, "changed cards (*)")
     if editor.app.statuses().has(:short) {

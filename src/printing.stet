@@ -60,11 +60,12 @@ pub spec fn has_cards_due(job: Job, app: App, scope: Scope) -> Bool {
     }
 }
 
-// Says that the sheets are for the design's paper and flip, with each back behind its face.
+// Says that the sheets are for the design's paper, flip and sides, with each back behind its face.
 pub spec fn lines_up(job: Job, design: Template) -> Bool {
   job.setup.card == design.card
     and job.setup.paper == design.paper
     and job.setup.flip == design.flip
+    and job.sides == design.sides
     and every sheet in job.sheets { is_sound(sheet, job.setup) }
 }
 
@@ -116,11 +117,20 @@ pub fn job_for(app: App, copies: [Quantity]) -> Job {
   imposed = sheets.impose(copies, setup)
   prove every at in cards_on(imposed) { cards_on(imposed).count(each => each == at) > 0 }
   prove every at in cards_on(imposed) { at < copies.size and copies[at] > 0 }
-  Job { setup, sheets: imposed, artworks }
+  Job { setup, sides: app.design.sides, sheets: imposed, artworks }
 }
 
 pub fn describe(design: Template, copies: [Quantity]) -> Text {
   total = copies.sum(quantity => Int(quantity))
   sheet_count = total.ceil_div(setup_of(design).cards_per_sheet())
   "{total.with_noun("copy", "copies")} on {sheet_count.with_noun("sheet", "sheets")}"
+}
+
+pub fn instructions(design: Template) -> Text {
+  paper = "{design.paper.title} paper"
+  if design.sides.has_backs() {
+    "Print it at actual size on both sides of {paper}, flipped on the {design.flip.title}."
+  } else {
+    "Print it at actual size on one side of {paper}."
+  }
 }

@@ -32,7 +32,7 @@ pub fn show(edit editor: Editor) {
 
     if ui.is_pressed(:char('o')) {
       editor.app.revise((edit next) => {
-        next.sides = if next.sides is :faces_only { :faces_and_backs } else { :faces_only }
+        next.sides = if next.sides.has_backs() { :faces_only } else { :faces_and_backs }
       })
     }
 

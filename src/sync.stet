@@ -89,7 +89,7 @@ fn save_printing(path: Path, edit app: App, scope: Scope) -> Text {
 
   report = """
     {name} has {printing.describe(app.design, copies)}.
-    Print it at actual size on both sides of {app.design.paper.title} paper, flipped on the {app.design.flip.title}.
+    {printing.instructions(app.design)}
     """
   printed = app.history.after_printing(app.current_cards(), copies)
   folder.save_history(path, printed) catch e {

@@ -29,6 +29,8 @@ pub table Sides   | title: Str {
   faces_only      | "faces only"
 }
 
+pub fn Sides.has_backs(self) -> Bool { self is :faces_and_backs }
+
 const min_frame_length = 3
 
 pub type Position = Int where 0 <= it <= 265

@@ -654,6 +654,32 @@ test "with faces only, the back's text and the flip can be set, and are kept" {
   expect run.design() == after("dfb{clear_input}Tides\r").design()
 }
 
+test "with faces only, the print dialog says that there will be no backs" {
+  expect not after("p").dialog_text().contains("backs")
+  var run = start()
+  run.set_up("o")
+  run.press("p")
+  expect run.screen.contains("there will be no backs")
+  expect run.screen.contains("all cards: 27 copies on 3 sheets")
+}
+
+test "it has room for that beside all else that it may have to say" {
+  var run = start(each(sample, sample.replace("quantity", "notes")))
+  run.set_up("o")
+  run.press("{to_rules}<{"K".repeat(30)}")
+  run.depend_on(numbered(60))
+  run.note_all_printed()
+  run.save_list(
+    run.editor.app.deck.columns.join(",") + "\n" + (sample.cut('\n').1 else "").repeat(2)
+  )
+  run.press("p")
+  for text in [
+    "│ ✗ ", "shrunk type", "“Kind 0”", "no backs", "a  all", "m  changed", "Esc cancel",
+  ] {
+    expect run.dialog_text().contains(text)
+  }
+}
+
 test "f shows the back, until a frame is changed" {
   var run = after("db{clear_input}Tides \{moon}\r")
   run.press(escape)
