@@ -19,6 +19,7 @@ pub type Side { pub readonly stamps: List<Stamp>, pub readonly outlines: List<Re
   claim @stamps.strictly_sorted((a, b) => a.rank() < b.rank())
   claim @outlines.strictly_sorted((a, b) => outline_rank(a) < outline_rank(b))
 
+// A back that isn't printed has no ink.
 pub data Artwork { size: CardSize, face: Side, back: Side }
 
 // A digest of a card's artwork.
@@ -49,7 +50,7 @@ pub spec fn Side.is_ink_of(self, parts: [Part]) -> Bool {
 }
 
 pub spec fn Artwork.is_ink_of(self, card: Layout) -> Bool {
-  @size == card.size and @face.is_ink_of(card.face) and @back.is_ink_of([card.back])
+  @size == card.size and @face.is_ink_of(card.face) and @back.is_ink_of(card.back_parts())
 }
 
 spec fn leave_same_ink(these: [Part], those: [Part]) -> Bool {
@@ -62,12 +63,12 @@ spec fn leave_same_ink(these: [Part], those: [Part]) -> Bool {
 // or cut off.
 pub proof fn same_ink_gives_same_artwork(ours: Artwork, a: Layout, theirs: Artwork, b: Layout) {
   require a.size == b.size
-  require leave_same_ink(a.face, b.face) and leave_same_ink([a.back], [b.back])
+  require leave_same_ink(a.face, b.face) and leave_same_ink(a.back_parts(), b.back_parts())
   require ours.is_ink_of(a) and theirs.is_ink_of(b)
   claim identical(ours, theirs)
 
   same_ink_gives_same_side(ours.face, a.face, theirs.face, b.face)
-  same_ink_gives_same_side(ours.back, [a.back], theirs.back, [b.back])
+  same_ink_gives_same_side(ours.back, a.back_parts(), theirs.back, b.back_parts())
 }
 
 proof fn same_ink_gives_same_side(ours: Side, these: [Part], theirs: Side, those: [Part]) {
@@ -82,7 +83,8 @@ proof fn same_ink_gives_same_side(ours: Side, these: [Part], theirs: Side, those
 pub fn Artwork.of(card: Layout) -> Artwork {
   claim result.is_ink_of(card)
 
-  Artwork { size: card.size, face: Side.of(card.face), back: Side.of([card.back]) }
+  back = if card.back is some(part) { Side.of([part]) } else { Side.of([]) }
+  Artwork { size: card.size, face: Side.of(card.face), back }
 }
 
 pub fn Artwork.look(self) -> Look {

@@ -78,6 +78,13 @@ test "a change to the design that shows on this card changes the look" {
   expect changes_imp((edit design) => design.resize_card(CardSize { width: 63, height: 89 }))
 }
 
+test "with faces only, a look has all of the face and nothing of the back" {
+  face_look = look_of(imp, (edit design) => design.sides = :faces_only)
+  expect face_look != look_of_row(imp)
+  expect look_of(imp + "Event", (edit design) => design.sides = :faces_only) == face_look
+  expect look_of("An " + imp, (edit design) => design.sides = :faces_only) != face_look
+}
+
 test "a look is the same from one version of the program to the next" {
   expect look_of_row(imp) == "db5de8a9f199115e99d4851b790cdc49bf92c69658ff8096b19a9bc48a6cde6c"
 }

@@ -1,4 +1,4 @@
-// Lays out both sides of one card, and finds what's wrong with it.
+// Lays out the sides of one card that print, and finds what's wrong with it.
 part shrinking
 
 import ./content { Content, Letter, spell }
@@ -19,8 +19,12 @@ const outline_padding = micrometers_per_mm
 // One frame on one card. If the frame isn't shown on that card, it has no marks.
 pub data Part { frame: Frame, is_shown: Bool, setting: Setting, unknown: List<Text> }
 
-// `face` has a part for each of the template's frames.
-pub data Layout { size: CardSize, face: List<Part>, back: Part }
+// `face` has a part for each of the template's frames. There's no `back` with faces only.
+pub data Layout { size: CardSize, face: List<Part>, back: Part? }
+
+pub spec fn Layout.back_parts(self) -> [Part] {
+  if @back is some(back) { [back] } else { [] }
+}
 
 pub type Fault =
   | cut(text: Text)
@@ -83,9 +87,10 @@ spec fn outline_strikes(part: Part, other: Part) -> Bool {
 
 // Says that no outline prints through a letter, on either side, even one in its own frame.
 pub spec fn nothing_is_struck(printed: Layout) -> Bool {
-  not outline_strikes(printed.back, printed.back) and every part in printed.face {
-    every other in printed.face { not outline_strikes(part, other) }
-  }
+  (printed.back is not some(back) or not outline_strikes(back, back))
+    and every part in printed.face {
+      every other in printed.face { not outline_strikes(part, other) }
+    }
 }
 
 spec fn are_clear(part: Part, other: Part) -> Bool {
@@ -110,25 +115,31 @@ pub fn lay_out(design: Template, card: Card) -> Layout {
     is_filled_from(result.face[at], frame, card.cell(frame.column), card)
   }
 
-  claim is_filled_from(result.back, back_frame(design.card), back_text(design, card), card)
+  claim (result.back is none) == (design.sides is :faces_only)
+  claim if result.back is some(back) {
+    is_filled_from(back, back_frame(design.card), back_text(design, card), card)
+  }
+
   claim every part in result.face { stays_in_frame(part) }
   claim every part in result.face { not outline_strikes(part, part) }
-  claim not outline_strikes(result.back, result.back)
+  claim if result.back is some(back) { not outline_strikes(back, back) }
   claim every at, part in result.face {
     has_allowed_size(part) and has_best_size(part, result.face, at)
   }
 
   claim every at in 0..result.face.size { is_no_smaller_than_needed(result.face, at) }
-  claim result.back.shrinkage() == 0
+  claim if result.back is some(back) { back.shrinkage() == 0 }
   claim if all_fit(full_size_face(design, card)) { result.face == full_size_face(design, card) }
 
   var face = full_size_face(design, card)
   shrink_to_fit(edit face)
-  Layout {
-    size: design.card,
-    face,
-    back: fill_frame(back_frame(design.card), back_text(design, card), card),
+  back = if design.sides.has_backs() {
+    fill_frame(back_frame(design.card), back_text(design, card), card)
+  } else {
+    none
   }
+
+  Layout { size: design.card, face, back }
 }
 
 fn full_size_face(design: Template, card: Card) -> List<Part> {
@@ -202,7 +213,9 @@ pub fn Layout.inspect(self, card: Card) -> Findings {
 
   // A card is listed for just these reasons.
   claim result.problems.is_empty()
-    == (card.quantity is not none and @back.is_whole() and not result.is_failing.has(true))
+    == (card.quantity is not none
+      and (@back is not some(back) or back.is_whole())
+      and not result.is_failing.has(true))
   claim if result.problems.is_empty() {
     every part in @face { part.is_whole() }
   }
@@ -224,7 +237,8 @@ pub fn Layout.inspect(self, card: Card) -> Findings {
     problems.append(in_frame)
   }
 
-  Findings { problems: problems + @back.losses(), is_failing }
+  if @back is some(back) { problems.append(back.losses()) }
+  Findings { problems, is_failing }
 }
 
 spec fn has_columns_for(frame: Frame, card: Card) -> Bool {

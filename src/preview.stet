@@ -50,6 +50,13 @@ pub fn draw(edit canvas: tui.Frame, size: CardSize, parts: [Part], selected: Siz
   }
 }
 
+// The caption may be wider than a small card.
+pub fn draw_blank(edit canvas: tui.Frame, size: CardSize, caption: Str) {
+  draw(edit canvas, size, [], selected: none)
+  column = max(canvas.columns - unicode.display_width(caption), 0) / 2
+  canvas.put(column, canvas.rows / 2, caption, Style {})
+}
+
 // A cell is about twice as tall as it's wide. On a small screen the card is drawn wider than that
 // makes it, towards 1.3 mm a column, so that a line of small type has room.
 fn card_box(size: CardSize, columns: Int, rows: Int) -> Cells {

@@ -19,10 +19,12 @@ pub data Verdict { fits: List<Fit>, fullest: Int, problems: List<Problem>, look:
 // `listed` has the position of each card that has a problem, the worst first.
 pub data Survey { verdicts: List<Verdict>, listed: List<Size>, warnings: List<Warning> }
 
-// Says that every letter of the card prints, on both sides.
+// Says that every letter of the card prints, on both sides unless it's faces only.
 pub spec fn nothing_is_lost(design: Template, card: Card, printed: Layout) -> Bool {
   printed.face.size == design.frames.size
-    and prints_in_full(printed.back, content_of(back_frame(design.card), back_text(design, card)))
+    and (design.sides is :faces_only
+      or (printed.back is some(back)
+        and prints_in_full(back, content_of(back_frame(design.card), back_text(design, card)))))
     and every at, frame in design.frames {
       if frame.condition.holds_for(card) {
         printed.face[at].frame == frame
@@ -71,7 +73,12 @@ pub fn judge(design: Template, card: Card) -> Verdict {
     }
   })
 
-  back_fill = if laid_out.back.is_whole() { 0 } else { laid_out.back.setting.fill }
+  back_fill = if laid_out.back is some(back) and not back.is_whole() {
+    back.setting.fill
+  } else {
+    0
+  }
+
   fullest = max(fits.map(fit => fit.fill).max() else 0, back_fill)
   Verdict { fits, fullest, problems: found.problems, look: Artwork.of(laid_out).look() }
 }

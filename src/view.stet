@@ -55,10 +55,12 @@ fn workspace(edit app: App, shows_back: Bool) {
 fn draw_card(edit canvas: tui.Frame, app: App, shows_back: Bool) {
   card = app.shown_card() else Card { name: "", row: 0, quantity: 0, cells: Map() }
   laid_out = layout.lay_out(app.design, card)
-  if shows_back {
-    preview.draw(edit canvas, laid_out.size, [laid_out.back], selected: none)
-  } else {
+  if not shows_back {
     preview.draw(edit canvas, laid_out.size, laid_out.face, app.selected)
+  } else if laid_out.back is some(back) {
+    preview.draw(edit canvas, laid_out.size, [back], selected: none)
+  } else {
+    preview.draw_blank(edit canvas, laid_out.size, "Its back isn't printed.")
   }
 }
 

@@ -680,6 +680,43 @@ test "it has room for that beside all else that it may have to say" {
   }
 }
 
+const long_back: Text =
+  sample.replace("bolt water,,Event", "bolt water,,Antidisestablishmentarianism")
+
+test "with faces only no card is listed for its back, and its percentage is that of its face" {
+  var run = start(long_back)
+  expect run.lists_only([admiral, "Mutiny", "Squall"])
+  while run.shown_name() != "Squall" { run.press("n") }
+  expect run.shown_problems() == "back loses “tarianism”"
+  listed_row = run.row_of("Squall")
+
+  run.set_up("o")
+  expect run.lists_only([admiral, "Mutiny"])
+  while run.shown_name() != "Squall" { run.press("n") }
+  expect run.row_of("Squall").contains(" 41%") and not run.screen.contains("This card")
+  run.press("f")
+  expect run.screen.contains("Its back isn't printed.") and not run.screen.contains("Antidis")
+
+  run.set_up("o")
+  expect run.lists_only([admiral, "Mutiny", "Squall"]) and run.row_of("Squall") == listed_row
+  expect not run.screen.contains("isn't printed")
+}
+
+test "a frame on the face still lists a card for what's in its back column" {
+  var run = start(long_back)
+  run.set_up("o")
+  run.press("c{down.repeat(7)}\r")
+  expect run.design().frames[0].column == "back" and run.lists_only(["Mutiny", "Squall"])
+}
+
+test "a card of any size has room to say that its back isn't printed" {
+  var run = after("dos{clear_input}{each("20x20", "20x265", "196x20", "196x265")}\r")
+  run.press(escape)
+  run.depend_on(numbered(3))
+  run.press("f")
+  expect run.screen.contains("Its back isn't printed.")
+}
+
 test "f shows the back, until a frame is changed" {
   var run = after("db{clear_input}Tides \{moon}\r")
   run.press(escape)
