@@ -1,9 +1,11 @@
 // What the designer is working on. This module knows nothing about the screen or the disk.
-import ./deck { Card, Deck }
+import ./artwork { Artwork }
+import ./deck { Card, Deck, Quantity }
 import ./history { Current, History, Identity, Status }
 import ./layout { lay_out }
+import ./ledger { Ledger }
 import ./survey { Survey }
-import ./template { Frame, Template }
+import ./template { Frame, Sides, Template }
 
 // A design to go back to, and the frame that was selected in it.
 data Version { design: Frozen<Template>, selected: Size }
@@ -13,7 +15,7 @@ pub type App {
   pub readonly deck: Frozen<Deck>,
   pub readonly design: Template,
   pub readonly survey: Frozen<Survey>,
-  pub readonly history: Frozen<History>,
+  pub readonly ledger: Frozen<Ledger>,
   pub readonly selected: Size = 0,  // a frame, unless there are none
   pub readonly shown: Size = 0,     // a card, unless there are none
   past: List<Version> = [],
@@ -22,21 +24,15 @@ pub type App {
   // The list of cards that don't fit and the warnings are never out of date.
   claim identical(@survey.value, Survey.of(@design, @deck.cards))
   // Only a printing changes what counts as printed.
-  claim every method except [note_printing] { identical(@history, old @history) }
+  claim every method except [note_printing] { identical(@ledger, old @ledger) }
 
-pub fn App.new(take deck: Deck, take design: Template, take printed: History = History {}) -> App {
+pub fn App.new(take deck: Deck, take design: Template, take printed: Ledger = Ledger {}) -> App {
   claim identical(result.deck.value, old deck) and identical(result.design, old design)
-  claim identical(result.history.value, old printed)
+  claim identical(result.ledger.value, old printed)
 
   found = Survey.of(design, deck.cards)
   shown = found.worst() else 0
-  App {
-    deck: Frozen.of(deck),
-    design,
-    survey: Frozen.of(found),
-    history: Frozen.of(printed),
-    shown,
-  }
+  App { deck: Frozen.of(deck), design, survey: Frozen.of(found), ledger: Frozen.of(printed), shown }
 }
 
 pub fn App.selected_frame(self) -> Frame? { @design.frames.get(@selected) }
@@ -56,9 +52,35 @@ pub fn App.current_cards(self) -> List<Current> {
   })
 }
 
-pub fn App.statuses(self) -> List<Status> { @history.statuses(@current_cards()) }
+// Returns the cards as they would be if she chose to print those sides.
+pub fn App.cards_with(self, sides: Sides) -> List<Current> {
+  var cards = @current_cards()
+  if sides == @design.sides { return cards }
+  design = @design.with_sides(sides)
+  for at, card in @deck.cards {
+    cards[at].identity.look = Artwork.of(lay_out(design, card)).look()
+  }
 
-pub fn App.note_printing(edit self, take printed: History) { @history = Frozen.of(printed) }
+  cards
+}
+
+// What the cards are compared with.
+pub fn App.history(self) -> read History { @ledger.history_for(@design.sides) }
+
+pub fn App.statuses(self) -> List<Status> { @history().statuses(@current_cards()) }
+
+pub fn App.ledger_after(self, copies: [Quantity]) -> Ledger {
+  require copies.size == @deck.cards.size
+
+  @ledger.after_printing(
+    @design.sides,
+    @cards_with(:faces_and_backs),
+    @cards_with(:faces_only),
+    copies,
+  )
+}
+
+pub fn App.note_printing(edit self, take printed: Ledger) { @ledger = Frozen.of(printed) }
 
 pub fn App.select(edit self, frame: Size) { @selected = frame }
 pub fn App.show(edit self, card: Size) { @shown = card }

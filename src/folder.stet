@@ -2,7 +2,7 @@
 import io
 import json
 import ./deck { Deck, InvalidList }
-import ./history { History }
+import ./ledger { Ledger }
 import ./starter
 import ./template { Template }
 
@@ -65,18 +65,18 @@ pub fn save_design(folder: Path, design: Template) fails FileProblem {
   }
 }
 
-pub fn read_history(folder: Path) -> History fails FileProblem {
+pub fn read_history(folder: Path) -> Ledger fails FileProblem {
   saved = io.read(history_file(folder)) catch e {
-    if e.reason is :missing { return History {} }
+    if e.reason is :missing { return Ledger {} }
     fail FileProblem { message: "can't read printed.json: {e.reason}" }
   }
 
-  json.decode_saved<History>(saved) catch e {
+  json.decode_saved<Ledger>(saved) catch e {
     fail FileProblem { message: "can't use printed.json: {e}" }
   }
 }
 
-pub fn save_history(folder: Path, printed: History) fails FileProblem {
+pub fn save_history(folder: Path, printed: Ledger) fails FileProblem {
   claim never uses files except [io.save]
   claim before io.save(path, _, _) { path == history_file(folder) }
   claim if succeeds {

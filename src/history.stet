@@ -11,7 +11,7 @@ pub data Current { identity: Identity, quantity: Quantity }
 // `copies` is how many cards of each look the designer has.
 pub data History { cards: List<Identity> = [], copies: Map<Look, u32> = Map() }
 
-pub History is Json { is_saved = true }
+pub History is Json
 
 // A card is `short` if it looks the same, but the list asks for more copies than were printed.
 pub type Status = unchanged | short | changed

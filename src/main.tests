@@ -290,6 +290,33 @@ test "with backs, the sample's PDF is the one that was made before there was a c
     == "83607fb925232094407b7b4fd01027fd93ff83d23cdab7d602dfbe9f1f7b6355"
 }
 
+test "with faces only, a card that was printed is changed by its face and not by its back" {
+  write_sample()
+  expect run_after_setup(each("", "o"), "pa\rq") == 0
+  Fs.files["game/cards.csv"] =
+    starter.sample_list.replace("moon,1,", "moon,2,").replace("sun,,Event", "sun,,Calm")
+  var editor = sync.open("game")
+  editor.app.revise((edit design) => (design.sides, design.back_text) = (:faces_only, "Tides"))
+  sync.save_design("game", edit editor)
+  expect changed_cards() == ["Smuggler"]
+}
+
+test "cards that were printed without backs are changed once she wants backs" {
+  expect run_after_setup("o", "pa\rq") == 0 and changed_cards() == []
+  expect run_after_setup("o", "q") == 0 and changed_cards() == ["Imp", "Ogre"]
+  expect run_with_keys("pc\rq") == 0 and pages_in("sheets-002.pdf") == [3, 3]
+  expect changed_cards() == []
+}
+
+test "a printing of faces neither forgets the other cards' backs nor notes one that was edited" {
+  write_sample()
+  expect run_with_keys("pa\rq") == 0
+  Fs.files["game/cards.csv"] =
+    starter.sample_list.replace("moon,1,", "moon,2,").replace("sun,,Event", "sun,,Calm")
+  expect run_after_setup("o", "pc\rq") == 0 and pages_in("sheets-002.pdf") == [3]
+  expect run_after_setup("o", "q") == 0 and changed_cards() == ["Smuggler", "Dead Calm"]
+}
+
 test "a card with more copies isn't changed, but can be added to the printing" {
   expect run_with_keys("pa\rq") == 0
   write_list("Imp,5,Draw.\nOgre,1,Smash.\n")

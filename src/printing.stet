@@ -2,8 +2,9 @@
 import ./app { App }
 import ./artwork { Artwork }
 import ./deck { Card, Quantity }
-import ./history { History, Status }
+import ./history { Status }
 import ./layout { lay_out }
+import ./ledger { Ledger }
 import ./pdf { Job }
 import ./sheets { Setup, cards_on, is_sound }
 import ./survey { Survey, nothing_is_lost }
@@ -94,9 +95,9 @@ pub proof fn prints_as_surveyed(app: App, at: Size) {
 }
 
 // Says that the cards on the sheets are no longer changed, and that no other card's mark moves.
-pub spec fn is_noted(job: Job, app: App, noted: History) -> Bool {
+pub spec fn is_noted(job: Job, app: App, noted: Ledger) -> Bool {
   any copies: List<Quantity> {
-    noted.records(app.history.value, app.current_cards(), copies)
+    noted.history_for(app.design.sides).records(app.history(), app.current_cards(), copies)
       and every at, quantity in copies { copies_in(job, at) == quantity }
   }
 }

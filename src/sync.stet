@@ -76,7 +76,7 @@ fn save_printing(path: Path, edit app: App, scope: Scope) -> Text {
     after folder.save_sheets(_, _) returned _ { folder.save_history called }
   }
 
-  claim every folder.save_history(_, noted) returned _ { identical(app.history.value, noted) }
+  claim every folder.save_history(_, noted) returned _ { identical(app.ledger.value, noted) }
   claim identical(app, old app) or folder.save_history returned _
 
   copies = printing.quantities(app.deck.cards, app.statuses(), scope)
@@ -91,7 +91,7 @@ fn save_printing(path: Path, edit app: App, scope: Scope) -> Text {
     {name} has {printing.describe(app.design, copies)}.
     {printing.instructions(app.design)}
     """
-  printed = app.history.after_printing(app.current_cards(), copies)
+  printed = app.ledger_after(copies)
   folder.save_history(path, printed) catch e {
     return "{report}\nIts cards may still count as changed: {e.message}"
   }

@@ -117,6 +117,8 @@ pub Template is Json { is_saved = true }
 
 pub fn Template.new() -> Template { Template {} }
 
+pub fn Template.with_sides(self, sides: Sides) -> Template { Template { ..self, sides } }
+
 // Reads a size such as 63x88.
 pub fn CardSize.parse(text: Str) -> CardSize? {
   spelled = text.lower_ascii().replace("×", "x")

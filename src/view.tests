@@ -232,8 +232,7 @@ fn Run.shrunk_in(self, frame: Size) -> List<Text> {
 }
 
 fn Run.note_all_printed(edit self) {
-  cards = @editor.app.current_cards()
-  printed = @editor.app.history.after_printing(cards, cards.map(card => card.quantity))
+  printed = @editor.app.ledger_after(@editor.app.current_cards().map(card => card.quantity))
   @editor.app.note_printing(printed)
 }
 

@@ -1,0 +1,97 @@
+import ./history { Identity, Status }
+
+type Few = Int where 0 <= it <= 2
+
+data Row { name: Int, face: Int, back: Int, quantity: Quantity }
+
+fn Row.look(self, sides: Sides) -> Text {
+  if sides.has_backs() { "{@face}/{@back}" } else { "{@face}" }
+}
+
+fn cards_with(rows: [Row], sides: Sides) -> List<Current> {
+  rows.map(row => Current {
+    identity: Identity { name: "{row.name}", look: row.look(sides) },
+    quantity: row.quantity,
+  })
+}
+
+fn Ledger.statuses(self, rows: [Row], sides: Sides) -> List<Status> {
+  @history_for(sides).statuses(cards_with(rows, sides))
+}
+
+fn Ledger.print(edit self, rows: [Row], sides: Sides, copies: [Quantity]) {
+  (whole, faces) = (cards_with(rows, :faces_and_backs), cards_with(rows, :faces_only))
+  self = @after_printing(sides, whole, faces, copies)
+}
+
+// What was last printed of a card.
+data Paper { face: Int, back: Int? }
+
+fn Paper.serves_as(self, row: Row, sides: Sides) -> Bool {
+  @face == row.face and (sides is :faces_only or @back == row.back)
+}
+
+// Each of three cards has its own name and faces. At each playtest it has a version of its face and
+// of its back, and a quantity.
+test "a card is changed just when a side that prints isn't as it was when last printed" (
+  playtests: List<([(Few, Few, Few); 3], Sides, Bool)>,
+) {
+  var ledger = Ledger {}, on_paper: List<Paper?> = [none, none, none]
+  for (versions, chosen, prints_all) in playtests {
+    rows = List.filled_by(3, at => {
+      (face, back, quantity) = versions[at]
+      Row { name: at, face: 10 * at + face, back, quantity }
+    })
+
+    for sides in Sides.all {
+      for at, status in ledger.statuses(rows, sides) {
+        expect (status is not :changed) == (on_paper[at]?.serves_as(rows[at], sides) else false)
+      }
+    }
+
+    statuses = ledger.statuses(rows, chosen)
+    var copies = List<Quantity>()
+    for at, row in rows {
+      copies.push(if prints_all or statuses[at] is :changed { row.quantity } else { 0 })
+      back = if chosen is :faces_only { none } else { row.back }
+      if copies[at] > 0 { on_paper[at] = Paper { face: row.face, back } }
+    }
+
+    ledger.print(rows, chosen, copies)
+  }
+}
+
+// Here rows may share names, faces and backs.
+test "printing what's changed or short leaves her a whole deck, with backs if she wants them" (
+  playtests: List<(List<(Few, Few, Few, Few)>, Sides)>,
+) {
+  var ledger = Ledger {}, box = List<Paper>()
+  for (list, sides) in playtests {
+    rows = list.map(((name, face, back, quantity)) => Row { name, face, back, quantity })
+    statuses = ledger.statuses(rows, sides)
+    var copies = List<Quantity>()
+    for at, row in rows {
+      copies.push(if statuses[at] is :unchanged { 0 } else { row.quantity })
+      back = if sides is :faces_only { none } else { row.back }
+      box.grow_by(copies[at], Paper { face: row.face, back })
+    }
+
+    ledger.print(rows, sides, copies)
+    for at, status in ledger.statuses(rows, sides) {
+      alike = rows.filter(row => row.look(sides) == rows[at].look(sides))
+      expect box.count(paper => paper.serves_as(rows[at], sides))
+        >= alike.sum(row => Int(row.quantity))
+      expect status is :unchanged or rows[at].quantity == 0
+    }
+  }
+}
+
+test "cards that differ only in their backs share their copies with faces only" {
+  var ledger = Ledger {}
+  (first, second) =
+    (Row { name: 1, face: 1, back: 1, quantity: 2 }, Row { name: 2, face: 1, back: 2, quantity: 2 })
+  ledger.print([first, second], :faces_and_backs, [2, 2])
+  merged = [Row { ..first, quantity: 4 }]
+  expect ledger.statuses(merged, :faces_only) == [:unchanged]
+  expect ledger.statuses(merged, :faces_and_backs) == [:short]
+}
