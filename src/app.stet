@@ -1,5 +1,4 @@
 // What the designer is working on. This module knows nothing about the screen or the disk.
-import ./artwork { Artwork }
 import ./deck { Card, Deck, Quantity }
 import ./history { Current, History, Identity, Status }
 import ./layout { lay_out }
@@ -54,14 +53,8 @@ pub fn App.current_cards(self) -> List<Current> {
 
 // Returns the cards as they would be if she chose to print those sides.
 pub fn App.cards_with(self, sides: Sides) -> List<Current> {
-  var cards = @current_cards()
-  if sides == @design.sides { return cards }
-  design = @design.with_sides(sides)
-  for at, card in @deck.cards {
-    cards[at].identity.look = Artwork.of(lay_out(design, card)).look()
-  }
-
-  cards
+  if sides == @design.sides { return @current_cards() }
+  ledger.cards_in(@design.with_sides(sides), @deck.cards)
 }
 
 // What the cards are compared with.

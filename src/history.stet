@@ -153,6 +153,17 @@ pub fn History.statuses(self, cards: [Current]) -> List<Status> {
   })
 }
 
+// Replaces each look that's a key of `new_looks`. Looks that become one pool their copies.
+pub fn History.with_looks(self, new_looks: Map<Look, Look>) -> History {
+  var copies = Map<Look, u32>()
+  for look, count in @copies {
+    copies.get_or_insert(new_looks.get(look) else look, 0) += count
+  }
+
+  cards = @cards.map(card => Identity { ..card, look: new_looks.get(card.look) else card.look })
+  History { cards, copies }
+}
+
 fn History.copies_of(self, look: Look) -> Int { Int(@copies.get(look) else 0) }
 
 // Rows with one name and one look can't be told apart, so a copy of one is a copy of each.

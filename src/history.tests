@@ -91,6 +91,11 @@ test "going back to a look that was replaced is a change" {
   expect replaced.statuses(deck("A:x:1")) == [:changed]
 }
 
+test "looks that become one pool their copies, and the others are left as they are" {
+  renamed = printed_in_full("A:x:1 B:y:2 C:z:3").with_looks(Map.of_pairs([("x", "f"), ("y", "f")]))
+  expect renamed == printed_in_full("A:f:1 B:f:2 C:z:3")
+}
+
 type Few = Int where 0 <= it <= 2
 
 // The paper cards that the designer has, and the rows that she keeps them for.

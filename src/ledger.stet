@@ -2,9 +2,11 @@
 // into both, so that the marks are right whichever sides she chooses next.
 import format { Flat }
 import json { Json }
-import ./deck { Quantity }
-import ./history { Current, History }
-import ./template { Sides }
+import ./artwork { Artwork, Look }
+import ./deck { Card, Quantity }
+import ./history { Current, History, Identity }
+import ./layout { lay_out }
+import ./template { Sides, Template }
 
 // `whole` goes by the look of both sides, and `faces` by the look of the face alone.
 pub data Ledger { whole: Flat<History> = Flat(History {}), faces: History = History {} }
@@ -35,4 +37,26 @@ pub fn Ledger.after_printing(
     whole: Flat(@whole.value.after_printing(on_paper, copies)),
     faces: @faces.after_printing(faces, copies),
   }
+}
+
+// Returns the cards as this design prints them.
+pub fn cards_in(design: Template, cards: [Card]) -> List<Current> {
+  cards.map(card => {
+    identity = Identity { name: card.name, look: Artwork.of(lay_out(design, card)).look() }
+    Current { identity, quantity: card.quantity else 0 }
+  })
+}
+
+// Earlier versions noted only the look of both sides. That still tells which face was printed, so
+// long as some card has that look now.
+pub fn Ledger.infer_faces(edit self, design: Template, cards: [Card]) {
+  if @whole.value.cards.is_empty() or not @faces.cards.is_empty() { return }
+
+  faces = cards_in(design.with_sides(:faces_only), cards)
+  var face_of = Map<Look, Look>()
+  for at, card in cards_in(design.with_sides(:faces_and_backs), cards) {
+    face_of[card.identity.look] = faces[at].identity.look
+  }
+
+  @faces = @whole.value.with_looks(face_of)
 }

@@ -1,4 +1,4 @@
-import ./history { Identity, Status }
+import ./history { Status }
 
 type Few = Int where 0 <= it <= 2
 

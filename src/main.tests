@@ -6,6 +6,7 @@ import sockets { FakeSignals }
 import system { FakeDisk, FakeEnv, FakeLog, FakeStdin, FakeStdout }
 import tasks
 import unix { FakeTerminal }
+import ./history { Status }
 import ./starter
 import ./template { Sides }
 
@@ -315,6 +316,31 @@ test "a printing of faces neither forgets the other cards' backs nor notes one t
     starter.sample_list.replace("moon,1,", "moon,2,").replace("sun,,Event", "sun,,Calm")
   expect run_after_setup("o", "pc\rq") == 0 and pages_in("sheets-002.pdf") == [3]
   expect run_after_setup("o", "q") == 0 and changed_cards() == ["Smuggler", "Dead Calm"]
+}
+
+fn write_earlier_game(imp: Str) {
+  write_list("{imp}\nAdmiral of the Drowned Fleet,1,Smash.\n")
+  Fs.files["game/template.json"] = copy earlier_design.bytes
+  Fs.files["game/printed.json"] = copy earlier_history.bytes
+}
+
+test "the faces of a game that was printed before there was a choice count as printed" {
+  (imp, status) = each(
+    ("Imp,2,Draw.", Status.unchanged),
+    ("Imp,3,Draw.", Status.short),
+    ("Imp,2,Draw two.", Status.changed),
+  )
+  write_earlier_game(imp)
+  var app = sync.open("game").app
+  app.revise((edit design) => (design.sides, design.back_text) = (:faces_only, "Tides"))
+  expect app.statuses() == [status, :unchanged] and Fs.files["game/printed.json"] == earlier_history
+}
+
+test "its next printing notes them, so they outlast an edit to the backs between runs" {
+  write_earlier_game("Imp,2,Draw two.")
+  expect run_after_setup("o", "pc\rq") == 0 and pages_in("sheets-001.pdf") == [2]
+  expect run_after_setup("b!\r", "q") == 0 and changed_cards() == []
+  expect sync.open("game").app.design.back_text == "Playtest!"
 }
 
 test "a card with more copies isn't changed, but can be added to the printing" {

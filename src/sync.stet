@@ -10,7 +10,9 @@ pub fn open(path: Path) -> Editor fails FileProblem {
   deck = folder.read_deck(path)
   saved_design = folder.read_design(path)
   design = saved_design else starter.design_for(deck.columns)
-  Editor { app: App.new(deck, design, folder.read_history(path)), saved_design }
+  var printed = folder.read_history(path)
+  printed.infer_faces(design, deck.cards)
+  Editor { app: App.new(deck, design, printed), saved_design }
 }
 
 // After a failure the work goes on, and the next call tries again.
