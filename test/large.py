@@ -49,3 +49,17 @@ with Cardfit("game") as program:
     timed("printing", lambda: program.press("c", then="sheets-002.pdf"))
     program.press("\r", then="* 0 changed")
     program.quit()
+
+with open("game/template.json") as file:
+    design = json.load(file)
+with open("game/template.json", "w") as file:
+    json.dump(design | {"sides": "faces_only"}, file)
+
+with Cardfit("game") as program:
+    timed("opening with faces only", lambda: program.wait_for("* 0 changed"))
+    timed("printing", lambda: program.press("pa", then="sheets-003.pdf"))
+    program.press("\r", then="* 0 changed")
+    program.quit()
+
+faces = Pdf("game/sheets-003.pdf").pages
+assert [len(page.copies) for page in faces] == [len(page.copies) for page in pages[::2]]
