@@ -64,6 +64,7 @@ pub fn App.statuses(self) -> List<Status> { @history().statuses(@current_cards()
 
 pub fn App.ledger_after(self, copies: [Quantity]) -> Ledger {
   require copies.size == @deck.cards.size
+  claim result.history_for(@design.sides).records(@history(), @current_cards(), copies)
 
   @ledger.after_printing(
     @design.sides,

@@ -2,7 +2,7 @@
 import io
 import json
 import ./deck { Deck, InvalidList }
-import ./ledger { Ledger }
+import ./ledger { Ledger, SavedLedger }
 import ./starter
 import ./template { Template }
 
@@ -71,7 +71,7 @@ pub fn read_history(folder: Path) -> Ledger fails FileProblem {
     fail FileProblem { message: "can't read printed.json: {e.reason}" }
   }
 
-  json.decode_saved<Ledger>(saved) catch e {
+  json.decode_saved<SavedLedger>(saved).ledger() catch e {
     fail FileProblem { message: "can't use printed.json: {e}" }
   }
 }
@@ -80,10 +80,10 @@ pub fn save_history(folder: Path, printed: Ledger) fails FileProblem {
   claim never uses files except [io.save]
   claim before io.save(path, _, _) { path == history_file(folder) }
   claim if succeeds {
-    any io.save(_, saved, _) returned _ { json.spells(saved, printed) }
+    any io.save(_, saved, _) returned _ { json.spells(saved, SavedLedger.of(printed)) }
   }
 
-  io.save(history_file(folder), json.encode(printed)) catch e {
+  io.save(history_file(folder), json.encode(SavedLedger.of(printed))) catch e {
     fail FileProblem { message: "can't save printed.json: {e.reason}" }
   }
 }

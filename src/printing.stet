@@ -106,6 +106,7 @@ pub fn job_for(app: App, copies: [Quantity]) -> Job {
   require copies.size == app.deck.cards.size
   claim every at, quantity in copies { copies_in(result, at) == quantity }
   claim lines_up(result, app.design) and draws_the_deck(result, app)
+  claim result.sheets == sheets.impose(copies, setup_of(app.design))
 
   var artworks = Map<Size, Artwork>()
   for at, card in app.deck.cards {
@@ -119,6 +120,20 @@ pub fn job_for(app: App, copies: [Quantity]) -> Job {
   prove every at in cards_on(imposed) { cards_on(imposed).count(each => each == at) > 0 }
   prove every at in cards_on(imposed) { at < copies.size and copies[at] > 0 }
   Job { setup, sides: app.design.sides, sheets: imposed, artworks }
+}
+
+// Two designs that differ only in their backs, and in whether those print, have the same places on
+// their sheets, and give a card the same face.
+pub proof fn backs_leave_faces_alone(ours: Template, theirs: Template, card: Card) {
+  require ours.card == theirs.card and identical(ours.frames, theirs.frames)
+  require ours.paper == theirs.paper and ours.flip == theirs.flip
+  claim setup_of(ours) == setup_of(theirs)
+  claim if lay_out(ours, card) returns a
+      and lay_out(theirs, card) returns b
+      and Artwork.of(a) returns this
+      and Artwork.of(b) returns that {
+    this.size == that.size and this.face == that.face
+  }
 }
 
 pub fn describe(design: Template, copies: [Quantity]) -> Text {

@@ -60,6 +60,13 @@ pub fn judge(design: Template, card: Card) -> Verdict {
     if fit.has_problem { not result.problems.is_empty() }
   }
 
+  // With faces only, a card is listed and measured by its face alone.
+  claim if design.sides is :faces_only {
+    result.problems.is_empty()
+        == (card.quantity is not none and every fit in result.fits { not fit.has_problem })
+      and result.fullest == max(result.fits.map(fit => fit.fill).max() else 0, 0)
+  }
+
   laid_out = lay_out(design, card)
   found = laid_out.inspect(card)
   fits = List.filled_by(laid_out.face.size, at => {
