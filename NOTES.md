@@ -77,7 +77,7 @@
 - A card that's flipped over is then blank, and says that its back isn't printed. The back's text and the flip are kept, and can still be set.
 - With faces only, a card's face is compared with its last printing, whether or not that had backs. So neither making the choice nor editing a back changes a card.
 - With faces and backs, a card that was last printed without its back is changed, and so is one whose back was edited in the meantime. The others keep their marks.
-- A `printed.json` from before there was a choice doesn't tell faces from backs. Until the next printing, a face counts as printed only if a card has both sides as they were printed when the game is opened.
+- A `printed.json` from before there was a choice doesn't tell faces from backs. So a face from it counts as printed only if, when the game is opened, some card has both sides as they were printed. The next printing saves what was found.
 
 ### Files
 - `cards.csv` can't be a link to a file outside the folder.

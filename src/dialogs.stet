@@ -19,6 +19,7 @@ const key_guide = """
   a / v      align across / down       n / N   next / previous card
   f          flip the card over        w       worst card in the deck
   d          card size, back, paper    p / q   print / quit
+  d, then o  print faces and backs, or faces only for cards in sleeves
   """
 
 pub fn show(edit editor: Editor, dialog: Dialog) {

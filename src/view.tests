@@ -568,6 +568,7 @@ test "the help fits the screen" {
   screen = after("?").screen
   expect screen.contains("add a text box / symbol row") and screen.contains("Esc close")
   expect screen.contains("< / >") and screen.contains("its type may shrink to")
+  expect screen.contains("faces only for cards in sleeves") and screen.contains("↻\u{a0}tap")
 }
 
 test "the print dialog lists the cards that don't fit, and counts the sheets" {
