@@ -53,21 +53,28 @@ Printing only the changed cards has three limits:
 - Versions before faces only didn't note faces apart from backs. If one of those made the last printing, a card whose back was edited before you opened the game counts as changed even with faces only, until it's printed again.
 
 ## How far it's checked
-The numbers are those of the rules in NOTES.md. The proofs start from the card list once it's been read, and stop at the sheets and artwork that the PDF is written from. They're about calls that finish, so they don't rule out a crash.
+The numbers are those of the rules in NOTES.md. The proofs start from the card list once it's been read, and end at what the PDF is written from: the ink of each card, and its places on the sheets. They don't rule out a crash.
 
-These are proved:
-- **Text (1).** Unless a card is listed, every letter of each frame that it shows, and of its back if backs print, is in the artwork that goes to the PDF, inside its frame, and no frame hangs off the card. The artwork has no other letters or outlines. A card is listed just when it loses text, has something unprintable, has letters that collide with another frame's letters or outline, or lacks a column or a quantity, and that list is never out of date with the design. Reading cells into letters, deciding which frames a card shows and what its back says, wrapping lines and reading each glyph's box from the font are only tested.
-- **The worst card (2).** After a resize, if any card loses text in that frame, so does the one that's shown. If any has a problem there, so does the one that's shown. Among cards that fail alike, or if all fit, none has smaller type there, and none with the same size is fuller. If no card is listed, the deck's worst has shrunk the most in one frame, and is the fullest of those. The measure of fullness is only tested.
-- **Quantities and backs (3, 4).** The file that a printing saves is written from sheets on which each card that you asked for has exactly its quantity of places, and the others have none. Each card is drawn from its own layout. Places are full size, within the margins and apart, and if backs print, each has its own back exactly behind it, the right way up for the design's flip. If any copy is due, the printing does try to save that file. The sizes of the papers and the cut lines are only tested.
-- **Looks (5).** Two cards of one size, with the same glyphs and outlines in the same places, have the same look. Any difference in those gives another look, short of a collision of SHA-256. A card is marked by the look of the artwork that it prints from. It isn't changed if the last printing noted its name and look, and is changed if that noted no card with its look. For the cases in between, such as a renamed card or one that takes over another's look, it's only tested that the marks leave you a whole deck. That two glyphs count as one just when they have the same outline is only tested, on nearly every character that can be printed.
-- **What a printing notes (6).** Only a printing notes cards, and only after its PDF is saved. The cards on its sheets are then not changed. A changed card that was left out stays changed, unless a row with the same name and look was printed, and no other card becomes changed. A card that isn't changed has a `+` just when such cards need more copies of its look than the note has. Counting those copies, remembering a changed card that was left out, reading the note back, and what's left after a power cut or a failing disk are only tested.
-- **Your files (7).** The design and `printed.json` are the only files that are ever saved over, and none is removed or renamed. That those two are saved under the right names is only tested.
-- **Outlines (8).** Unless a card is listed, no outline's line overlaps the box around any letter or symbol that prints on that side, even in its own frame. Where one does, both frames have a problem. That the PDF draws the line where it was measured is only tested.
-- **Shrinking (9, 10).** All of a frame's letters have one size, from its smallest to its full size, and at every larger half point the frame would lose text or run into another frame's letters or outline. It's the first size that loses no text and is clear of what's already in place, or else the largest that loses no text, or else the smallest. Backs keep their size. If at full size no frame of a card loses text and nothing collides, its face is laid out just as at full size. That this is the ink that earlier versions printed is only tested, as are the keys and what the screen says of sizes.
-- **Faces only (11, 12).** Given the same copies to print, the sheets have the same places whether or not backs print, and each card has the same ink on its face. With faces only, a card's artwork has no back, it's listed only for a frame on its face or for its quantity, and its fullness is that of its fullest frame. A printing is noted for the sides that were chosen, as under (6). That the PDF leaves out the pages of backs, that with backs it's the file that earlier versions made, and how the marks carry over when you switch or open an earlier game are only tested.
-- **Warnings.** A frame gets a warning just when the list has cards and the condition's column, and a condition such as “if type is Unit” holds for no card, or one such as “unless type is Event” holds for all. The warning has that frame, column and value, and is never out of date. Comparing values, the warning's wording and its place on the screen are only tested.
+All of the rules below rely on some jobs that are only tested:
+- reading the card list, and turning its cells into letters and symbols
+- comparing a cell with a condition, which decides the frames that a card shows, and choosing what its back says
+- wrapping lines, measuring how full a frame is, and reading the box around each letter from the font
+- writing the PDF, with its cut lines, and the sizes of the papers
+- the screen and the keys
 
-The rest is tested, including the screen and the keys, reading the card list, and writing the PDF. The scripts in `test/` run the built program and read its PDFs back:
+Given those, these are proved:
+- **Text (1).** Unless a card is listed, every letter of each frame that it shows prints inside that frame, and so does every letter of its back, if backs print. A card has no other letters or outlines, and no frame hangs off it. It's listed just when it loses text, has something unprintable, has letters that run into another frame's letters or outline, or lacks a column or a quantity. That list is never out of date with the design.
+- **The worst card (2).** After a resize, you're shown a card that loses text in that frame, if any does, or else one with another problem there, if any has one. Among such cards, or among all if they all fit, it's the fullest of those with the smallest type there. If no card is listed, the deck's worst is the fullest of those that shrank the most in one frame.
+- **Quantities and backs (3, 4).** Each card that you asked for is on the sheets in exactly its quantity, with its own ink, and no other card is. Copies are full size, within the margins and don't overlap. If backs print, each has its own back exactly behind it, the right way up for the flip that you chose. If there's any copy to print, the program tries to save the PDF.
+- **Changed cards (5).** A card's *look* is its size and the ink on the sides that print. Cards with the same letters and outlines, in the same places, sizes and colors, have the same look, and any difference gives another, short of a collision of SHA-256. A card isn't changed if `printed.json` has its name with its look, and is changed if that has no card with its look. For the cases in between, such as a renamed card, it's only tested that printing the `*` and `+` cards leaves you a whole deck. It's also only tested that two characters count as one just when they have the same shape.
+- **After a printing (6).** While a game is open, only a printing makes cards count as printed, and only after its PDF is saved. Its cards are then not changed. A changed card that was left out stays changed, unless a row with the same name and look was printed, and no other card becomes changed. All of that is about the marks for the sides that you printed. The rest is only tested: the counts of copies wanted and printed that give a card its `+`, remembering a left-out card's earlier look, the marks when you open the game again, and what's left after a power cut or a failing disk.
+- **Your files (7).** The program saves over just two files, the design and `printed.json`, and never removes or renames one. That it uses the right names for those two is only tested.
+- **Outlines (8).** Unless a card is listed, no outline crosses the box around any letter or symbol on that side, even in its own frame. Where one does, both frames have a problem.
+- **Shrinking (9, 10).** All of a frame's letters have one size, between its smallest and its full size. At every larger half point, the frame would lose text or run into another frame's letters or outline. It takes the largest size that loses no text and is clear of the frames that it gives way to, or else the largest that loses no text, or else its smallest. Backs never shrink. If at full size a card's face loses no text and nothing on it collides, it's laid out just as if nothing could shrink. That earlier versions printed such a card the same way is only tested.
+- **Faces only (11).** For the same copies, each face has the same ink and the same place on the sheets, whether or not backs print. With faces only, no card is listed for its back, and its percentage is that of its face. It's only tested that the PDF then leaves out the pages of backs, and that with backs it's the PDF that earlier versions made (12). Which cards are marked after you switch is also only tested, and REVIEWS.md has two cases where that goes wrong.
+- **Warnings.** A frame gets a warning just when it depends on a value that no card has, as in “if type is Unit” or “unless type is Event”, so long as the list has cards and that column. The warning has that frame, column and value, and is never out of date.
+
+The scripts in `test/` run the built program and read its PDFs back:
 - `printing.py` and `faces.py` check text, quantities, backs and cut lines against the card list, with symbol rows, bold type, outlines and frames that only some cards show.
 - `outlines.py` prints frames that lie across each other, and checks that a card is listed just when its letters are cut off, collide or have a line through them.
 - `shrinking.py` prints such frames with and without a smallest size, and checks the size of every glyph, which cards are listed, and that a card that fitted keeps its ink.
