@@ -47,3 +47,31 @@ I saw each of these, and don't count them as bugs. The first four are gaps that 
 - **A `template.json` that's replaced while the game is open is saved over without a word,** at the next change to the design. That could happen with a synced folder or a checkout, while the screen does follow `cards.csv`. One that's deleted isn't saved again on quitting, unless the design has changed since.
 - **A save follows a link within the folder.** If `printed.json` is a link to a `sheets-001.pdf` that doesn't exist yet, the first printing's note replaces its PDF. That's against rule 7, but I can't see a user making such a link.
 - **The print dialog cuts its `m` line short,** as in “120 copies on 14 sh…”.
+
+## 2027-01-09, at 09e4c10
+I found no new bug. The code hasn't changed since the review above, so its two bugs stand, and I looked where it didn't.
+
+I ran the built program in tmux and read its PDFs back. I tried:
+- Games that five earlier versions had saved and printed, each built from its own commit: the sample, and a deck of 486 characters. They open with nothing changed and print the same PDF, byte for byte. The exception is 13 of those characters from the very first version, which commit 9199a3d says will count as changed once.
+- Fourteen runs of random edits through the keys and dialogs, then undoing them all, redoing them all and restarting. Each time, the design and the PDF came back exactly.
+- Pasting into the back's text and the main screen, an empty back, long menus, and scrolling through long problems in the print dialog.
+- Ctrl-Z, followed by editing the list or closing the terminal, and Ctrl-C while the design can't be saved. No work was lost.
+- Designs that were edited by hand, odd ways to name the folder, odd names of files in it, and lists that have a caption, one column, tabs or lone CRs.
+- Where FreeType puts each character's outline in both fonts. It's never more than 1/2048 of the type's size outside the box that the program measures.
+- 1,000 cards with 40 stacked frames that shrink, each shown on one type of card. A resize took under 0.2 seconds.
+
+I had no PDF viewer or printer either.
+
+### For the owner to decide
+I saw each of these, and don't count them as bugs. Those most likely to hurt come first.
+- **A value that's nearly a condition's leaves the frame off that card, unlisted.** With a frame shown “if type is Sea Unit”, a card whose type has two spaces or a no-break space between those words prints without the frame, though its type would print the same. So does `BİRİM` with “if type is Birim”, though in Turkish they differ only in case. The screen says “all fit”, and there's no warning, since another card has the value. Should these match?
+- **A printing can't be repeated or taken back.** Print the sample, change Smuggler's power and print the changed cards. If you then find that the flip is wrong for your printer and switch it, `c` offers 0 copies. The dialog can only make those three cards again with the whole deck. Should it offer the last printing again?
+- **Trying another card size and typing the old one doesn't bring the design back.** In the printed sample, go to 44x68 and back to 63x88. The title is now 1 mm taller and the cost 1 mm wider, so 11 of the 12 cards are changed. Undo mends it, but only until you quit.
+- **A card that's set aside still counts as the worst.** Give Mutiny a quantity of 0 and resize the rules. Mutiny is shown, in place of the worst card that will print, and the print dialog says that it “will print like this”.
+- **A caption above the column names is taken for them.** Start a new game whose list begins with `Tides v3,,`. It gets a design with no frames, which is saved, so it gets none of the usual frames once the caption is removed. The dialog says “Every card fits”, and prints blank faces. Should it warn of a design with no frames?
+- **Letters in one frame can overlap, unlisted.** With `gggg` on one line of the rules and `ẤẤẤẤ` on the next, their boxes overlap by 0.23 mm. A Vietnamese deck could meet this.
+- **The quote of lost text can join the ends of two words.** Rules of “Go to Llanfairpwllgwyngyllgogerychwyrndrobwll or Supercalifragilisticexpialidociousness now” are said to lose “obwlls”, which is “obwll” and “s”.
+- **Three things are refused that a user might expect to work.** Each gives a message, and loses nothing:
+  - a list with one column and a comma outside quotes, as a spreadsheet that separates by semicolons would save it
+  - a `template.json` or `printed.json` that's a link to a file outside the folder, though NOTES.md says that only of `cards.csv`
+  - a folder that's named as `tides/.`
