@@ -393,3 +393,76 @@ test "after a power cut, cards count as printed only if their whole PDF is there
   is_saved = Fs.files.get("game/sheets-001.pdf") is some(pdf) and pdf.ends_with("%%EOF\n")
   expect statuses == [:changed, :changed] or (statuses == [:unchanged, :unchanged] and is_saved)
 }
+
+// Runs the program while something else happens, which has to make it quit.
+fn run_beside(other: concurrent fn() fails io.Error | FileProblem) -> u8 {
+  run_as_written()
+  (code, _) = tasks.all(
+    () => main(),
+    () => {
+      _ = tasks.sleep(1200ms)
+      other()
+    },
+  )
+
+  code
+}
+
+// Waits long enough for the design to be saved.
+fn type_keys(keys: Str) {
+  Stdin.after(1ms, keys)
+  _ = tasks.sleep(1s)
+}
+
+// Returns the design's file with another text on the back.
+fn tides() -> List<u8> { io.read("game/template.json").replace("Playtest", "Tides") }
+
+// Returns the name and contents of each file in the game's folder but the list and the design.
+fn other_files() -> List<(Text, List<u8>)> {
+  names = io.list_names("game").filter(name => name != "cards.csv" and name != "template.json")
+  names.map(name => (name, io.read("game/{name}")))
+}
+
+test "a design that arrives while the game is open is copied before it's saved over" {
+  write_sample()
+  code = run_beside(() => {
+    type_keys("l")
+    arrival = tides()
+    io.save("game/template.json", arrival)
+    type_keys("h\x0c")
+    expect other_files() == [("template-001.json", arrival)]
+    expect Stdout.out.contains("template-001.json")
+    design = folder.read_design("game") else panic("it was saved")
+    expect design.back_text == "Playtest"
+    expect design.frames[0].area.x == 4 and design.frames[0].area.y == 4
+
+    type_keys("l")
+    expect other_files().size == 1
+    io.save("game/template.json", "oops")
+    type_keys("h\x0c")
+    expect other_files()
+      == [("template-001.json", arrival), ("template-002.json", copy "oops".bytes)]
+    expect Stdout.out.contains("template-002.json")
+    type_keys("q")
+  })
+
+  expect code == 0
+}
+
+test "a design that arrives is left alone if nothing changes, and a missing one is saved again" {
+  write_sample()
+  first_code = run_beside(() => {
+    arrival = tides()
+    io.save("game/template.json", arrival)
+    type_keys("nq")
+    expect io.read("game/template.json") == arrival and other_files().is_empty()
+  })
+
+  second_code = run_beside(() => {
+    io.remove("game/template.json")
+    type_keys("q")
+  })
+
+  expect first_code == 0 and second_code == 0
+  expect sync.open("game").app.design.back_text == "Tides" and other_files().is_empty()
+}
