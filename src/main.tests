@@ -466,3 +466,46 @@ test "a design that arrives is left alone if nothing changes, and a missing one 
   expect first_code == 0 and second_code == 0
   expect sync.open("game").app.design.back_text == "Tides" and other_files().is_empty()
 }
+
+type Arrival = another_design | reformatted | damaged | empty
+type Event = move | undo | arrive(Arrival) | delete | fill_disk | free_disk
+
+// Returns contents that the program has never saved.
+fn contents_of(arrival: Arrival, number: Size, first_saved: [u8]) -> List<u8> {
+  match arrival {
+    :another_design => earlier_design.bytes.replace("Playtest", "Tides {number}")
+    :reformatted => concat([first_saved, " ".repeat(number + 1)])
+    :damaged => concat(["oops {number}", [0xff]])
+    :empty => []
+  }
+}
+
+test "what she puts in place of the design stays in the folder, unless she removes it herself" (
+  events: List<Event>,
+) {
+  run_as_written()
+  var editor = sync.open("game"), hers = List<List<u8>>()
+  sync.save_design("game", edit editor)
+  first_saved = io.read("game/template.json")
+  for number, event in events {
+    if event is :arrive(_) | :delete {
+      hers.retain(contents => Fs.files.get("game/template.json") != contents)
+    }
+
+    match event {
+      :move => editor.app.move_frame(0, 1)
+      :undo => editor.app.undo()
+      :arrive(arrival) => {
+        contents = contents_of(arrival, number, first_saved)
+        Fs.write_file("game/template.json", contents)
+        hers.push(contents)
+      }
+      :delete => io.remove("game/template.json")
+      :fill_disk => Fs.free_bytes = 0
+      :free_disk => Fs.free_bytes = 1_000_000
+    }
+
+    sync.save_design("game", edit editor)
+    expect hers.all(contents => Fs.files.values().has(contents))
+  }
+}
