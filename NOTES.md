@@ -16,6 +16,7 @@
 10. A card that fits without shrinking prints just as it would if nothing could shrink, and doesn't become changed.
 11. Leaving out the backs never moves, drops or alters a face on my sheets.
 12. A game that prints faces and backs works just as it did before there was a choice.
+13. A design that I put in my game's folder is never saved over without a copy being kept.
 
 ## Other rules
 ### The card list
@@ -83,4 +84,8 @@
 - `cards.csv` can't be a link to a file outside the folder.
 - A folder can be open in only one copy of the program.
 - A damaged `template.json` or `printed.json` stops the program from starting, and is left as it is.
+- Before `template.json` is saved over, it's copied if its bytes aren't those that were last read, saved or copied. The copy's number is one above the highest of its kind in the folder.
+- If the copy can't be made, or yet another file arrives during the save, the design counts as one that can't be saved, even if the change is undone. It's tried again every half second.
+- A copy that's made as the program ends is named on the terminal.
+- A missing `template.json` is saved again at the next change or on quitting, and no sooner.
 - If the design can't be saved when the program ends, it's written to the terminal.

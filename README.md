@@ -47,6 +47,8 @@ A card also doesn't fit if one frame's outline runs through another's letters or
 
 The design saves itself in `template.json`. Each printing makes a new PDF, from `sheets-001.pdf` on, and is noted in `printed.json`. Print the PDF at actual size, on both sides of the paper, or on one with faces only.
 
+If `template.json` is replaced while the game is open, as in a synced folder, the design on your screen carries on. The other file is left alone until your next change, and is then copied before it's saved over, to `template-001.json` and so on. The screen names the latest copy until you quit. To use a copy, quit and rename it `template.json`. The program looks once more just before its new file takes the name, so only a file that arrives in that last instant would be missed.
+
 Printing only the changed cards has three limits:
 - A card that was out of the list during the latest printing comes back as changed, even if it looks the same. To set a card aside, give it a quantity of 0.
 - Rows that share a name aren't told apart by their order. If your Goblins of power 1 and 2 go up to 2 and 3, the first row is taken for the old Goblin of power 2, and gets a `+` if it needs more copies. So print the cards marked `+` too, with `m` in the print dialog.
@@ -69,6 +71,7 @@ Given those, these are proved:
 - **Changed cards (5).** A card's *look* is its size and the ink on the sides that print. Cards with the same letters and outlines, in the same places, sizes and colors, have the same look, and any difference gives another, short of a collision of SHA-256. A card isn't changed if `printed.json` has its name with its look, and is changed if that has no card with its look. For the cases in between, such as a renamed card, it's only tested that printing the `*` and `+` cards leaves you a whole deck. It's also only tested that two characters count as one just when they have the same shape.
 - **After a printing (6).** While a game is open, only a printing makes cards count as printed, and only after its PDF is saved. Its cards are then not changed. A changed card that was left out stays changed, unless a row with the same name and look was printed, and no other card becomes changed. All of that is about the marks for the sides that you printed. The rest is only tested: the counts of copies wanted and printed that give a card its `+`, remembering a left-out card's earlier look, the marks when you open the game again, and what's left after a power cut or a failing disk.
 - **Your files (7).** The program saves over just two files, the design and `printed.json`, and never removes or renames one. That it uses the right names for those two is only tested.
+- **A design that arrives (13).** The design's file is only saved over by a call that first checks it against contents that the program already knew, or of which it has saved an exact copy under a new name. The rest is only tested: what it takes to be known, naming the copy on the screen, leaving the file alone if nothing changes, and saving a missing one again.
 - **Outlines (8).** Unless a card is listed, no outline crosses the box around any letter or symbol on that side, even in its own frame. Where one does, both frames have a problem.
 - **Shrinking (9, 10).** All of a frame's letters have one size, between its smallest and its full size. At every larger half point, the frame would lose text or run into another frame's letters or outline. It takes the largest size that loses no text and is clear of the frames that it gives way to, or else the largest that loses no text, or else its smallest. Backs never shrink. If at full size a card's face loses no text and nothing on it collides, it's laid out just as if nothing could shrink. That earlier versions printed such a card the same way is only tested.
 - **Faces only (11).** For the same copies, each face has the same ink and the same place on the sheets, whether or not backs print. With faces only, no card is listed for its back, and its percentage is that of its face. It's only tested that the PDF then leaves out the pages of backs, and that with backs it's the PDF that earlier versions made (12). Which cards are marked after you switch is also only tested, and REVIEWS.md has two cases where that goes wrong.

@@ -1,7 +1,8 @@
 // The state of the whole screen: the work, and whatever is open on top of it.
 import ./app { App }
+import ./folder { DesignFile }
 import ./printing { Scope }
-import ./template { Kind, Template }
+import ./template { Kind }
 
 pub type Dialog =
   | help
@@ -21,8 +22,8 @@ pub data Editor {
   choice: Size = 0,  // in the dialog's menu
   typed: Text = "",  // in the dialog's input
   shows_back: Bool = false,
-  print_request: Scope? = none,    // The view sets this, and main does the printing.
-  saved_design: Template? = none,  // what template.json holds
+  print_request: Scope? = none,  // The view sets this, and main does the printing.
+  design_file: DesignFile = DesignFile.new(),
   save_problem: Text? = none,
   list_problem: Text? = none,  // why the deck on the screen may not be the one in cards.csv
 }

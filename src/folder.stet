@@ -1,4 +1,5 @@
 // The files in a game's folder. No other module touches the disk.
+import file_changes { Snapshot }
 import io
 import json
 import ./deck { Deck, InvalidList }
@@ -44,25 +45,76 @@ pub fn read_deck(folder: Path) -> Deck fails FileProblem {
   }
 }
 
-// Returns none if the game has no design yet.
-pub fn read_design(folder: Path) -> Template? fails FileProblem {
-  saved = io.read(design_file(folder)) catch e {
-    if e.reason is :missing { return none }
+// What the program knows of template.json, which something else may replace at any time.
+pub type DesignFile {
+  pub readonly design: Template? = none,   // none if there's no file, or it's been found replaced
+  contents: List<u8>? = none,              // what was last read, saved or copied
+  pub readonly latest_copy: Text? = none,  // the name of the last copy that was kept
+}
+
+pub fn DesignFile.new() -> DesignFile { DesignFile {} }
+
+pub fn read_design(folder: Path) -> DesignFile fails FileProblem {
+  contents = io.read(design_file(folder)) catch e {
+    if e.reason is :missing { return DesignFile {} }
     fail FileProblem { message: "can't read template.json: {e.reason}" }
   }
 
-  json.decode_saved<Template>(saved) catch e {
+  design = json.decode_saved<Template>(contents) catch e {
     fail FileProblem { message: "can't use template.json: {e}" }
   }
+
+  DesignFile { design, contents }
 }
 
-pub fn save_design(folder: Path, design: Template) fails FileProblem {
-  claim never uses files except [io.save]
-  claim before io.save(path, _, _) { path == design_file(folder) }
+// A file that can't be looked at isn't taken to be missing.
+pub fn DesignFile.forget_if_missing(edit self, folder: Path) {
+  found = io.stat(design_file(folder)) catch _ { return }
+  if found is none { @design = none }
+}
 
-  io.save(design_file(folder), json.pretty(json.encode(design)) + "\n") catch e {
+pub fn DesignFile.save(edit self, folder: Path, design: Template) fails FileProblem {
+  claim never uses files except [files.read, io.save_new, Snapshot.replace_if_unchanged]
+
+  // Whatever it saves over is what it already knew of, or has just been copied.
+  claim before Snapshot.replace_if_unchanged(found, path, _, _) {
+    path == design_file(folder)
+      and (found.bytes is none
+        or found.bytes == old @contents
+        or any io.save_new(_, kept, _) returned _ { found.bytes == kept })
+  }
+
+  found = snapshot_of(design_file(folder)) catch e {
     fail FileProblem { message: "can't save template.json: {e.reason}" }
   }
+
+  if found.bytes is some(arrival) and found.bytes != @contents {
+    @design = none
+    @latest_copy = save_numbered(folder, "template", "json", arrival) catch e {
+      fail FileProblem {
+        message: "can't save template.json, since a copy can't be kept: {e.reason}",
+      }
+    }
+
+    @contents = arrival
+  }
+
+  // This fails if yet another file has arrived meanwhile.
+  contents = (json.pretty(json.encode(design)) + "\n").into_bytes()
+  found.replace_if_unchanged(design_file(folder), contents) catch e {
+    fail FileProblem { message: "can't save template.json: {e.reason}" }
+  }
+
+  (@design, @contents) = (design, contents)
+}
+
+// Reading a named pipe would wait for good.
+fn snapshot_of(path: Path) -> Snapshot {
+  if io.stat(path) is some(found) and found.kind is not (:file | :folder) {
+    fail io.error(path, :not_file)
+  }
+
+  file_changes.snapshot(path)
 }
 
 pub fn read_history(folder: Path) -> Ledger fails FileProblem {
@@ -93,17 +145,20 @@ pub fn save_history(folder: Path, printed: Ledger) fails FileProblem {
 pub fn save_sheets(folder: Path, pdf: [u8]) -> Text fails FileProblem {
   claim if succeeds { io.save_new(_, pdf) returned _ }
 
-  {
-    numbers = io.list_names(folder).filter_map(name => sheets_number(name))
-    number = Int(numbers.max() else 0) + 1
-    io.save_new("{folder}/sheets-{number.zero_pad(3)}.pdf", pdf)
-    "sheets-{number.zero_pad(3)}.pdf"
-  } catch e {
+  save_numbered(folder, "sheets", "pdf", pdf) catch e {
     fail FileProblem { message: "can't save the sheets: {e.reason}" }
   }
 }
 
-fn sheets_number(name: Str) -> u32? {
-  digits = try name.strip_prefix("sheets-")?.strip_suffix(".pdf")
-  u32.of(try digits.to_int())
+// Saves a new file such as sheets-004.pdf, with a higher number than any like it, and returns its
+// name.
+fn save_numbered(folder: Path, stem: Str, extension: Str, contents: [u8]) -> Text {
+  numbers = io.list_names(folder).filter_map(name => {
+    digits = try name.strip_prefix("{stem}-")?.strip_suffix(".{extension}")
+    u32.of(try digits.to_int())
+  })
+
+  name = "{stem}-{(Int(numbers.max() else 0) + 1).zero_pad(3)}.{extension}"
+  io.save_new("{folder}/{name}", contents)
+  name
 }

@@ -10,7 +10,8 @@ import terminal
 import extra/term_ui as ui
 import ./app { App }
 import ./editor { Editor }
-import ./folder { FileProblem }
+import ./folder { DesignFile, FileProblem }
+import ./panels
 import ./sync
 import ./view
 
@@ -21,7 +22,7 @@ claim never uses files except [
   io.lock,
   io.make_folders,
   io.save_new,
-  folder.save_design,
+  DesignFile.save,
   folder.save_history,
 ]
 
@@ -54,6 +55,9 @@ fn keep_in_step(path: Path, edit editor: Editor) {
 // Takes over the terminal, runs the view until it ends, and then puts the terminal back.
 fn run_on_screen(path: Path, edit editor: Editor) -> ui.Ending {
   (ending, received) = terminal.full_screen(time_to_stop, screen => with ScreenIo = screen.io() {
+    // A new game's first design isn't a change of hers, so it mustn't wait to replace one that
+    // arrives.
+    sync.save_design(path, edit editor)
     ui.run(edit editor, (edit draft, edit provider) => with ui.View = edit provider {
       view.show(edit draft)
       keep_in_step(path, edit draft)
@@ -74,7 +78,12 @@ fn run(options: Options) -> u8 fails FileProblem {
     return io.report(1, "cardfit: can't use the terminal: {e}")
   }
 
-  sync.save_design(path, edit editor)
+  copy_on_screen = editor.design_file.latest_copy
+  sync.close(path, edit editor)
+  if editor.design_file.latest_copy is some(name) and name != copy_on_screen {
+    Console.print(panels.copy_notice(name))
+  }
+
   if editor.save_problem is some(problem) {
     Console.print(json.encode(editor.app.design))
     fail FileProblem { message: "{problem}, so it's printed above" }

@@ -30,7 +30,9 @@ fn run_with_keys(keys: Str) -> u8 {
   main()
 }
 
-fn title_height() -> Int? { folder.read_design("game")?.frames.first()?.area.height }
+fn title_height() -> Int? {
+  folder.read_design("game").design?.frames.first()?.area.height
+}
 
 test "q quits, and the terminal is put back" {
   // If the q were lost, the program would rightly keep running.
@@ -104,7 +106,7 @@ test "the design is kept from one run to the next" {
 
 test "a smallest size is kept from one run to the next" {
   expect run_with_keys("<<q") == 0 and run_with_keys("<q") == 0
-  expect folder.read_design("game")?.frames.map(frame => frame.style.smallest) == [10, none]
+  expect folder.read_design("game").design?.frames.map(frame => frame.style.smallest) == [10, none]
 }
 
 // Opens the deck setup, presses the keys there and closes it, and then goes on with other keys.
@@ -408,9 +410,10 @@ fn run_beside(other: concurrent fn() fails io.Error | FileProblem) -> u8 {
   code
 }
 
-// Waits long enough for the design to be saved.
+// Waits for the design to be saved, and then has the whole screen drawn again with Ctrl-L.
 fn type_keys(keys: Str) {
   Stdin.after(1ms, keys)
+  Stdin.after(900ms, "\x0c")
   _ = tasks.sleep(1s)
 }
 
@@ -429,17 +432,17 @@ test "a design that arrives while the game is open is copied before it's saved o
     type_keys("l")
     arrival = tides()
     io.save("game/template.json", arrival)
-    type_keys("h\x0c")
+    type_keys("h")
     expect other_files() == [("template-001.json", arrival)]
     expect Stdout.out.contains("template-001.json")
-    design = folder.read_design("game") else panic("it was saved")
+    design = folder.read_design("game").design else panic("it was saved")
     expect design.back_text == "Playtest"
     expect design.frames[0].area.x == 4 and design.frames[0].area.y == 4
 
     type_keys("l")
     expect other_files().size == 1
     io.save("game/template.json", "oops")
-    type_keys("h\x0c")
+    type_keys("h")
     expect other_files()
       == [("template-001.json", arrival), ("template-002.json", copy "oops".bytes)]
     expect Stdout.out.contains("template-002.json")
@@ -508,4 +511,71 @@ test "what she puts in place of the design stays in the folder, unless she remov
     sync.save_design("game", edit editor)
     expect hers.all(contents => Fs.files.values().has(contents))
   }
+}
+
+// Returns a game whose design has been moved, and whose file has been replaced with "oops".
+fn replaced_and_moved() -> Editor {
+  var editor = sync.open("game")
+  sync.save_design("game", edit editor)
+  io.save("game/template.json", "oops")
+  editor.app.move_frame(0, 1)
+  editor
+}
+
+test "if the copy can't be made, the file is left alone and the design isn't saved until it can" {
+  run_as_written()
+  var editor = replaced_and_moved()
+  Fs.denied = ["game/template-001.json"]
+  for _ in 0..2 {
+    sync.save_design("game", edit editor)
+    expect editor.save_problem is some(problem) and problem.starts_with("can't save template.json")
+    expect Fs.files["game/template.json"] == "oops" and editor.design_file.latest_copy is none
+    editor.app.undo()
+  }
+
+  Fs.denied = []
+  sync.save_design("game", edit editor)
+  expect editor.save_problem is none and folder.read_design("game").design == editor.app.design
+  expect other_files() == [("template-001.json", copy "oops".bytes)]
+}
+
+test "a save that keeps failing makes one copy, and replaces no earlier one" {
+  run_as_written()
+  io.save("game/template-007.json", "earlier")
+  var editor = replaced_and_moved()
+  Fs.free_bytes = 100
+  for _ in 0..3 { sync.save_design("game", edit editor) }
+  expect editor.save_problem is not none and editor.design_file.latest_copy == "template-008.json"
+  expect other_files()
+    == [("template-007.json", copy "earlier".bytes), ("template-008.json", copy "oops".bytes)]
+}
+
+test "however the disk fails, a file that arrived is still there or has been copied" {
+  var editor = replaced_and_moved()
+  simulate(() => sync.save_design("game", edit editor))
+  Disk.restart(Sim.below(3))
+  expect ["template.json", "template-001.json"].any(name => Fs.files.get("game/{name}") == "oops")
+}
+
+test "a copy that's made as she quits is named on the terminal" {
+  code = run_beside(() => {
+    io.save("game/template.json", "oops")
+    type_keys("jq")
+  })
+
+  expect code == 0 and Stdout.out.ends_with("kept a copy of it as template-001.json\n")
+}
+
+test "a design that arrives just after a new game starts is left alone too" {
+  run_as_written()
+  Stdin.after(2s, "q")
+  _ = tasks.all(
+    () => main(),
+    () => {
+      _ = tasks.sleep(100ms)
+      io.save("game/template.json", earlier_design)
+    },
+  )
+
+  expect Fs.files["game/template.json"] == earlier_design and other_files().is_empty()
 }

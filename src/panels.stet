@@ -64,6 +64,10 @@ pub fn warnings(app: App, columns: Size, rows: Int) {
   }
 }
 
+pub fn copy_notice(name: Str) -> Text {
+  "Saved over another template.json, and kept a copy of it as {name}"
+}
+
 table status_sign(status: Status) -> Str {
   :unchanged => " "
   :short     => "+"

@@ -8,23 +8,25 @@ import ./starter
 
 pub fn open(path: Path) -> Editor fails FileProblem {
   deck = folder.read_deck(path)
-  saved_design = folder.read_design(path)
-  design = saved_design else starter.design_for(deck.columns)
+  design_file = folder.read_design(path)
+  design = design_file.design else starter.design_for(deck.columns)
   var printed = folder.read_history(path)
   printed.infer_faces(design, deck.cards)
-  Editor { app: App.new(deck, design, printed), saved_design }
+  Editor { app: App.new(deck, design, printed), design_file }
 }
 
 // After a failure the work goes on, and the next call tries again.
 pub fn save_design(path: Path, edit editor: Editor) {
   editor.save_problem = none
-  if editor.saved_design == editor.app.design { return }
-  folder.save_design(path, editor.app.design) catch e {
-    editor.save_problem = e.message
-    return
-  }
+  if editor.design_file.design == editor.app.design { return }
+  editor.design_file.save(path, editor.app.design) catch e { editor.save_problem = e.message }
+}
 
-  editor.saved_design = editor.app.design
+// A missing file is only saved again now, since a program that syncs the folder may remove it just
+// before it puts another there.
+pub fn close(path: Path, edit editor: Editor) {
+  editor.design_file.forget_if_missing(path)
+  save_design(path, edit editor)
 }
 
 // A list that can't be read, perhaps because it's half saved, leaves the last good one on the

@@ -21,6 +21,9 @@ pub fn show(edit editor: Editor) {
   ui.with_size((columns, rows) => {
     panels.warnings(editor.app, columns, max(rows - workspace_rows, 2))
     workspace(edit editor.app, editor.shows_back)
+    if editor.design_file.latest_copy is some(name) {
+      ui.text(panels.copy_notice(name), style: panels.notice)
+    }
   })
 
   status_line(editor)

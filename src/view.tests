@@ -1,4 +1,6 @@
 // A Session runs the view with no terminal.
+import io
+import system { FakeDisk }
 import ./deck { Deck }
 import ./starter
 import ./template
@@ -550,6 +552,26 @@ test "the print dialog has every warning, however many there are and however man
   }
 
   expect numbered(count).all(value => seen.contains("“{value}”"))
+}
+
+test "a copy that was kept is named, beside all else that the screen may have to say"
+    with Fs, Disk, FileInfo, FileControl = FakeDisk.new() {
+  run_as_written()
+  io.make_folders("game")
+  io.save("game/template.json", "oops")
+  var run = start()
+  run.depend_on(numbered(3))
+  run.editor.design_file.save("game", run.design())
+  run.editor.list_problem = "can't use cards.csv"
+  run.press("\t\t\t\t\t<w")
+  for text in [
+    "Saved over another template.json, and kept a copy of it as template-001.json",
+    "“Kind 2”",
+    "✗ Admiral",
+    "can't use cards.csv",
+  ] {
+    expect run.screen.contains(text)
+  }
 }
 
 test "a value is offered once, however its accent was typed" {
