@@ -345,6 +345,18 @@ test "its next printing notes them, so they outlast an edit to the backs between
   expect sync.open("game").app.design.back_text == "Playtest!"
 }
 
+// The program wrote these two files when it printed B and C without their power.
+const sea_design: Text = `{"card":{"width":63,"height":88},"frames":[{"column":"title","kind":"text","area":{"x":4,"y":4,"width":55,"height":7},"style":{"points":13,"weight":"bold","align":"left","anchor":"middle"},"is_outlined":false,"condition":"always"},{"column":"type","kind":"text","area":{"x":39,"y":12,"width":20,"height":7},"style":{"points":9,"weight":"regular","align":"right","anchor":"middle"},"is_outlined":false,"condition":"always"},{"column":"power","kind":"text","area":{"x":47,"y":75,"width":12,"height":9},"style":{"points":14,"weight":"bold","align":"center","anchor":"middle"},"is_outlined":true,"condition":{"equals":["type","Sea Unit"]}}],"back_text":"Playtest","paper":"a4","flip":"long_edge","sides":"faces_and_backs"}`
+const sea_history: Text = `{"cards":[{"name":"A","look":"3e8a81fa36ee090d395217efcee866692a00de468805fac3ccd499b94723c0d7"},{"name":"B","look":"741505db616d999d68b2879231d7c7027f642ffe59fcd8da8e8804a71cc31400"},{"name":"C","look":"5ab113eca3707a4dd70f90ddfde5bcb26ad9df8c597f3e9314211673115907a6"},{"name":"D","look":"9a5b54ec456b6290cb93672fc454a22ec0ed804b75138c5113d66b9954cae131"}],"copies":{"3e8a81fa36ee090d395217efcee866692a00de468805fac3ccd499b94723c0d7":1,"741505db616d999d68b2879231d7c7027f642ffe59fcd8da8e8804a71cc31400":1,"5ab113eca3707a4dd70f90ddfde5bcb26ad9df8c597f3e9314211673115907a6":1,"9a5b54ec456b6290cb93672fc454a22ec0ed804b75138c5113d66b9954cae131":1},"faces":{"cards":[{"name":"A","look":"94b9ff0eed3fb5b7d2574afc6bda8f4f337c4ade36a72eaff666998cd0c8d456"},{"name":"B","look":"e0b5b92202150405c2607d82379d15ed19ff0c5d9db0bce073712e46b7d8a148"},{"name":"C","look":"27380e63157d91f5f88ef706960b5c46e26143099d0cef5e51d7f042ecb7c90a"},{"name":"D","look":"e78786810067d222abde029e73ac8f9084cca193f742a41c87f879d0ac443515"}],"copies":{"94b9ff0eed3fb5b7d2574afc6bda8f4f337c4ade36a72eaff666998cd0c8d456":1,"e0b5b92202150405c2607d82379d15ed19ff0c5d9db0bce073712e46b7d8a148":1,"27380e63157d91f5f88ef706960b5c46e26143099d0cef5e51d7f042ecb7c90a":1,"e78786810067d222abde029e73ac8f9084cca193f742a41c87f879d0ac443515":1}}}`
+
+test "the cards that were printed without a frame because of their spaces are changed" {
+  rows = "A,1,Sea Unit,7\nB,1,Sea  Unit,7\nC,1,Sea\u{a0}Unit,7\nD,1,SeaUnit,7\n"
+  Fs.files["game/cards.csv"] = concat(["title,quantity,type,power\n", rows])
+  Fs.files["game/template.json"] = copy sea_design.bytes
+  Fs.files["game/printed.json"] = copy sea_history.bytes
+  expect changed_cards() == ["B", "C"]
+}
+
 test "a card with more copies isn't changed, but can be added to the printing" {
   expect run_with_keys("pa\rq") == 0
   write_list("Imp,5,Draw.\nOgre,1,Smash.\n")
