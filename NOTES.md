@@ -20,7 +20,7 @@
 
 ## Other rules
 ### The card list
-- Column names and the values in conditions are compared without regard to case, and cells are trimmed. In a value, it doesn't matter how an accent was typed.
+- Column names and the values in conditions are compared without regard to case, and cells are trimmed. In a value, it doesn't matter how an accent was typed, and any run of white space counts as one space, including no-break spaces and line breaks. The menu offers each value once, with single spaces.
 - Cells may be separated by commas, semicolons, tabs or bars, and the row of column names says which. If it has several kinds, it's the one that sets apart a name or a quantity column. A row with more cells than there are columns, even empty ones, or two columns with one name, makes the whole list unusable, and nothing prints until that's mended.
 - A list that isn't UTF-8 is refused, with the advice to save it from the spreadsheet as “CSV UTF-8”.
 - A column with no name is ignored, with whatever is in it.

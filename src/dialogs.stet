@@ -1,5 +1,4 @@
 // The dialogs in which frames are added, tied to columns and given conditions.
-import unicode
 import extra/term_ui as ui
 import ./content { Symbol }
 import ./deck { Deck }
@@ -7,7 +6,7 @@ import ./editor { Dialog, Editor }
 import ./panels { faint }
 import ./print_dialog
 import ./setup_dialog
-import ./template { Condition }
+import ./template { Condition, single_spaced, value_key }
 
 const key_guide = """
   Tab        next frame                t / s   add a text box / symbol row
@@ -90,8 +89,8 @@ fn choose_condition(edit editor: Editor, column: Str) {
 fn conditions_on(deck: Deck, column: Str) -> List<Condition> {
   var conditions: List<Condition> = [:filled(column), :empty(column)], seen = Set<Text>()
   for card in deck.cards {
-    value = card.cell(column)
-    key = unicode.name_key(value)
+    value = single_spaced(card.cell(column))
+    key = value_key(value)
     if value.is_empty() or seen.has(key) { continue }
     seen.add(key)
     conditions.push(:equals(column, value))

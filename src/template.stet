@@ -222,13 +222,21 @@ pub fn Condition.column(self) -> Text? {
   }
 }
 
+// Two values are the same just when their keys are.
+pub fn value_key(value: Str) -> Text { unicode.name_key(single_spaced(value)) }
+
+// Str.words would miss a no-break space.
+pub fn single_spaced(value: Str) -> Text {
+  unicode.split_where(value, char => char.is_space()).filter(word => not word.is_empty()).join(" ")
+}
+
 pub fn Condition.holds_for(self, card: Card) -> Bool {
   match self {
     :always => true
     :filled(column) => not card.cell(column).is_empty()
     :empty(column) => card.cell(column).is_empty()
-    :equals(column, value) => unicode.name_key(card.cell(column)) == unicode.name_key(value)
-    :differs(column, value) => unicode.name_key(card.cell(column)) != unicode.name_key(value)
+    :equals(column, value) => value_key(card.cell(column)) == value_key(value)
+    :differs(column, value) => value_key(card.cell(column)) != value_key(value)
   }
 }
 
