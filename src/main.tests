@@ -293,6 +293,14 @@ test "with backs, the sample's PDF is the one that was made before there was a c
     == "83607fb925232094407b7b4fd01027fd93ff83d23cdab7d602dfbe9f1f7b6355"
 }
 
+test "text in a column with no name stops no printing, and alters no ink" {
+  list = "title,quantity,rules,\nScout,1,Draw two, then discard one\nGuard,2,Block,\n"
+  Fs.files["game/cards.csv"] = copy list.bytes
+  expect run_with_keys("pa\rq") == 0
+  expect codec.hex(sha256.sha256(Fs.files["game/sheets-001.pdf"]))
+    == "633e511c7a522be39635062881d93aef76c13fc75796bf7a67a05e920174a818"
+}
+
 test "with faces only, a card that was printed is changed by its face and not by its back" {
   write_sample()
   expect run_after_setup(each("", "o"), "pa\rq") == 0

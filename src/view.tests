@@ -804,3 +804,19 @@ test "values that differ only in their spaces are one value" {
   run.press("i{down.repeat(3)}\r")
   expect run.screen.contains("unless type is Sea Unit")
 }
+
+const slipped = "title,quantity,rules,\nScout,1,Draw two, then discard one\nGuard,2,Block,\n"
+const slip_warning = "⚠ Scout has text in a column with no name"
+
+test "text in a column with no name gets a warning, and marks no card" {
+  var run = start(slipped)
+  expect run.screen.count("⚠") == 1 and run.screen.contains(slip_warning)
+  expect run.screen.contains("all fit") and run.lists_only([])
+  run.press("p")
+  expect run.dialog_text().count("⚠") == 1 and run.dialog_text().contains(slip_warning)
+  run.press(escape)
+
+  run.note_all_printed()
+  run.save_list(slipped.replace("Draw two, then discard one", `"Draw two, then discard one",`))
+  expect not run.screen.contains("⚠") and run.editor.app.statuses() == [:changed, :unchanged]
+}
