@@ -43,3 +43,39 @@ test "there's no warning for a list with no cards, or a column that it lacks" {
   conditions: List<Condition> = [:equals("type", "Unit"), :differs("type", "Event")]
   expect warnings_for(conditions, each("title,type\n", "title\nImp\n")).is_empty()
 }
+
+type Cell = empty | spaces | text
+
+table spelling(cell: Cell) -> Str {
+  :empty  => ""
+  :spaces => " \u{a0}"
+  :text   => " lost"
+}
+
+test "each card that has text which no frame could show gets one warning, after the frames'" (
+  are_named: [Bool; 4],
+  rows: List<([Cell; 4], Bool)>,
+) {
+  var list = "qty", expected: List<Text> = []
+  for at, is_named in are_named {
+    list.add(if is_named { ",column {at}" } else { ", " })
+  }
+
+  list.add(",title")
+  for at, (cells, has_copies) in rows {
+    quantity = if has_copies { 1 } else { 0 }
+    list.add("\n{quantity},{cells.map(cell => spelling(cell)).join(",")},Card {at % 3}")
+  }
+
+  if not rows.is_empty() {
+    expected.push("⚠ power shows on no card, since no card's title is “Imp”")
+  }
+
+  for at, card in Deck.parse(list).cards {
+    if card.cells.count((_, cell) => cell == "lost") < rows[at].0.count(cell => cell is :text) {
+      expected.push("⚠ Card {at % 3} has text in a column with no name")
+    }
+  }
+
+  expect warnings_for([:equals("title", "Imp")], list) == expected
+}
