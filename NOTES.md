@@ -23,7 +23,7 @@
 - Column names and the values in conditions are compared without regard to case, and cells are trimmed. In a value, it doesn't matter how an accent was typed, and any run of white space counts as one space, including no-break spaces and line breaks. The menu offers each value once, with single spaces.
 - Cells may be separated by commas, semicolons, tabs or bars, and the row of column names says which. If it has several kinds, it's the one that sets apart a name or a quantity column. A row with more cells than there are columns, even empty ones, or two columns with one name, makes the whole list unusable, and nothing prints until that's mended.
 - A list that isn't UTF-8 is refused, with the advice to save it from the spreadsheet as “CSV UTF-8”.
-- A column with no name is ignored, with whatever is in it.
+- Nothing in a column with no name is printed, or offered to a frame.
 - A card is named by its `name` or `title`, or else by the first column that isn't its quantity. Names needn't be unique.
 - The quantity is in the first of `quantity`, `qty`, `copies` and `count` that the list has. With none of them, each card prints once.
 - A quantity is a whole number from 0 to 9,999. A card with any other, or a blank, is listed, and nothing prints until it's mended.
@@ -57,8 +57,9 @@
 ### Warnings
 - There's a warning for each frame that shows “if” or “unless” a column is some value, while no card has that value in that column. Values are compared as in conditions, and a card with a quantity of 0 counts. It names the frame, the column and the value.
 - There's none for “filled in” or “empty”, for a list with no cards, or for a column that the list lacks.
+- Each card that has anything but white space in a column with no name gets one warning, which names it, even if its quantity is 0. These come after the frames' warnings, in the list's order.
 - The main screen shows the warnings whichever frame is selected, in up to three rows at 80×24, and more on a taller screen. If they don't all fit, it shows the first and says how many more there are. The print dialog has them all, and scrolls if it has to.
-- A warning lists no card and stops no printing.
+- A warning lists no card, marks none and stops no printing.
 
 ### Printing
 - A card that doesn't fit may be printed, once it's listed.

@@ -43,7 +43,7 @@ Any column can fill a frame. `quantity` says how many copies to print, and `back
 
 In the list of cards, `✗` marks one that doesn't fit, `*` one that looks different from its last printing, and `+` one that needs more copies than were printed. The percentage is how full its fullest frame is, at the size that prints.
 
-A card also doesn't fit if one frame's outline runs through another's letters or symbols. A line that starts with `⚠` warns of a frame that depends on a value that no card has, as when you rename a type in the list. Press `i` on that frame to choose another value. A warning stops no printing.
+A card also doesn't fit if one frame's outline runs through another's letters or symbols. A line that starts with `⚠` warns of a frame that depends on a value that no card has, as when you rename a type in the list. Press `i` on that frame to choose another value. Another kind names a card that has text in a column with no name, which never prints. That's often a comma outside quotes, which pushes the end of a text into the next column. Text that slips into a named column isn't noticed. A warning stops no printing.
 
 The design saves itself in `template.json`. Each printing makes a new PDF, from `sheets-001.pdf` on, and is noted in `printed.json`. Print the PDF at actual size, on both sides of the paper, or on one with faces only.
 
@@ -75,7 +75,7 @@ Given those, these are proved:
 - **Outlines (8).** Unless a card is listed, no outline crosses the box around any letter or symbol on that side, even in its own frame. Where one does, both frames have a problem.
 - **Shrinking (9, 10).** All of a frame's letters have one size, between its smallest and its full size. At every larger half point, the frame would lose text or run into another frame's letters or outline. It takes the largest size that loses no text and is clear of the frames that it gives way to, or else the largest that loses no text, or else its smallest. Backs never shrink. If at full size a card's face loses no text and nothing on it collides, it's laid out just as if nothing could shrink. That earlier versions printed such a card the same way is only tested.
 - **Faces only (11).** For the same copies, each face has the same ink and the same place on the sheets, whether or not backs print. With faces only, no card is listed for its back, and its percentage is that of its face. It's only tested that the PDF then leaves out the pages of backs, and that with backs it's the PDF that earlier versions made (12). Which cards are marked after you switch is also only tested, and REVIEWS.md has two cases where that goes wrong.
-- **Warnings.** A frame gets a warning just when it depends on a value that no card has, as in “if type is Unit” or “unless type is Event”, so long as the list has cards and that column. The warning has that frame, column and value, and is never out of date.
+- **Warnings.** A frame gets a warning just when it depends on a value that no card has, as in “if type is Unit” or “unless type is Event”, so long as the list has cards and that column. The warning has that frame, column and value, and is never out of date. Each card that was read as having text in a column with no name has a warning too, and there are no others. Finding that text, and the order of the warnings, are only tested.
 
 The scripts in `test/` run the built program and read its PDFs back:
 - `printing.py` and `faces.py` check text, quantities, backs and cut lines against the card list, with symbol rows, bold type, outlines and frames that only some cards show.

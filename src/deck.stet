@@ -15,9 +15,10 @@ const quantity_columns = ["quantity", "qty", "copies", "count"]
 
 pub data Card {
   name: Text,
-  row: Size,               // as a spreadsheet numbers it
-  quantity: Quantity?,     // none if the cell doesn't state one
-  cells: Map<Text, Text>,  // by column
+  row: Size,                       // as a spreadsheet numbers it
+  quantity: Quantity?,             // none if the cell doesn't state one
+  cells: Map<Text, Text>,          // by column
+  has_unnamed_text: Bool = false,  // in a column with no name, so that `cells` lacks it
 }
 
 // Column names are in lower case, so that a frame stays tied to one whose capitals change.
@@ -85,7 +86,12 @@ fn Deck.read_card(self, headings: [Text], values: [Text], row: Size) -> Card {
 
   var card = Card { name: "", row, quantity: 1, cells: Map() }
   for at, heading in headings {
-    if not heading.is_empty() { card.cells[heading] = unicode.trim(values.get(at) else "") }
+    cell = unicode.trim(values.get(at) else "")
+    if not heading.is_empty() {
+      card.cells[heading] = cell
+    } else if not cell.is_empty() {
+      card.has_unnamed_text = true
+    }
   }
 
   if @quantity_column() is some(column) { card.quantity = parse_quantity(card.cell(column)) }

@@ -48,11 +48,12 @@ fn changes(app: App) {
 pub fn warnings(app: App, columns: Size, rows: Int) {
   require rows >= 2
 
-  messages = app.survey.warnings.map(warning => warning.describe())
+  // Every card may have a warning, and one more than there are rows is already too many.
+  messages = app.survey.warnings.first_items(rows + 1).map(warning => warning.describe())
   if messages.sum(text => tui.wrap([tui.Run { text }], columns).size) <= rows {
     for message in messages { ui.text(message, style: notice) }
   } else {
-    others = messages.size - 1
+    others = app.survey.warnings.size - 1
     ui.column(height: :at_most(rows - 1), () => ui.text(messages[0], style: notice))
     count = if others > 0 {
       "and {others.with_noun("more warning", "more warnings")}. "

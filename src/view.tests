@@ -820,3 +820,14 @@ test "text in a column with no name gets a warning, and marks no card" {
   run.save_list(slipped.replace("Draw two, then discard one", `"Draw two, then discard one",`))
   expect not run.screen.contains("⚠") and run.editor.app.statuses() == [:changed, :unchanged]
 }
+
+test "such warnings come after those about frames, and the print dialog has them all" {
+  var run = start("title,type,\n" + List.filled_by(40, at => "Imp {at},Unit,note\n").join(""))
+  expect run.screen.contains("⚠ Imp 0 has") and run.screen.contains("and 39 more warnings")
+  run.depend_on(["Fort"])
+  expect run.screen.contains("“Fort”") and run.screen.contains("and 40 more warnings")
+  run.press("p")
+  expect run.dialog_text().contains("⚠ Imp 0 has")
+  run.press(down.repeat(40))
+  expect run.dialog_text().contains("⚠ Imp 39 has")
+}
