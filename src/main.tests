@@ -328,6 +328,24 @@ test "a printing of faces neither forgets the other cards' backs nor notes one t
   expect run_after_setup("o", "q") == 0 and changed_cards() == ["Smuggler", "Dead Calm"]
 }
 
+fn write_gold(quantity: Int) {
+  Fs.files["game/cards.csv"] =
+    copy "title,quantity,notes\nGold,{quantity},base\nGold,0,expansion\n".bytes
+}
+
+fn marks() -> List<Status> { sync.open("game").app.statuses() }
+
+test "a card that was last printed without its back is changed, though a row like it has no copies" {
+  (quantity, key) = each((2, "m"), (1, "a"))
+  write_gold(1)
+  expect run_with_keys("pa\rq") == 0
+  write_gold(quantity)
+  expect run_after_setup("o", "p{key}\rq") == 0 and pages_in("sheets-002.pdf") == [quantity]
+  expect run_after_setup("o", "q") == 0 and marks()[0] is :changed
+  expect run_with_keys("pc\rq") == 0 and pages_in("sheets-003.pdf") == [quantity, quantity]
+  expect marks() == [:unchanged, :unchanged]
+}
+
 fn write_earlier_game(imp: Str) {
   write_list("{imp}\nAdmiral of the Drowned Fleet,1,Smash.\n")
   Fs.files["game/template.json"] = copy earlier_design.bytes
