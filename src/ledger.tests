@@ -95,3 +95,43 @@ test "cards that differ only in their backs share their copies with faces only" 
   expect ledger.statuses(merged, :faces_only) == [:unchanged]
   expect ledger.statuses(merged, :faces_and_backs) == [:short]
 }
+
+type Two = Int where 0 <= it <= 1
+
+// Each of three rows keeps its name, which others may share. At each playtest one row is edited,
+// and she may print.
+test "a row that was last printed without its back is changed, whatever the other rows are" (
+  names: [Two; 3],
+  playtests: List<(Few, Two, Two, Two, Sides?, Bool)>,
+) {
+  var rows = List.filled_by(3, at => Row { name: names[at], face: 0, back: 0, quantity: at % 2 })
+  var ledger = Ledger {}, lacks_back = [false; 3], earlier = List<(Int, Identity)>()
+  for (edited, face, back, quantity, printing, prints_all) in playtests {
+    rows[edited] = Row { ..rows[edited], face, back, quantity }
+    if printing is some(sides) {
+      statuses = ledger.statuses(rows, sides)
+      copies: List<Quantity> = List.filled_by(3, at => {
+        if prints_all or statuses[at] is not :unchanged { rows[at].quantity } else { 0 }
+      })
+
+      ledger.print(rows, sides, copies)
+      for at in 0..3 {
+        if copies[at] > 0 { lacks_back[at] = sides is :faces_only }
+      }
+    }
+
+    now = cards_with(rows, :faces_and_backs).map(card => card.identity)
+    for at, status in ledger.statuses(rows, :faces_and_backs) {
+      // Rows that share a name can't be told apart, so one may be taken for what another was, or
+      // count as printed along with another.
+      is_taken_for_another =
+        earlier.any(((row, was)) => row != at and was == now[at] and now[row] != was)
+      is_along = printing == :faces_and_backs
+        and rows[at].quantity == 0
+        and rows.has(Row { ..rows[at], quantity: 1 })
+      if is_taken_for_another or is_along { lacks_back[at] = false }
+      expect status is :changed or not lacks_back[at]
+      if printing is not none { earlier.push((at, now[at])) }
+    }
+  }
+}
