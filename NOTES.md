@@ -17,6 +17,7 @@
 11. Leaving out the backs never moves, drops or alters a face on my sheets.
 12. A game that prints faces and backs works just as it did before there was a choice.
 13. A design that I put in my game's folder is never saved over without a copy being kept.
+14. A row with a quantity of 0 never hides another card's missing back.
 
 ## Other rules
 ### The card list
@@ -79,6 +80,8 @@
 - A card that's flipped over is then blank, and says that its back isn't printed. The back's text and the flip are kept, and can still be set.
 - With faces only, a card's face is compared with its last printing, whether or not that had backs. So neither making the choice nor editing a back changes a card.
 - With faces and backs, a card that was last printed without its back is changed, and so is one whose back was edited in the meantime. The others keep their marks.
+- A card that was last printed without its back stays changed until it's printed with one, even if there are spare copies with that back. A row with a quantity of 0 loses its back along with another that has its name and both its sides.
+- A missing back is remembered by the card's name. So while any row of that name is changed, another that's copied from a printed one gets a `*` and not a `+`.
 - A `printed.json` from before there was a choice doesn't tell faces from backs. So a face from it counts as printed only if, when the game is opened, some card has both sides as they were printed. The next printing saves what was found.
 
 ### Files

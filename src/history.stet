@@ -8,8 +8,11 @@ pub data Identity { name: Text, look: Look }
 // A card as it is now.
 pub data Current { identity: Identity, quantity: Quantity }
 
-// `copies` is how many cards of each look the designer has.
-pub data History { cards: List<Identity> = [], copies: Map<Look, u32> = Map() }
+pub data History {
+  cards: List<Identity> = [],
+  copies: Map<Look, u32> = Map(),  // how many cards of each look the designer has
+  backless: Set<Text> = Set(),     // the names of the cards that still need their backs
+}
 
 pub History is Json
 
@@ -21,9 +24,21 @@ pub type Status = unchanged | short | changed
 // its name was printed with another look, it may have been edited, so the copies have to go round.
 pub spec fn History.counts_as_changed(self, card: Identity, cards: [Current]) -> Bool {
   has_too_few = copies_with(card.look, cards) > @copies_of(card.look)
-  not @cards.has(card)
-    and (not @has_spare_look(card.look, cards)
-      or (@has_spare_name(card.name, cards) and has_too_few))
+  @lacks_back(card, cards)
+    or (not @cards.has(card)
+      and (not @has_spare_look(card.look, cards)
+        or (@has_spare_name(card.name, cards) and has_too_few)))
+}
+
+// A card that was last printed without its back can't pass on the strength of another row's copies.
+// Another row of that name may still have its own.
+pub spec fn History.lacks_back(self, card: Identity, cards: [Current]) -> Bool {
+  @backless.has(card.name) and @is_outnumbered(card, cards)
+}
+
+// Says that the list has more rows with this name and look than were printed.
+spec fn History.is_outnumbered(self, card: Identity, cards: [Current]) -> Bool {
+  identities(cards).count(each => each == card) > @cards.count(each => each == card)
 }
 
 spec fn History.has_spare_look(self, look: Look, cards: [Current]) -> Bool {
@@ -47,8 +62,9 @@ fn History.find_changed(self, cards: [Current]) -> List<Bool> {
   claim result.size == cards.size
   claim every at, card in cards { result[at] == @counts_as_changed(card.identity, cards) }
 
-  were_printed = Set.of(@cards)
-  spares = @spares(cards)
+  (earlier, now) = (tally(@cards), tally(identities(cards)))
+  spares = @cards.filter(printed => (earlier.get(printed) else 0) > (now.get(printed) else 0))
+  prove every printed: Identity { spares.has(printed) == @is_spare(printed, cards) }
   spare_looks = Set.of(spares.map(spare => spare.look))
   spare_names = Set.of(spares.map(spare => spare.name))
 
@@ -60,8 +76,10 @@ fn History.find_changed(self, cards: [Current]) -> List<Bool> {
   cards.map(card => {
     Identity { name, look } = card.identity
     has_too_few = (wanted.get(look) else 0) > @copies_of(look)
-    not were_printed.has(card.identity)
-      and (not spare_looks.has(look) or (spare_names.has(name) and has_too_few))
+    printed_rows = earlier.get(card.identity) else 0
+    (@backless.has(name) and (now.get(card.identity) else 0) > printed_rows)
+      or (printed_rows == 0
+        and (not spare_looks.has(look) or (spare_names.has(name) and has_too_few)))
   })
 }
 
@@ -76,14 +94,6 @@ fn copies_wanted(cards: [Current]) -> Map<Look, Int> {
   }
 
   wanted
-}
-
-// Returns what was printed for the rows that the list no longer has.
-fn History.spares(self, cards: [Current]) -> List<Identity> {
-  claim every printed: Identity { result.has(printed) == @is_spare(printed, cards) }
-
-  (earlier, now) = (tally(@cards), tally(identities(cards)))
-  @cards.filter(printed => (earlier.get(printed) else 0) > (now.get(printed) else 0))
 }
 
 fn identities(cards: [Current]) -> List<Identity> { cards.map(card => card.identity) }
@@ -122,7 +132,9 @@ pub fn History.statuses(self, cards: [Current]) -> List<Status> {
   }
 
   claim every at, card in cards {
-    if @cards.has(card.identity) { result[at] is not :changed }
+    if @cards.has(card.identity) and not @lacks_back(card.identity, cards) {
+      result[at] is not :changed
+    }
   }
 
   claim every at, card in cards {
@@ -161,13 +173,13 @@ pub fn History.with_looks(self, new_looks: Map<Look, Look>) -> History {
   }
 
   cards = @cards.map(card => Identity { ..card, look: new_looks.get(card.look) else card.look })
-  History { cards, copies }
+  History { ..self, cards, copies }
 }
 
 fn History.copies_of(self, look: Look) -> Int { Int(@copies.get(look) else 0) }
 
 // Rows with one name and one look can't be told apart, so a copy of one is a copy of each.
-spec fn is_on_sheets(row: Identity, cards: [Current], copies: [Quantity]) -> Bool {
+pub spec fn is_on_sheets(row: Identity, cards: [Current], copies: [Quantity]) -> Bool {
   any at, card in cards { card.identity == row and at < copies.size and copies[at] > 0 }
 }
 
@@ -180,6 +192,23 @@ pub spec fn History.records(self, before: History, cards: [Current], copies: [Qu
   }
 }
 
+// Says that the card is noted once for each of its rows.
+spec fn History.is_noted(self, card: Identity, cards: [Current]) -> Bool {
+  @cards.count(each => each == card) == identities(cards).count(each => each == card)
+}
+
+// Says that the card is changed, and that no spare copies could serve it, however many there were.
+spec fn History.is_waiting(self, card: Identity, cards: [Current]) -> Bool {
+  @lacks_back(card, cards) or (not @cards.has(card) and not @has_spare_look(card.look, cards))
+}
+
+// Says that each card's mark rests on its own notes alone, as it does after a printing.
+pub spec fn History.is_settled(self, cards: [Current]) -> Bool {
+  every card in cards {
+    @is_noted(card.identity, cards) or @is_waiting(card.identity, cards)
+  }
+}
+
 // Returns the history once so many copies of each card have been printed. It forgets the looks of
 // the cards that have been replaced or removed.
 pub fn History.after_printing(self, cards: [Current], copies: [Quantity]) -> History {
@@ -187,6 +216,7 @@ pub fn History.after_printing(self, cards: [Current], copies: [Quantity]) -> His
 
   // The cards that were printed are no longer changed, and no other card gains or loses that mark.
   claim result.records(self, cards, copies)
+  claim result.is_settled(cards)
 
   // No look is ever noted that hasn't been on paper.
   claim every noted in result.cards {
@@ -196,7 +226,88 @@ pub fn History.after_printing(self, cards: [Current], copies: [Quantity]) -> His
 
   noted = @noted_cards(cards, copies)
   kept = @not_yet_replaced(cards, noted)
-  History { cards: noted + kept, copies: @copies_after(cards, copies, noted, kept) }
+  are_noted = Set.of(noted)
+  waiting = identities(cards).filter(card => @backless.has(card.name) and not are_noted.has(card))
+  after = History {
+    cards: noted + kept,
+    copies: @copies_after(cards, copies, noted, kept),
+    backless: Set.of(waiting.map(card => card.name)),
+  }
+
+  prove every card in cards {
+    not noted.has(card.identity) or after.is_noted(card.identity, cards)
+  }
+
+  prove every card in cards {
+    noted.has(card.identity)
+      or not @backless.has(card.identity.name)
+      or after.lacks_back(card.identity, cards)
+  }
+
+  prove every card in cards {
+    noted.has(card.identity) or after.is_waiting(card.identity, cards)
+  }
+
+  after
+}
+
+// Returns the history once so many copies of each card have been printed without their backs. Those
+// take the place of the copies that had them.
+pub fn History.after_printing_faces(self, cards: [Current], copies: [Quantity]) -> History {
+  require copies.size == cards.size
+
+  // The cards that were printed now need their backs, and no other card gains or loses its mark.
+  claim every at, card in cards { copies[at] == 0 or result.lacks_back(card.identity, cards) }
+  claim every card in cards {
+    result.counts_as_changed(card.identity, cards)
+      == (@counts_as_changed(card.identity, cards) or is_on_sheets(card.identity, cards, copies))
+  }
+
+  // No back is noted that hadn't been printed, and none is forgotten of a card that's left out.
+  claim every noted in result.cards { @cards.any(printed => printed.look == noted.look) }
+  claim every card in cards {
+    result.counts_as_changed(card.identity, cards) or result.cards.has(card.identity)
+  }
+
+  var on_sheets = Set<Identity>()
+  for at, card in cards {
+    invariant every done in 0..at { copies[done] == 0 or on_sheets.has(cards[done].identity) }
+    invariant every row in on_sheets { is_on_sheets(row, cards, copies) }
+
+    if copies[at] > 0 { on_sheets.add(card.identity) }
+  }
+
+  remaining = @after_printing(cards, copies).without_backs_of(on_sheets, cards)
+  looks = Set.of(remaining.cards.map(noted => noted.look))
+  var counts = copy @copies
+  counts.retain((look, _) => looks.has(look))
+  History { ..remaining, copies: counts }
+}
+
+// Forgets those rows, and the earlier looks of their names.
+fn History.without_backs_of(self, rows: Set<Identity>, cards: [Current]) -> History {
+  claim every noted in result.cards { @cards.has(noted) and not rows.has(noted) }
+  claim every card in cards {
+    not rows.has(card.identity) or result.lacks_back(card.identity, cards)
+  }
+
+  claim every card in cards {
+    rows.has(card.identity)
+      or not @is_noted(card.identity, cards)
+      or result.is_noted(card.identity, cards)
+  }
+
+  claim every card in cards {
+    not @is_waiting(card.identity, cards) or result.is_waiting(card.identity, cards)
+  }
+
+  names = Set.of(rows.keys().map(row => row.name))
+  others = Set.of(identities(cards).filter(card => not rows.has(card)))
+  History {
+    cards: @cards.filter(noted => not names.has(noted.name) or others.has(noted)),
+    copies: @copies,
+    backless: @backless.union(names),
+  }
 }
 
 // Returns the rows that are on paper once so many copies of each card have been printed.
@@ -209,7 +320,8 @@ fn History.noted_cards(self, cards: [Current], copies: [Quantity]) -> List<Ident
   }
 
   claim every row: Identity {
-    result.count(each => each == row) <= identities(cards).count(each => each == row)
+    not result.has(row)
+      or result.count(each => each == row) == identities(cards).count(each => each == row)
   }
 
   is_changed = @find_changed(cards)
@@ -236,6 +348,10 @@ fn History.not_yet_replaced(self, cards: [Current], noted: [Identity]) -> List<I
     @cards.has(kept)
       and not noted.has(kept)
       and every card in cards { card.identity.look != kept.look or @cards.has(card.identity) }
+  }
+
+  claim every row: Identity {
+    result.count(each => each == row) <= @cards.count(each => each == row)
   }
 
   (were_printed, are_noted) = (Set.of(@cards), Set.of(noted))

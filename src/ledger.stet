@@ -14,6 +14,7 @@ pub data Ledger { whole: History = History {}, faces: History = History {} }
 pub data SavedLedger {
   cards: List<Identity> = [],
   copies: Map<Look, u32> = Map(),
+  backless: Set<Text> = Set(),
   faces: History = History {},
 }
 
@@ -22,12 +23,15 @@ pub SavedLedger is Json { is_saved = true }
 pub fn SavedLedger.of(ledger: Ledger) -> SavedLedger {
   claim identical(result.ledger(), ledger)
 
-  SavedLedger { cards: ledger.whole.cards, copies: ledger.whole.copies, faces: ledger.faces }
+  History { cards, copies, backless } = ledger.whole
+  SavedLedger { cards, copies, backless, faces: ledger.faces }
 }
 
 pub fn SavedLedger.ledger(self) -> Ledger {
-  Ledger { whole: History { cards: @cards, copies: @copies }, faces: @faces }
+  Ledger { whole: History { cards: @cards, copies: @copies, backless: @backless }, faces: @faces }
 }
+
+pub fn Ledger.is_empty(self) -> Bool { @whole.cards.is_empty() and @faces.cards.is_empty() }
 
 pub fn Ledger.history_for(self, sides: Sides) -> read History {
   claim identical(result, if sides is :faces_only { @faces } else { @whole })
@@ -52,26 +56,15 @@ pub fn Ledger.after_printing(
     identical(result.whole, @whole.after_printing(whole, copies))
   }
 
-  // A printing without backs never notes a back as printed.
   claim if sides is :faces_only {
-    every noted in result.whole.cards {
-      @whole.cards.any(printed => printed.look == noted.look)
-        or any at, card in faces { card.identity == noted and copies[at] > 0 }
-    }
+    identical(result.whole, @whole.after_printing_faces(whole, copies))
   }
-
-  // Nor does it forget the back of a card that it leaves out.
-  claim every at, card in whole {
-    if copies[at] == 0 and @whole.cards.has(card.identity) { result.whole.cards.has(card.identity) }
-  }
-
-  // A copy that's printed without its back takes the place of one that had it.
-  on_paper = List.filled_by(copies.size, at => {
-    if copies[at] > 0 and not sides.has_backs() { faces[at] } else { whole[at] }
-  })
 
   Ledger {
-    whole: @whole.after_printing(on_paper, copies),
+    whole: match sides {
+      :faces_and_backs => @whole.after_printing(whole, copies)
+      :faces_only => @whole.after_printing_faces(whole, copies)
+    },
     faces: @faces.after_printing(faces, copies),
   }
 }
@@ -99,4 +92,10 @@ pub fn Ledger.infer_faces(edit self, design: Template, cards: [Card]) {
   }
 
   @faces = @whole.with_looks(face_of)
+}
+
+// The first version with faces only put a card's face in `whole`, to say that it had no back.
+pub fn Ledger.infer_backless(edit self) {
+  faces = Set.of(@faces.cards)
+  @whole.backless.extend(@whole.cards.filter(noted => faces.has(noted)).map(noted => noted.name))
 }

@@ -135,3 +135,27 @@ test "a row that was last printed without its back is changed, whatever the othe
     }
   }
 }
+
+// Returns the marks with backs, after she prints two rows with backs, and then sets the second
+// aside and prints the first without.
+fn marks_after_sleeving(first: Row, second: Row, later: [Row]) -> List<Status> {
+  var ledger = Ledger {}
+  ledger.print([first, second], :faces_and_backs, [1, 1])
+  ledger.print([first, Row { ..second, quantity: 0 }], :faces_only, [1, 0])
+  ledger.statuses(later, :faces_and_backs)
+}
+
+const gold = Row { name: 1, face: 1, back: 1, quantity: 1 }
+
+test "a card that's set aside keeps its back, unless a row with its name and look is printed" {
+  other = each(Row { ..gold, name: 2 }, Row { ..gold, face: 2 }, Row { ..gold, back: 2 })
+  expect marks_after_sleeving(gold, other, [gold, other]) == [:changed, :unchanged]
+  expect marks_after_sleeving(gold, gold, [gold]) == [:changed]
+}
+
+test "a card that needs its back doesn't take that of one that's set aside" {
+  edited = Row { name: 2, face: 2, back: 1, quantity: 0 }
+  expect marks_after_sleeving(gold, Row { ..gold, name: 2 }, [gold, edited])[0] is :changed
+  expect marks_after_sleeving(Row { ..gold, back: 2 }, gold, [gold, Row { ..gold, quantity: 0 }])[0]
+    is :changed
+}

@@ -346,6 +346,23 @@ test "a card that was last printed without its back is changed, though a row lik
   expect marks() == [:unchanged, :unchanged]
 }
 
+// The program wrote this after printing Gold with its back and then without, before it had
+// `backless`.
+const gold_history: Text = `{"cards":[{"name":"Gold","look":"1af496a6faec0055fcc855659d4c1ffad5be8e00025121501c1605274bcac6c9"},{"name":"Gold","look":"96a17a7618d6824eba92df145d3b0c8e30a0989bc04698ff748118b1b36a1d8f"}],"copies":{"1af496a6faec0055fcc855659d4c1ffad5be8e00025121501c1605274bcac6c9":1,"96a17a7618d6824eba92df145d3b0c8e30a0989bc04698ff748118b1b36a1d8f":1},"faces":{"cards":[{"name":"Gold","look":"1af496a6faec0055fcc855659d4c1ffad5be8e00025121501c1605274bcac6c9"},{"name":"Gold","look":"1af496a6faec0055fcc855659d4c1ffad5be8e00025121501c1605274bcac6c9"}],"copies":{"1af496a6faec0055fcc855659d4c1ffad5be8e00025121501c1605274bcac6c9":1}}}`
+
+test "so is one that an earlier version printed without its back" {
+  write_gold(1)
+  Fs.files["game/printed.json"] = copy gold_history.bytes
+  expect marks()[0] is :changed
+  expect run_with_keys("pc\rq") == 0 and marks() == [:unchanged, :unchanged]
+}
+
+test "a game that was only printed without backs isn't said to be unprinted once she wants them" {
+  expect run_after_setup("o", "pa\rq") == 0 and run_after_setup("o", "q") == 0
+  Stdout.out.clear()
+  expect run_with_keys("q") == 0 and Stdout.out.contains("* 2 changed")
+}
+
 fn write_earlier_game(imp: Str) {
   write_list("{imp}\nAdmiral of the Drowned Fleet,1,Smash.\n")
   Fs.files["game/template.json"] = copy earlier_design.bytes

@@ -36,7 +36,7 @@ pub fn summary(app: App) {
 }
 
 fn changes(app: App) {
-  if app.history().cards.is_empty() { return ui.label("not printed yet", style: faint) }
+  if app.ledger.is_empty() { return ui.label("not printed yet", style: faint) }
   statuses = app.statuses()
   changed = statuses.count(status => status is :changed)
   short = statuses.count(status => status is :short)
