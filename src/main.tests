@@ -363,6 +363,22 @@ test "a game that was only printed without backs isn't said to be unprinted once
   expect run_with_keys("q") == 0 and Stdout.out.contains("* 2 changed")
 }
 
+fn write_ages(rows: Str) {
+  Fs.files["game/cards.csv"] = concat(["name,title,quantity,back\n", rows])
+}
+
+const two_ages = "g1,Gold,3,Age II\ng2,Gold,3,Age I\n"
+
+test "choosing faces only marks no card of a deck that's all printed" {
+  write_ages("g1,Gold,3,Age I\n")
+  expect run_with_keys("pa\rq") == 0
+  write_ages(two_ages)
+  expect run_with_keys("pc\rq") == 0 and pages_in("sheets-002.pdf") == [3, 3]
+  expect run_after_setup("o", "q") == 0 and marks() == [:unchanged, :unchanged]
+  expect run_with_keys("pc\rq") == 0 and copies_in("sheets-003.pdf") is none
+  expect run_after_setup("o", "q") == 0 and marks() == [:unchanged, :unchanged]
+}
+
 fn write_earlier_game(imp: Str) {
   write_list("{imp}\nAdmiral of the Drowned Fleet,1,Smash.\n")
   Fs.files["game/template.json"] = copy earlier_design.bytes
