@@ -159,3 +159,32 @@ test "a card that needs its back doesn't take that of one that's set aside" {
   expect marks_after_sleeving(Row { ..gold, back: 2 }, gold, [gold, Row { ..gold, quantity: 0 }])[0]
     is :changed
 }
+
+// Here rows may share names, faces and backs, and she prints all, the changed or the marked ones.
+test "choosing faces only changes no card, and marks none if none had a mark" (
+  playtests: List<(List<(Few, Two, Two, Few)>, Sides, Few)>,
+) {
+  var ledger = Ledger {}
+  for (list, sides, scope) in playtests {
+    rows =
+      list.first_items(4).map(((name, face, back, quantity)) => Row { name, face, back, quantity })
+    expect_no_new_marks(ledger, rows)
+    statuses = ledger.statuses(rows, sides)
+    copies: List<Quantity> = List.filled_by(rows.size, at => if Int(statuses[at]) >= scope {
+      rows[at].quantity
+    } else {
+      0
+    })
+
+    ledger.print(rows, sides, copies)
+    expect_no_new_marks(ledger, rows)
+  }
+}
+
+fn expect_no_new_marks(ledger: Ledger, rows: [Row]) {
+  with_backs = ledger.statuses(rows, :faces_and_backs)
+  for at, status in ledger.statuses(rows, :faces_only) {
+    expect status is not :changed or with_backs[at] is :changed
+    expect status is :unchanged or with_backs.any(other => other is not :unchanged)
+  }
+}
