@@ -1,7 +1,7 @@
 # Notes
 
 ## Open questions
-- Should choosing faces only mark the cards that were printed with backs as changed? It doesn't, since their faces are on paper and a sleeve hides the back. Going the other way does mark the cards that were last printed without backs.
+- With faces only, may editing a back bring a `*` in this one case? A card that takes over another's copies, while the other keeps its face and gets a new back, isn't changed with backs, so by rule 15 it isn't with faces only. If its back is edited before the next printing, those copies are no longer its own, and it is changed like any that has come to look like another. Never marking such a card would go against rule 6.
 
 ## Rules that must always hold
 1. My text is never cut off without that card being listed.
@@ -18,6 +18,7 @@
 12. A game that prints faces and backs works just as it did before there was a choice.
 13. A design that I put in my game's folder is never saved over without a copy being kept.
 14. A row with a quantity of 0 never hides another card's missing back.
+15. Choosing faces only never makes a card changed.
 
 ## Other rules
 ### The card list
@@ -78,7 +79,8 @@
 - The print dialog then says that there will be no backs, and the message after printing says to print on one side, and names no flip.
 - No card is then listed for its back, and its percentage is that of its face. A frame on the face that's tied to the `back` column counts like any other.
 - A card that's flipped over is then blank, and says that its back isn't printed. The back's text and the flip are kept, and can still be set.
-- With faces only, a card's face is compared with its last printing, whether or not that had backs. So neither making the choice nor editing a back changes a card.
+- With faces only, a card's face is compared with its last printing, whether or not that had backs. So editing a back changes no card, but for the open question above.
+- A card that isn't changed with backs isn't with faces only, and if no card has a mark with backs, none has one with faces only. Cards with one face share their copies, so if there are too few, each gets a `+`.
 - With faces and backs, a card that was last printed without its back is changed, and so is one whose back was edited in the meantime. The others keep their marks.
 - A card that was last printed without its back stays changed until it's printed with one, even if there are spare copies with that back. A row with a quantity of 0 loses its back along with another that has its name and both its sides.
 - A missing back is remembered by the card's name. So while any row of that name is changed, another that's copied from a printed one gets a `*` and not a `+`.

@@ -1,4 +1,5 @@
 # Reviews
+The owner has settled all that's below. The first review's two bugs are fixed, as are text in a column with no name, a design that's replaced, and spaces in a value. The rest stays as built.
 
 ## 2027-01-09, at 123e2b3
 I found two small bugs, both in how the marks carry over a switch between `faces only` and `faces and backs`. Neither loses text or a file.

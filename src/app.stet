@@ -54,17 +54,38 @@ pub fn App.current_cards(self) -> List<Current> {
 // Returns the cards as they would be if she chose to print those sides.
 pub fn App.cards_with(self, sides: Sides) -> List<Current> {
   if sides == @design.sides { return @current_cards() }
-  ledger.cards_in(@design.with_sides(sides), @deck.cards)
+  if sides is :faces_only {
+    return ledger.cards_in(@design.with_sides(sides), @deck.cards)
+  }
+
+  // The marks for faces only depend on these looks, so the survey has them ready.
+  var cards = @current_cards()
+  for at, verdict in @survey.verdicts { cards[at].identity.look = verdict.look_with_back }
+  cards
 }
 
 // What the cards are compared with.
-pub fn App.history(self) -> read History { @ledger.history_for(@design.sides) }
+pub fn App.history(self) -> History { @history_in(@ledger.value) }
 
-pub fn App.statuses(self) -> List<Status> { @history().statuses(@current_cards()) }
+fn App.history_in(self, printed: Ledger) -> History {
+  if @design.sides.has_backs() { return printed.whole }
+  printed.for_faces(@cards_with(:faces_and_backs), @current_cards())
+}
+
+pub fn App.statuses(self) -> List<Status> {
+  // With faces only, no card is changed that wouldn't be with its back.
+  claim every at, card in @cards_with(:faces_and_backs) {
+    result[at] is not :changed
+      or @ledger.whole.counts_as_changed(card.identity, @cards_with(:faces_and_backs))
+  }
+
+  @history().statuses(@current_cards())
+}
 
 pub fn App.ledger_after(self, copies: [Quantity]) -> Ledger {
   require copies.size == @deck.cards.size
   claim result.history_for(@design.sides).records(@history(), @current_cards(), copies)
+  claim if @history_in(result) returns after { after.records(@history(), @current_cards(), copies) }
 
   @ledger.after_printing(
     @design.sides,

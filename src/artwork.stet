@@ -87,6 +87,10 @@ pub fn Artwork.of(card: Layout) -> Artwork {
   Artwork { size: card.size, face: Side.of(card.face), back }
 }
 
+pub fn Artwork.with_back(take self, back: Part) -> Artwork {
+  Artwork { ..self, back: Side.of([back]) }
+}
+
 pub fn Artwork.look(self) -> Look {
   claim codec.hex_decoded(result) is some(digest) and digest == sha256.sha256(@encoded())
 

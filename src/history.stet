@@ -165,6 +165,82 @@ pub fn History.statuses(self, cards: [Current]) -> List<Status> {
   })
 }
 
+// Returns this history of faces, with what the cards' marks by both sides show to be on paper. A
+// card that has taken over another's copies has their faces too, even if the other card has kept
+// that face.
+pub fn History.with_faces_known(self, cards: [Current], with_backs: [Status]) -> History {
+  require with_backs.size == cards.size
+  claim result.backless.is_empty()
+  claim every at, card in cards {
+    with_backs[at] is :changed or not result.counts_as_changed(card.identity, cards)
+  }
+
+  // No other card gains a mark, and none that's waiting for its face loses one.
+  claim every card in cards {
+    @counts_as_changed(card.identity, cards) or not result.counts_as_changed(card.identity, cards)
+  }
+
+  claim every card in cards {
+    not @backless.is_empty()
+      or not @is_waiting(card.identity, cards)
+      or result.counts_as_changed(card.identity, cards)
+      or any at, row in cards {
+        row.identity == card.identity and with_backs[at] is not :changed
+      }
+  }
+
+  (were_printed, is_changed) = (Set.of(@cards), @find_changed(cards))
+  var taken_over = Set<Identity>(), complete = List<Current>()
+  for at, card in cards {
+    invariant every done in 0..at {
+      not is_changed[done]
+        or with_backs[done] is :changed
+        or @cards.has(cards[done].identity)
+        or taken_over.has(cards[done].identity)
+    }
+
+    invariant every row in taken_over {
+      not @cards.has(row) and any done in 0..at {
+        cards[done].identity == row and with_backs[done] is not :changed
+      }
+    }
+
+    if with_backs[at] is :unchanged { complete.push(card) }
+    if is_changed[at] and with_backs[at] is not :changed and not were_printed.has(card.identity) {
+      taken_over.add(card.identity)
+    }
+  }
+
+  added = identities(cards).filter(row => taken_over.has(row))
+  prove every row: Identity {
+    added.count(each => each == row) <= identities(cards).count(each => each == row)
+  }
+
+  prove every row: Identity { not added.has(row) or @cards.count(each => each == row) == 0 }
+  known = History { cards: @cards + added, copies: @copies_at_least(copies_wanted(complete)) }
+  prove every noted: Identity { known.is_spare(noted, cards) == @is_spare(noted, cards) }
+  prove every look: Look {
+    known.has_spare_look(look, cards) == @has_spare_look(look, cards)
+  }
+
+  prove every name: Text {
+    known.has_spare_name(name, cards) == @has_spare_name(name, cards)
+  }
+
+  known
+}
+
+fn History.copies_at_least(self, least: Map<Look, Int>) -> Map<Look, u32> {
+  claim every look: Look { (result.get(look) else 0) >= @copies_of(look) }
+
+  var counts = copy @copies
+  for look, count in least {
+    if count > @copies_of(look) { counts[look] = u32(count) }
+  }
+
+  counts
+}
+
 // Replaces each look that's a key of `new_looks`. Looks that become one pool their copies.
 pub fn History.with_looks(self, new_looks: Map<Look, Look>) -> History {
   var copies = Map<Look, u32>()
@@ -198,7 +274,7 @@ spec fn History.is_noted(self, card: Identity, cards: [Current]) -> Bool {
 }
 
 // Says that the card is changed, and that no spare copies could serve it, however many there were.
-spec fn History.is_waiting(self, card: Identity, cards: [Current]) -> Bool {
+pub spec fn History.is_waiting(self, card: Identity, cards: [Current]) -> Bool {
   @lacks_back(card, cards) or (not @cards.has(card) and not @has_spare_look(card.look, cards))
 }
 
@@ -217,6 +293,7 @@ pub fn History.after_printing(self, cards: [Current], copies: [Quantity]) -> His
   // The cards that were printed are no longer changed, and no other card gains or loses that mark.
   claim result.records(self, cards, copies)
   claim result.is_settled(cards)
+  claim every name in result.backless { @backless.has(name) }
 
   // No look is ever noted that hasn't been on paper.
   claim every noted in result.cards {

@@ -133,13 +133,12 @@ pub fn lay_out(design: Template, card: Card) -> Layout {
 
   var face = full_size_face(design, card)
   shrink_to_fit(edit face)
-  back = if design.sides.has_backs() {
-    fill_frame(back_frame(design.card), back_text(design, card), card)
-  } else {
-    none
-  }
-
+  back = if design.sides.has_backs() { back_of(design, card) } else { none }
   Layout { size: design.card, face, back }
+}
+
+pub fn back_of(design: Template, card: Card) -> Part {
+  fill_frame(back_frame(design.card), back_text(design, card), card)
 }
 
 fn full_size_face(design: Template, card: Card) -> List<Part> {

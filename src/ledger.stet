@@ -33,14 +33,26 @@ pub fn SavedLedger.ledger(self) -> Ledger {
 
 pub fn Ledger.is_empty(self) -> Bool { @whole.cards.is_empty() and @faces.cards.is_empty() }
 
-pub fn Ledger.history_for(self, sides: Sides) -> read History {
-  claim identical(result, if sides is :faces_only { @faces } else { @whole })
-
-  if sides.has_backs() { @whole } else { @faces }
+// The history in which a printing of those sides is noted.
+pub spec fn Ledger.history_for(self, sides: Sides) -> History {
+  if sides is :faces_only { @faces } else { @whole }
 }
 
-// Returns the ledger once so many copies of each card have been printed on those sides. `whole` has
-// the cards with their backs, and `faces` has the same cards without.
+// Returns what the cards are compared with when only faces print. `whole` has the cards with their
+// backs, and `faces` has the same cards without.
+pub fn Ledger.for_faces(self, whole: [Current], faces: [Current]) -> History {
+  require whole.size == faces.size
+
+  // Choosing faces only never makes a card changed.
+  claim every at, face in faces {
+    @whole.counts_as_changed(whole[at].identity, whole)
+      or not result.counts_as_changed(face.identity, faces)
+  }
+
+  @faces.with_faces_known(faces, @whole.statuses(whole))
+}
+
+// Returns the ledger once so many copies of each card have been printed on those sides.
 pub fn Ledger.after_printing(
   self,
   sides: Sides,
@@ -51,7 +63,16 @@ pub fn Ledger.after_printing(
   require whole.size == copies.size and faces.size == copies.size
 
   // Every printing has faces, so it counts for them whichever sides it has.
-  claim result.faces.records(@faces, faces, copies)
+  claim result.faces.records(@for_faces(whole, faces), faces, copies)
+
+  // What's known from the backs then adds nothing, so those are the marks that she sees.
+  claim if sides is :faces_only and result.for_faces(whole, faces) returns next {
+    every face in faces {
+      next.counts_as_changed(face.identity, faces)
+        == result.faces.counts_as_changed(face.identity, faces)
+    }
+  }
+
   claim if sides is :faces_and_backs {
     identical(result.whole, @whole.after_printing(whole, copies))
   }
@@ -60,13 +81,29 @@ pub fn Ledger.after_printing(
     identical(result.whole, @whole.after_printing_faces(whole, copies))
   }
 
-  Ledger {
+  before = @for_faces(whole, faces)
+  after = Ledger {
     whole: match sides {
       :faces_and_backs => @whole.after_printing(whole, copies)
       :faces_only => @whole.after_printing_faces(whole, copies)
     },
-    faces: @faces.after_printing(faces, copies),
+    faces: before.after_printing(faces, copies),
   }
+
+  prove after.faces.backless.is_empty()
+  prove every face in faces {
+    not after.faces.counts_as_changed(face.identity, faces)
+      or after.faces.is_waiting(face.identity, faces)
+  }
+
+  prove if sides is :faces_only {
+    every at, face in faces {
+      not after.faces.counts_as_changed(face.identity, faces)
+        or after.whole.counts_as_changed(whole[at].identity, whole)
+    }
+  }
+
+  after
 }
 
 // Returns the cards as this design prints them.

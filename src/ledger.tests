@@ -16,7 +16,8 @@ fn cards_with(rows: [Row], sides: Sides) -> List<Current> {
 }
 
 fn Ledger.statuses(self, rows: [Row], sides: Sides) -> List<Status> {
-  @history_for(sides).statuses(cards_with(rows, sides))
+  (whole, faces) = (cards_with(rows, :faces_and_backs), cards_with(rows, :faces_only))
+  if sides.has_backs() { @whole.statuses(whole) } else { @for_faces(whole, faces).statuses(faces) }
 }
 
 fn Ledger.print(edit self, rows: [Row], sides: Sides, copies: [Quantity]) {

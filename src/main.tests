@@ -377,6 +377,29 @@ test "choosing faces only marks no card of a deck that's all printed" {
   expect run_after_setup("o", "q") == 0 and marks() == [:unchanged, :unchanged]
   expect run_with_keys("pc\rq") == 0 and copies_in("sheets-003.pdf") is none
   expect run_after_setup("o", "q") == 0 and marks() == [:unchanged, :unchanged]
+
+  // Both are noted by their faces now, so editing a back doesn't mark them either.
+  write_ages(two_ages.replace("Age", "Era"))
+  expect run_after_setup("o", "q") == 0 and marks() == [:unchanged, :unchanged]
+}
+
+test "nor does it change a card that took over another's copies before the rest are printed" {
+  write_ages("g1,Gold,3,Age I\n")
+  expect run_with_keys("pa\rq") == 0
+  write_ages(two_ages)
+  expect marks() == [:changed, :unchanged]
+
+  // She has three of the six faces.
+  expect run_after_setup("o", "q") == 0 and marks() == [:short, :short]
+}
+
+// The program wrote this for the two ages, when it left g2 out of the faces.
+const ages_history: Text = `{"cards":[{"name":"g1","look":"a39d707b9d6636ceda84c963c4dd64ca98f8af6e7b576c38a08fec872796d920"},{"name":"g2","look":"96183ce248f0de5f4e8fe3af5567007c1deeabd4771106fd9042eaec39692513"}],"copies":{"a39d707b9d6636ceda84c963c4dd64ca98f8af6e7b576c38a08fec872796d920":3,"96183ce248f0de5f4e8fe3af5567007c1deeabd4771106fd9042eaec39692513":3},"faces":{"cards":[{"name":"g1","look":"1af496a6faec0055fcc855659d4c1ffad5be8e00025121501c1605274bcac6c9"}],"copies":{"1af496a6faec0055fcc855659d4c1ffad5be8e00025121501c1605274bcac6c9":3}}}`
+
+test "nor one in a game that was printed by the first version with faces only" {
+  write_ages(two_ages)
+  Fs.files["game/printed.json"] = copy ages_history.bytes
+  expect run_after_setup("o", "q") == 0 and marks() == [:unchanged, :unchanged]
 }
 
 fn write_earlier_game(imp: Str) {

@@ -18,7 +18,7 @@ fn percent(fill: Int) -> Text {
   if hundredths > 999 { ">999%" } else { "{hundredths}%" }
 }
 
-pub fn summary(app: App) {
+pub fn summary(app: App, statuses: [Status]) {
   cards = app.deck.cards
   copies = cards.sum(card => Int(card.quantity else 0))
   failing = app.survey.listed.size
@@ -31,13 +31,12 @@ pub fn summary(app: App) {
       ui.label("✗ {failing.with_noun("doesn't fit", "don't fit")}", style: alarm)
     }
 
-    changes(app)
+    changes(app, statuses)
   })
 }
 
-fn changes(app: App) {
+fn changes(app: App, statuses: [Status]) {
   if app.ledger.is_empty() { return ui.label("not printed yet", style: faint) }
-  statuses = app.statuses()
   changed = statuses.count(status => status is :changed)
   short = statuses.count(status => status is :short)
   ui.label("* {changed} changed", style: if changed > 0 { notice } else { faint })
@@ -100,9 +99,8 @@ fn frame_row(app: App, at: Size) {
   })
 }
 
-pub fn cards(edit app: App) {
+pub fn cards(edit app: App, statuses: [Status]) {
   order = app.card_order()
-  statuses = app.statuses()
   ui.panel("Cards, worst first", height: :fill, () => {
     place = order.find(app.shown) else return ui.text("Add some rows to cards.csv.")
     chosen = ui.list("cards", order.size, place, takes_focus: false, at => {

@@ -14,7 +14,13 @@ pub data Fit { is_cut: Bool, has_problem: Bool, shrinkage: Int, size: HalfPoints
 pub Fit is Ordered
 
 // How one card came out. `fits` has an item for each frame.
-pub data Verdict { fits: List<Fit>, fullest: Int, problems: List<Problem>, look: Look }
+pub data Verdict {
+  fits: List<Fit>,
+  fullest: Int,
+  problems: List<Problem>,
+  look: Look,
+  look_with_back: Look,  // the look that it has with faces and backs, whichever sides print
+}
 
 // `listed` has the position of each card that has a problem, the worst first.
 pub data Survey { verdicts: List<Verdict>, listed: List<Size>, warnings: List<Warning> }
@@ -87,7 +93,23 @@ pub fn judge(design: Template, card: Card) -> Verdict {
   }
 
   fullest = max(fits.map(fit => fit.fill).max() else 0, back_fill)
-  Verdict { fits, fullest, problems: found.problems, look: Artwork.of(laid_out).look() }
+  artwork = Artwork.of(laid_out)
+  look = artwork.look()
+  look_with_back = if design.sides.has_backs() {
+    look
+  } else {
+    artwork.with_back(layout.back_of(design, card)).look()
+  }
+
+  Verdict { fits, fullest, problems: found.problems, look, look_with_back }
+}
+
+// So the marks for faces only go by the very look that a card has once she chooses backs.
+pub proof fn look_with_back_is_the_look(ours: Template, with_backs: Template, card: Card) {
+  require identical(with_backs, ours.with_sides(:faces_and_backs))
+  claim if judge(ours, card) returns verdict and judge(with_backs, card) returns other {
+    verdict.look_with_back == other.look
+  }
 }
 
 // Returns the most that the type has shrunk in any one frame.

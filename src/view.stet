@@ -42,12 +42,13 @@ fn status_line(editor: Editor) {
 }
 
 fn workspace(edit app: App, shows_back: Bool) {
-  panels.summary(app)
+  statuses = app.statuses()
+  panels.summary(app, statuses)
   ui.row(height: :fill, () => {
     ui.canvas(width: :percent(56), (edit canvas) => draw_card(edit canvas, app, shows_back))
     ui.column(width: :fill, () => {
       panels.frames(edit app)
-      panels.cards(edit app)
+      panels.cards(edit app, statuses)
       panels.problems(app)
     })
   })

@@ -13,9 +13,11 @@ RULES = "Draw two cards, then discard one and gain {coin}. "
 
 os.mkdir("game")
 with open("game/cards.csv", "w", newline="") as file:
-    rows = [[f"Card {n}", 3, "2 coin", RULES * (n % 4), "sword moon"] for n in range(CARDS - 1)]
+    rows = [
+        [f"Card {n}", 3, "2 coin", RULES * (n % 4), "sword moon", "note"] for n in range(CARDS - 1)
+    ]
     rows.append(["Tome", 9999, "99 coin", RULES * 1000, "star " * 1000])
-    csv.writer(file).writerows([["title", "quantity", "cost", "rules", "symbols"], *rows])
+    csv.writer(file).writerows([["title", "quantity", "cost", "rules", "symbols", ""], *rows])
 
 
 def timed(what, work):
@@ -28,6 +30,7 @@ with Cardfit("game") as program:
     timed("opening", lambda: program.wait_for("1 doesn't fit"))
     timed("19 resizes", lambda: program.press("\t\t\t" + "K" * 19, then="55×8 mm"))
     program.press("", then="1,500 don't fit")
+    program.press("", then="and 1,998 more warnings")
     timed("printing", lambda: program.press("pa", then="sheets-001.pdf"))
     program.press("\r", then="* 0 changed")
     program.quit()
@@ -57,6 +60,7 @@ with open("game/template.json", "w") as file:
 
 with Cardfit("game") as program:
     timed("opening with faces only", lambda: program.wait_for("* 0 changed"))
+    timed("19 resizes", lambda: program.press("\t\t\t" + "K" * 19, then="55×8 mm"))
     timed("printing", lambda: program.press("pa", then="sheets-003.pdf"))
     program.press("\r", then="* 0 changed")
     program.quit()
