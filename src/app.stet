@@ -53,15 +53,25 @@ pub fn App.current_cards(self) -> List<Current> {
 
 // Returns the cards as they would be if she chose to print those sides.
 pub fn App.cards_with(self, sides: Sides) -> List<Current> {
+  claim if sides is :faces_and_backs and @design.sides is :faces_only {
+    result.size == @deck.cards.size and every at, card in @current_cards() {
+      result[at].identity.name == card.identity.name
+        and result[at].identity.look == @survey.verdicts[at].look_with_back
+        and result[at].quantity == card.quantity
+    }
+  }
+
   if sides == @design.sides { return @current_cards() }
   if sides is :faces_only {
     return ledger.cards_in(@design.with_sides(sides), @deck.cards)
   }
 
   // The marks for faces only depend on these looks, so the survey has them ready.
-  var cards = @current_cards()
-  for at, verdict in @survey.verdicts { cards[at].identity.look = verdict.look_with_back }
-  cards
+  cards = @current_cards()
+  List.filled_by(cards.size, at => {
+    identity = Identity { ..cards[at].identity, look: @survey.verdicts[at].look_with_back }
+    Current { ..cards[at], identity }
+  })
 }
 
 // What the cards are compared with.
@@ -86,6 +96,13 @@ pub fn App.ledger_after(self, copies: [Quantity]) -> Ledger {
   require copies.size == @deck.cards.size
   claim result.history_for(@design.sides).records(@history(), @current_cards(), copies)
   claim if @history_in(result) returns after { after.records(@history(), @current_cards(), copies) }
+
+  // Each card that's printed without its back then needs it.
+  claim if @design.sides is :faces_only and @cards_with(:faces_and_backs) returns cards {
+    every at, card in cards {
+      copies[at] == 0 or result.whole.lacks_back(card.identity, cards)
+    }
+  }
 
   @ledger.after_printing(
     @design.sides,
