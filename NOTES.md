@@ -83,7 +83,7 @@
 - A card that isn't changed with backs isn't with faces only, and if no card has a mark with backs, none has one with faces only. Cards with one face share their copies, so if there are too few, each gets a `+`.
 - With faces and backs, a card that was last printed without its back is changed, and so is one whose back was edited in the meantime. The others keep their marks.
 - A card that was last printed without its back stays changed until it's printed with one, even if there are spare copies with that back. A row with a quantity of 0 loses its back along with another that has its name and both its sides.
-- A missing back is remembered by the card's name. So while any row of that name is changed, another that's copied from a printed one gets a `*` and not a `+`.
+- A missing back is remembered by the card's name, until a printing leaves no row of that name changed. Meanwhile a new duplicate of any row with that name makes both changed. A card that's renamed may take spare copies as usual, and one that's edited may be taken for a row of its name that has since been edited or removed.
 - A `printed.json` from before there was a choice doesn't tell faces from backs. So a face from it counts as printed only if, when the game is opened, some card has both sides as they were printed. The next printing saves what was found.
 
 ### Files

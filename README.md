@@ -76,7 +76,7 @@ Given those, these are proved:
 - **Shrinking (9, 10).** All of a frame's letters have one size, between its smallest and its full size. At every larger half point, the frame would lose text or run into another frame's letters or outline. It takes the largest size that loses no text and is clear of the frames that it gives way to, or else the largest that loses no text, or else its smallest. Backs never shrink. If at full size a card's face loses no text and nothing on it collides, it's laid out just as if nothing could shrink. That earlier versions printed such a card the same way is only tested.
 - **Faces only (11).** For the same copies, each face has the same ink and the same place on the sheets, whether or not backs print. With faces only, no card is listed for its back, and its percentage is that of its face. It's only tested that the PDF then leaves out the pages of backs, and that with backs it's the PDF that earlier versions made (12).
 - **Missing backs (14).** After a printing of faces only, each card on its sheets is changed when it's compared by both sides, whatever other rows the list has. So is a row with the same name and both the same sides, and no other card gains or loses that mark. That it stays changed through later edits is only tested.
-- **Choosing faces only (15).** With faces only, no card is changed that wouldn't be with backs, whatever has been printed. It's only tested that a deck with no `+` gets none, if it has no `*` either.
+- **Choosing faces only (15).** With faces only, no card is changed that wouldn't be with backs, whatever has been printed. It's only tested that a deck with no marks gets no `+`.
 - **Warnings.** A frame gets a warning just when it depends on a value that no card has, as in “if type is Unit” or “unless type is Event”, so long as the list has cards and that column. The warning has that frame, column and value, and is never out of date. Each card that was read as having text in a column with no name has a warning too, and there are no others. Finding that text, and the order of the warnings, are only tested.
 
 The scripts in `test/` run the built program and read its PDFs back:
