@@ -71,12 +71,12 @@ Given those, these are proved:
 - **Changed cards (5).** A card's *look* is its size and the ink on the sides that print. Cards with the same letters and outlines, in the same places, sizes and colors, have the same look, and any difference gives another, short of a collision of SHA-256. A card isn't changed if `printed.json` has its name with its look, unless that name still needs backs and has more such rows than were printed. It's changed if that has no card with its look. With faces only, a card that isn't changed with backs is taken to be there too. For the cases in between, such as a renamed card, it's only tested that printing the `*` and `+` cards leaves you a whole deck. It's also only tested that two characters count as one just when they have the same shape.
 - **After a printing (6).** While a game is open, only a printing makes cards count as printed, and only after its PDF is saved. Its cards are then not changed. A changed card that was left out stays changed, unless a row with the same name and look was printed, and no other card becomes changed. All of that is about the marks for the sides that you printed. The rest is only tested: the counts of copies wanted and printed that give a card its `+`, remembering a left-out card's earlier look, the marks when you open the game again, and what's left after a power cut or a failing disk.
 - **Your files (7).** The program saves over just two files, the design and `printed.json`, and never removes or renames one. That it uses the right names for those two is only tested.
-- **A design that arrives (13).** The design's file is only saved over by a call that first checks it against contents that the program already knew, or of which it has saved an exact copy under a new name. The rest is only tested: what it takes to be known, naming the copy on the screen, leaving the file alone if nothing changes, and saving a missing one again.
+- **A design that arrives (12).** The design's file is only saved over by a call that first checks it against contents that the program already knew, or of which it has saved an exact copy under a new name. The rest is only tested: what it takes to be known, naming the copy on the screen, leaving the file alone if nothing changes, and saving a missing one again.
 - **Outlines (8).** Unless a card is listed, no outline crosses the box around any letter or symbol on that side, even in its own frame. Where one does, both frames have a problem.
 - **Shrinking (9, 10).** All of a frame's letters have one size, between its smallest and its full size. At every larger half point, the frame would lose text or run into another frame's letters or outline. It takes the largest size that loses no text and is clear of the frames that it gives way to, or else the largest that loses no text, or else its smallest. Backs never shrink. If at full size a card's face loses no text and nothing on it collides, it's laid out just as if nothing could shrink. That earlier versions printed such a card the same way is only tested.
-- **Faces only (11).** For the same copies, each face has the same ink and the same place on the sheets, whether or not backs print. With faces only, no card is listed for its back, and its percentage is that of its face. It's only tested that the PDF then leaves out the pages of backs, and that with backs it's the PDF that earlier versions made (12).
-- **Missing backs (14).** After a printing of faces only, each card on its sheets is changed when it's compared by both sides, whatever other rows the list has. So is a row with the same name and both the same sides, and no other card gains or loses that mark. That it stays changed through later edits is only tested.
-- **Choosing faces only (15).** With faces only, no card is changed that wouldn't be with backs, whatever has been printed. It's only tested that a deck with no marks gets no `+`.
+- **Faces only (11).** For the same copies, each face has the same ink and the same place on the sheets, whether or not backs print. With faces only, no card is listed for its back, and its percentage is that of its face. It's only tested that the PDF then leaves out the pages of backs, and that with backs it's the PDF that earlier versions made.
+- **Missing backs (13).** After a printing of faces only, each card on its sheets is changed when it's compared by both sides, whatever other rows the list has. So is a row with the same name and both the same sides, and no other card gains or loses that mark. That it stays changed through later edits is only tested.
+- **Choosing faces only (14).** With faces only, no card is changed that wouldn't be with backs, whatever has been printed. It's only tested that a deck with no marks gets no `+`.
 - **Warnings.** A frame gets a warning just when it depends on a value that no card has, as in “if type is Unit” or “unless type is Event”, so long as the list has cards and that column. The warning has that frame, column and value, and is never out of date. Each card that was read as having text in a column with no name has a warning too, and there are no others. Finding that text, and the order of the warnings, are only tested.
 
 The scripts in `test/` run the built program and read its PDFs back:
