@@ -673,3 +673,32 @@ test "a design that arrives just after a new game starts is left alone too" {
 
   expect Fs.files["game/template.json"] == earlier_design and other_files().is_empty()
 }
+
+test "with no quantity column each card prints once, and the print dialog says so" {
+  Fs.files["game/cards.csv"] = copy "title,rules,\nImp,Draw,\n,Block,note\n".bytes
+  Stdin.after(2s, "a\rq")
+  expect run_with_keys("p\x0c") == 0 and pages_in("sheets-001.pdf") == [2, 2]
+  expect Stdout.out.contains("The list has no quantity column, so each card prints once.")
+}
+
+test "with faces only, a card that took over another's copies is changed once its back is edited" {
+  write_ages("g1,Gold,3,Age I\n")
+  expect run_with_keys("pa\rq") == 0
+  write_ages(two_ages)
+  expect run_after_setup("o", "q") == 0 and marks() == [:short, :short]
+  write_ages("g1,Gold,3,Age II\ng2,Gold,3,Age III\n")
+  expect marks() == [:unchanged, :changed]
+  expect run_with_keys("pc\rq") == 0 and pages_in("sheets-002.pdf") == [3]
+  expect marks() == [:unchanged, :unchanged]
+}
+
+test "a card that was last printed without its back still needs it once it's renamed" {
+  Fs.files["game/cards.csv"] = copy "name,title,quantity\ng1,Gold,2\n".bytes
+  expect run_with_keys("pa\rq") == 0 and run_after_setup("o", "pa\rq") == 0
+  expect run_after_setup("o", "q") == 0
+  Fs.files["game/cards.csv"] = copy "name,title,quantity\ng3,Gold,2\n".bytes
+  expect marks() == [:changed]
+  expect run_after_setup("o", "q") == 0 and marks() == [:unchanged]
+  expect run_after_setup("o", "pc\rq") == 0 and pages_in("sheets-003.pdf") == [2, 2]
+  expect marks() == [:unchanged]
+}

@@ -831,3 +831,63 @@ test "such warnings come after those about frames, and the print dialog has them
   run.press(down.repeat(40))
   expect run.dialog_text().contains("⚠ Imp 39 has")
 }
+
+const page_down = "\x1b[6~"
+const page_up = "\x1b[5~"
+const delete = "\x1b[3~"
+
+test "Page Down, Page Up, = and Delete do as n, N, + and x do, and ? closes the help too" {
+  var run = after("f{page_down}")
+  expect run.shown_name() == "Mutiny" and run.screen.contains("Playtest")
+  run.press(page_up.repeat(2))
+  expect run.shown_name() == "Dead Calm" and run.screen.contains("Event")
+  expect not run.screen.contains("No ship moves")
+  run.press("=")
+  expect run.shown_name() == admiral and run.screen.contains("Admiral of the…")
+  expect run.screen.contains("title: text, 55×7 mm at 4,4, 14 pt")
+  run.press(delete)
+  expect run.design().frames.all(frame => frame.column != "title")
+  expect run.screen.contains("cost: symbols")
+  run.press("?")
+  expect run.screen.contains("╭ Help")
+  run.press("?")
+  expect not run.screen.contains("╭ Help")
+}
+
+test "a new frame goes in the middle if no strip of the card is free" {
+  expect after("t\r").screen.contains("title: text, 55×6 mm at 4,41, 9 pt, on every card")
+}
+
+test "going to another card size and back can change cards, and undo mends it" {
+  var run = start()
+  run.note_all_printed()
+  run.set_up("s{clear_input}44x68\rs{clear_input}63x88\r")
+  expect run.screen.contains("title: text, 55×8 mm") and run.screen.contains("* 11 changed")
+  run.press("uu")
+  expect run.screen.contains("title: text, 55×7 mm") and run.screen.contains("* 0 changed")
+}
+
+test "a card with a quantity of 0 is still listed, and can be the worst" {
+  var run = start()
+  run.save_list(sample.replace("Mutiny,2", "Mutiny,0"))
+  run.press("{to_rules}J")
+  expect run.shown_name() == "Mutiny" and run.row_of("✗ Mutiny").contains("×0")
+  expect run.screen.contains("2 don't fit")
+  run.press("p")
+  expect run.dialog_text().contains("✗ Mutiny")
+  expect run.dialog_text().contains("all cards: 25 copies on 3 sheets")
+}
+
+test "a warning calls a card with no name by its row" {
+  screen = start("title,rules,\nImp,Draw,\n,Block,note\n").screen
+  expect screen.count("⚠") == 1 and screen.contains("⚠ Row 3 has text in a column with no name")
+}
+
+test "the lists mark a card that's far too full, and one whose quantity can't be read" {
+  var run = start("title,quantity,rules\nImp,lots,Draw\nTome,1,{"Draw a card. ".repeat(1000)}\n")
+  expect run.screen.contains("2 cards, 1 copy") and run.screen.contains("2 don't fit")
+  expect run.row_of("×").contains("✗ Tome") and run.row_of("✗ Tome").contains(">999%")
+  expect run.row_of("✗ Imp").contains("×?")
+  run.press("p")
+  expect run.dialog_text().contains("Nothing can be printed until every card has a quantity.")
+}
