@@ -41,11 +41,11 @@ spec fn History.is_outnumbered(self, card: Identity, cards: [Current]) -> Bool {
   identities(cards).count(each => each == card) > @cards.count(each => each == card)
 }
 
-spec fn History.has_spare_look(self, look: Look, cards: [Current]) -> Bool {
+pub spec fn History.has_spare_look(self, look: Look, cards: [Current]) -> Bool {
   any printed in @cards { printed.look == look and @is_spare(printed, cards) }
 }
 
-spec fn History.has_spare_name(self, name: Text, cards: [Current]) -> Bool {
+pub spec fn History.has_spare_name(self, name: Text, cards: [Current]) -> Bool {
   any printed in @cards { printed.name == name and @is_spare(printed, cards) }
 }
 
@@ -54,11 +54,11 @@ spec fn copies_with(look: Look, cards: [Current]) -> Int {
 }
 
 // Says that more rows were printed with this name and look than the list has now.
-spec fn History.is_spare(self, printed: Identity, cards: [Current]) -> Bool {
+pub spec fn History.is_spare(self, printed: Identity, cards: [Current]) -> Bool {
   @cards.count(each => each == printed) > identities(cards).count(each => each == printed)
 }
 
-fn History.find_changed(self, cards: [Current]) -> List<Bool> {
+pub fn History.find_changed(self, cards: [Current]) -> List<Bool> {
   claim result.size == cards.size
   claim every at, card in cards { result[at] == @counts_as_changed(card.identity, cards) }
 
@@ -83,7 +83,7 @@ fn History.find_changed(self, cards: [Current]) -> List<Bool> {
   })
 }
 
-fn copies_wanted(cards: [Current]) -> Map<Look, Int> {
+pub fn copies_wanted(cards: [Current]) -> Map<Look, Int> {
   claim every look: Look { (result.get(look) else 0) == copies_with(look, cards) }
 
   var wanted = Map<Look, Int>()
@@ -96,7 +96,7 @@ fn copies_wanted(cards: [Current]) -> Map<Look, Int> {
   wanted
 }
 
-fn identities(cards: [Current]) -> List<Identity> { cards.map(card => card.identity) }
+pub fn identities(cards: [Current]) -> List<Identity> { cards.map(card => card.identity) }
 
 fn tally(rows: [Identity]) -> Map<Identity, Int> {
   claim every row: Identity { (result.get(row) else 0) == rows.count(each => each == row) }
@@ -165,94 +165,7 @@ pub fn History.statuses(self, cards: [Current]) -> List<Status> {
   })
 }
 
-// Returns this history of faces, with what the cards' marks by both sides show to be on paper. A
-// card that has taken over another's copies has their faces too, even if the other card has kept
-// that face.
-pub fn History.with_faces_known(self, cards: [Current], with_backs: [Status]) -> History {
-  require with_backs.size == cards.size
-  claim result.backless.is_empty()
-  claim every at, card in cards {
-    with_backs[at] is :changed or not result.counts_as_changed(card.identity, cards)
-  }
-
-  // No other card gains a mark, and none that's waiting for its face loses one.
-  claim every card in cards {
-    @counts_as_changed(card.identity, cards) or not result.counts_as_changed(card.identity, cards)
-  }
-
-  claim every card in cards {
-    not @backless.is_empty()
-      or not @is_waiting(card.identity, cards)
-      or result.counts_as_changed(card.identity, cards)
-      or any at, row in cards {
-        row.identity == card.identity and with_backs[at] is not :changed
-      }
-  }
-
-  (were_printed, is_changed) = (Set.of(@cards), @find_changed(cards))
-  var taken_over = Set<Identity>(), complete = List<Current>()
-  for at, card in cards {
-    invariant every done in 0..at {
-      not is_changed[done]
-        or with_backs[done] is :changed
-        or @cards.has(cards[done].identity)
-        or taken_over.has(cards[done].identity)
-    }
-
-    invariant every row in taken_over {
-      not @cards.has(row) and any done in 0..at {
-        cards[done].identity == row and with_backs[done] is not :changed
-      }
-    }
-
-    if with_backs[at] is :unchanged { complete.push(card) }
-    if is_changed[at] and with_backs[at] is not :changed and not were_printed.has(card.identity) {
-      taken_over.add(card.identity)
-    }
-  }
-
-  added = identities(cards).filter(row => taken_over.has(row))
-  prove every row: Identity {
-    added.count(each => each == row) <= identities(cards).count(each => each == row)
-  }
-
-  prove every row: Identity { not added.has(row) or @cards.count(each => each == row) == 0 }
-  known = History { cards: @cards + added, copies: @copies_at_least(copies_wanted(complete)) }
-  prove every noted: Identity { known.is_spare(noted, cards) == @is_spare(noted, cards) }
-  prove every look: Look {
-    known.has_spare_look(look, cards) == @has_spare_look(look, cards)
-  }
-
-  prove every name: Text {
-    known.has_spare_name(name, cards) == @has_spare_name(name, cards)
-  }
-
-  known
-}
-
-fn History.copies_at_least(self, least: Map<Look, Int>) -> Map<Look, u32> {
-  claim every look: Look { (result.get(look) else 0) >= @copies_of(look) }
-
-  var counts = copy @copies
-  for look, count in least {
-    if count > @copies_of(look) { counts[look] = u32(count) }
-  }
-
-  counts
-}
-
-// Replaces each look that's a key of `new_looks`. Looks that become one pool their copies.
-pub fn History.with_looks(self, new_looks: Map<Look, Look>) -> History {
-  var copies = Map<Look, u32>()
-  for look, count in @copies {
-    copies.get_or_insert(new_looks.get(look) else look, 0) += count
-  }
-
-  cards = @cards.map(card => Identity { ..card, look: new_looks.get(card.look) else card.look })
-  History { ..self, cards, copies }
-}
-
-fn History.copies_of(self, look: Look) -> Int { Int(@copies.get(look) else 0) }
+pub fn History.copies_of(self, look: Look) -> Int { Int(@copies.get(look) else 0) }
 
 // Rows with one name and one look can't be told apart, so a copy of one is a copy of each.
 pub spec fn is_on_sheets(row: Identity, cards: [Current], copies: [Quantity]) -> Bool {

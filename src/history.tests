@@ -9,7 +9,7 @@ fn deck(cards: Str) -> List<Current> {
   })
 }
 
-fn printed_in_full(cards: Str) -> History {
+pub fn printed_in_full(cards: Str) -> History {
   History {}.after_printing(deck(cards), deck(cards).map(card => card.quantity))
 }
 
@@ -89,11 +89,6 @@ test "a row with no copies counts as printed along with one of the same name and
 test "going back to a look that was replaced is a change" {
   replaced = printed_in_full("A:x:1").after_printing(deck("A:y:1"), [1])
   expect replaced.statuses(deck("A:x:1")) == [:changed]
-}
-
-test "looks that become one pool their copies, and the others are left as they are" {
-  renamed = printed_in_full("A:x:1 B:y:2 C:z:3").with_looks(Map.of_pairs([("x", "f"), ("y", "f")]))
-  expect renamed == printed_in_full("A:f:1 B:f:2 C:z:3")
 }
 
 type Few = Int where 0 <= it <= 2

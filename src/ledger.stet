@@ -3,6 +3,7 @@
 import json { Json }
 import ./artwork { Artwork, Look }
 import ./deck { Card, Quantity }
+import ./faces_only
 import ./history { Current, History, Identity }
 import ./layout { lay_out }
 import ./template { Sides, Template }
@@ -49,7 +50,7 @@ pub fn Ledger.for_faces(self, whole: [Current], faces: [Current]) -> History {
       or not result.counts_as_changed(face.identity, faces)
   }
 
-  @faces.with_faces_known(faces, @whole.statuses(whole))
+  faces_only.with_faces_known(@faces, faces, @whole.statuses(whole))
 }
 
 // Returns the ledger once so many copies of each card have been printed on those sides.
@@ -128,7 +129,19 @@ pub fn Ledger.infer_faces(edit self, design: Template, cards: [Card]) {
     face_of[card.identity.look] = faces[at].identity.look
   }
 
-  @faces = @whole.with_looks(face_of)
+  @faces = with_looks(@whole, face_of)
+}
+
+// Replaces each look that's a key of `new_looks`. Looks that become one pool their copies.
+fn with_looks(printed: History, new_looks: Map<Look, Look>) -> History {
+  var copies = Map<Look, u32>()
+  for look, count in printed.copies {
+    copies.get_or_insert(new_looks.get(look) else look, 0) += count
+  }
+
+  cards =
+    printed.cards.map(card => Identity { ..card, look: new_looks.get(card.look) else card.look })
+  History { ..printed, cards, copies }
 }
 
 // The first version with faces only put a card's face in `whole`, to say that it had no back.
