@@ -1,10 +1,10 @@
 // What the designer is working on. This module knows nothing about the screen or the disk.
 import ./deck { Card, Deck, Quantity }
-import ./history { Current, History, Identity, Status }
+import ./history { Status }
 import ./layout { lay_out }
 import ./ledger { Ledger }
 import ./survey { Survey }
-import ./template { Frame, Sides, Template }
+import ./template { Frame, Template }
 
 // A design to go back to, and the frame that was selected in it.
 data Version { design: Frozen<Template>, selected: Size }
@@ -37,79 +37,38 @@ pub fn App.new(take deck: Deck, take design: Template, take printed: Ledger = Le
 pub fn App.selected_frame(self) -> Frame? { @design.frames.get(@selected) }
 pub fn App.shown_card(self) -> Card? { @deck.cards.get(@shown) }
 
-// A card whose quantity can't be read has no copies until that's mended.
-pub fn App.current_cards(self) -> List<Current> {
-  claim result.size == @deck.cards.size
-  claim every at, card in result {
-    card.identity.name == @deck.cards[at].name and card.identity.look == @survey.verdicts[at].look
-  }
-
-  List.filled_by(@deck.cards.size, at => {
-    card = @deck.cards[at]
-    identity = Identity { name: card.name, look: @survey.verdicts[at].look }
-    Current { identity, quantity: card.quantity else 0 }
-  })
-}
-
-// Returns the cards as they would be if she chose to print those sides.
-pub fn App.cards_with(self, sides: Sides) -> List<Current> {
-  claim if sides is :faces_and_backs and @design.sides is :faces_only {
-    result.size == @deck.cards.size and every at, card in @current_cards() {
-      result[at].identity.name == card.identity.name
-        and result[at].identity.look == @survey.verdicts[at].look_with_back
-        and result[at].quantity == card.quantity
-    }
-  }
-
-  if sides == @design.sides { return @current_cards() }
-  if sides is :faces_only {
-    return ledger.cards_in(@design.with_sides(sides), @deck.cards)
-  }
-
-  // The marks for faces only depend on these looks, so the survey has them ready.
-  cards = @current_cards()
-  List.filled_by(cards.size, at => {
-    identity = Identity { ..cards[at].identity, look: @survey.verdicts[at].look_with_back }
-    Current { ..cards[at], identity }
-  })
-}
-
-// What the cards are compared with.
-pub fn App.history(self) -> History { @history_in(@ledger.value) }
-
-fn App.history_in(self, printed: Ledger) -> History {
-  if @design.sides.has_backs() { return printed.whole }
-  printed.for_faces(@cards_with(:faces_and_backs), @current_cards())
-}
-
 pub fn App.statuses(self) -> List<Status> {
+  claim result.size == @deck.cards.size
+
   // With faces only, no card is changed that wouldn't be with its back.
-  claim every at, card in @cards_with(:faces_and_backs) {
-    result[at] is not :changed
-      or @ledger.whole.counts_as_changed(card.identity, @cards_with(:faces_and_backs))
+  claim every at, status in result {
+    status is not :changed or @ledger.counts_as_changed(at, @survey.current, :faces_and_backs)
   }
 
-  @history().statuses(@current_cards())
+  @ledger.statuses(@survey.current, @design.sides)
 }
 
 pub fn App.ledger_after(self, copies: [Quantity]) -> Ledger {
   require copies.size == @deck.cards.size
-  claim result.history_for(@design.sides).records(@history(), @current_cards(), copies)
-  claim if @history_in(result) returns after { after.records(@history(), @current_cards(), copies) }
+  claim result.records(@ledger.value, @survey.current, @design.sides, copies)
 
-  // Each card that's printed without its back then needs it.
-  claim if @design.sides is :faces_only and @cards_with(:faces_and_backs) returns cards {
-    every at, card in cards {
-      copies[at] == 0 or result.whole.lacks_back(card.identity, cards)
+  // The cards that were printed lose their `*`, and no other card gains or loses one.
+  claim if result.statuses(@survey.current, @design.sides) returns after
+      and @statuses() returns before {
+    every at, status in after {
+      (status is :changed)
+        == (before[at] is :changed and not @survey.current.is_printed(at, @design.sides, copies))
     }
   }
 
-  @ledger.after_printing(
-    @design.sides,
-    @cards_with(:faces_and_backs),
-    @cards_with(:faces_only),
-    copies,
-  )
+  // Each card that's printed without its back then needs it.
+  claim if @design.sides is :faces_only {
+    every at, card in @survey.current.with_backs {
+      copies[at] == 0 or result.whole.lacks_back(card.identity, @survey.current.with_backs)
+    }
+  }
+
+  @ledger.after_printing(@survey.current, @design.sides, copies)
 }
 
 pub fn App.note_printing(edit self, take printed: Ledger) { @ledger = Frozen.of(printed) }

@@ -3,12 +3,12 @@
 part proofs/artwork
 
 import codec
-import sha256
+import sha256 { Sha256 }
 import ./content { Color }
 import ./font { Weight }
 import ./geometry { Rect }
 import ./layout { Layout, Part }
-import ./template { CardSize }
+import ./template { CardSize, Sides }
 import ./typeset { Mark }
 
 // One glyph, with the pen's position and the size of the type.
@@ -24,6 +24,13 @@ pub data Artwork { size: CardSize, face: Side, back: Side }
 
 // A digest of a card's artwork.
 pub type Look = Text
+
+// A card's two looks, which are the same whichever sides are chosen.
+pub data Looks { with_back: Look, without_back: Look }
+
+pub fn Looks.for_sides(self, sides: Sides) -> Look {
+  if sides.has_backs() { @with_back } else { @without_back }
+}
 
 spec fn is_stamped_by(stamp: Stamp, parts: [Part]) -> Bool {
   any part in parts {
@@ -91,6 +98,25 @@ pub fn Artwork.with_back(take self, back: Part) -> Artwork {
   Artwork { ..self, back: Side.of([back]) }
 }
 
+// Both looks start with the face, so it's hashed only once.
+pub fn Artwork.looks(self) -> Looks {
+  claim result.with_back == @look()
+  claim result.without_back == Artwork { ..self, back: Side.of([]) }.look()
+
+  start = @encoded_up_to_back()
+  var hash = Sha256.new()
+  hash.add(start)
+  proof hash.add_appends_input(Sha256.new(), [], start)
+  (back, blank) = (@back.encoded(), Side.of([]).encoded())
+  proof hash.digest_after_matches_spec(start, back)
+  proof hash.digest_after_matches_spec(start, blank)
+  Looks {
+    with_back: codec.hex(hash.digest_with(back)),
+    without_back: codec.hex(hash.digest_with(blank)),
+  }
+}
+
+// This says plainly what a look is, for the claims. The program gets its looks from `looks`.
 pub fn Artwork.look(self) -> Look {
   claim codec.hex_decoded(result) is some(digest) and digest == sha256.sha256(@encoded())
 
@@ -110,11 +136,20 @@ pub proof fn no_difference_is_lost(a: Artwork, b: Artwork) {
 fn Artwork.encoded(self) -> List<u8> {
   claim result == artwork_bytes(self) and side_fits(@face) and side_fits(@back)
 
+  @encoded_up_to_back() + @back.encoded()
+}
+
+fn Artwork.encoded_up_to_back(self) -> List<u8> {
   var bytes = List<u8>()
   put_number(edit bytes, @size.width)
   put_number(edit bytes, @size.height)
   @face.encode(edit bytes)
-  @back.encode(edit bytes)
+  bytes
+}
+
+fn Side.encoded(self) -> List<u8> {
+  var bytes = List<u8>()
+  @encode(edit bytes)
   bytes
 }
 

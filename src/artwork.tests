@@ -1,6 +1,6 @@
 import ./deck { Deck }
-import ./layout
 import ./starter
+import ./survey
 import ./template { Template }
 
 const columns = "title,type,cost,rules,power,notes,quantity,back"
@@ -11,7 +11,7 @@ fn look_of(row: Str, change: fn(edit Template)) -> Look {
   deck = Deck.parse("{columns}\n{row}\n")
   var design = starter.design_for(deck.columns)
   change(edit design)
-  Artwork.of(layout.lay_out(design, deck.cards[0])).look()
+  survey.judge(design, deck.cards[0]).looks.for_sides(design.sides)
 }
 
 fn look_of_row(row: Str) -> Look {

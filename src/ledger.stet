@@ -1,15 +1,27 @@
 // What has been printed, in the two ways that a card can be compared with it. Every printing goes
 // into both, so that the marks are right whichever sides she chooses next.
 import json { Json }
-import ./artwork { Artwork, Look }
+import ./artwork { Look }
 import ./deck { Card, Quantity }
 import ./faces_only
-import ./history { Current, History, Identity }
-import ./layout { lay_out }
+import ./history { Current, History, Identity, Status }
+import ./survey { Survey }
 import ./template { Sides, Template }
 
 // `whole` goes by the look of both sides, and `faces` by the look of the face alone.
 pub data Ledger { whole: History = History {}, faces: History = History {} }
+
+// The cards as they are now, once with the look of both sides and once with that of the face.
+pub data CurrentDeck { with_backs: List<Current>, without_backs: List<Current> }
+  where with_backs.size == without_backs.size
+
+pub fn CurrentDeck.size(self) -> Size { @with_backs.size }
+
+// Says that the sheets have the card at that position, or one with its name and its look.
+pub spec fn CurrentDeck.is_printed(self, at: Int, sides: Sides, copies: [Quantity]) -> Bool {
+  cards = if sides is :faces_only { @without_backs } else { @with_backs }
+  0 <= at < cards.size and history.is_on_sheets(cards[at].identity, cards, copies)
+}
 
 // A ledger as printed.json has it, with `whole` at the top level, where earlier versions put it.
 pub data SavedLedger {
@@ -34,85 +46,103 @@ pub fn SavedLedger.ledger(self) -> Ledger {
 
 pub fn Ledger.is_empty(self) -> Bool { @whole.cards.is_empty() and @faces.cards.is_empty() }
 
-// The history in which a printing of those sides is noted.
-pub spec fn Ledger.history_for(self, sides: Sides) -> History {
-  if sides is :faces_only { @faces } else { @whole }
+// Says that the card at that position is changed, if those sides are to print.
+pub spec fn Ledger.counts_as_changed(self, at: Int, now: CurrentDeck, sides: Sides) -> Bool {
+  0 <= at < now.size() and match sides {
+    :faces_and_backs => @whole.counts_as_changed(now.with_backs[at].identity, now.with_backs)
+    :faces_only =>
+      @for_faces(now).counts_as_changed(now.without_backs[at].identity, now.without_backs)
+  }
 }
 
-// Returns what the cards are compared with when only faces print. `whole` has the cards with their
-// backs, and `faces` has the same cards without.
-pub fn Ledger.for_faces(self, whole: [Current], faces: [Current]) -> History {
-  require whole.size == faces.size
+pub fn Ledger.statuses(self, now: CurrentDeck, sides: Sides) -> List<Status> {
+  claim result.size == now.size()
+  claim every at, status in result { (status is :changed) == @counts_as_changed(at, now, sides) }
 
-  // Choosing faces only never makes a card changed.
-  claim every at, face in faces {
-    @whole.counts_as_changed(whole[at].identity, whole)
-      or not result.counts_as_changed(face.identity, faces)
+  // With faces only, no card is changed that wouldn't be with its back.
+  claim every at, status in result {
+    status is not :changed or @counts_as_changed(at, now, :faces_and_backs)
   }
 
-  faces_only.with_faces_known(@faces, faces, @whole.statuses(whole))
+  match sides {
+    :faces_and_backs => @whole.statuses(now.with_backs)
+    :faces_only => @for_faces(now).statuses(now.without_backs)
+  }
 }
 
-// Returns the ledger once so many copies of each card have been printed on those sides.
-pub fn Ledger.after_printing(
+// Returns what the cards are compared with when only faces print.
+fn Ledger.for_faces(self, now: CurrentDeck) -> History {
+  // Choosing faces only never makes a card changed.
+  claim every at, face in now.without_backs {
+    @whole.counts_as_changed(now.with_backs[at].identity, now.with_backs)
+      or not result.counts_as_changed(face.identity, now.without_backs)
+  }
+
+  faces_only.with_faces_known(@faces, now.without_backs, @whole.statuses(now.with_backs))
+}
+
+// Says what a printing of so many copies of each card does to the marks for the sides that it has.
+pub spec fn Ledger.records(
   self,
+  before: Ledger,
+  now: CurrentDeck,
   sides: Sides,
-  whole: [Current],
-  faces: [Current],
   copies: [Quantity],
-) -> Ledger {
-  require whole.size == copies.size and faces.size == copies.size
+) -> Bool {
+  match sides {
+    :faces_and_backs => @whole.records(before.whole, now.with_backs, copies)
+    :faces_only => @faces.records(before.for_faces(now), now.without_backs, copies)
+  }
+}
+
+// Returns the ledger once so many copies of each card have been printed on those sides. Whichever
+// those are, the printing goes into both histories.
+pub fn Ledger.after_printing(self, now: CurrentDeck, sides: Sides, copies: [Quantity]) -> Ledger {
+  require copies.size == now.size()
+  claim result.records(self, now, sides, copies)
 
   // Every printing has faces, so it counts for them whichever sides it has.
-  claim result.faces.records(@for_faces(whole, faces), faces, copies)
+  claim result.records(self, now, :faces_only, copies)
 
   // What's known from the backs then adds nothing, so those are the marks that she sees.
-  claim if sides is :faces_only and result.for_faces(whole, faces) returns next {
-    every face in faces {
-      next.counts_as_changed(face.identity, faces)
-        == result.faces.counts_as_changed(face.identity, faces)
+  claim if sides is :faces_only and result.for_faces(now) returns next {
+    every face in now.without_backs {
+      next.counts_as_changed(face.identity, now.without_backs)
+        == result.faces.counts_as_changed(face.identity, now.without_backs)
     }
   }
 
   claim if sides is :faces_and_backs {
-    identical(result.whole, @whole.after_printing(whole, copies))
+    identical(result.whole, @whole.after_printing(now.with_backs, copies))
   }
 
   claim if sides is :faces_only {
-    identical(result.whole, @whole.after_printing_faces(whole, copies))
+    identical(result.whole, @whole.after_printing_faces(now.with_backs, copies))
   }
 
-  before = @for_faces(whole, faces)
+  before = @for_faces(now)
   after = Ledger {
     whole: match sides {
-      :faces_and_backs => @whole.after_printing(whole, copies)
-      :faces_only => @whole.after_printing_faces(whole, copies)
+      :faces_and_backs => @whole.after_printing(now.with_backs, copies)
+      :faces_only => @whole.after_printing_faces(now.with_backs, copies)
     },
-    faces: before.after_printing(faces, copies),
+    faces: before.after_printing(now.without_backs, copies),
   }
 
   prove after.faces.backless.is_empty()
-  prove every face in faces {
-    not after.faces.counts_as_changed(face.identity, faces)
-      or after.faces.is_waiting(face.identity, faces)
+  prove every face in now.without_backs {
+    not after.faces.counts_as_changed(face.identity, now.without_backs)
+      or after.faces.is_waiting(face.identity, now.without_backs)
   }
 
   prove if sides is :faces_only {
-    every at, face in faces {
-      not after.faces.counts_as_changed(face.identity, faces)
-        or after.whole.counts_as_changed(whole[at].identity, whole)
+    every at, face in now.without_backs {
+      not after.faces.counts_as_changed(face.identity, now.without_backs)
+        or after.whole.counts_as_changed(now.with_backs[at].identity, now.with_backs)
     }
   }
 
   after
-}
-
-// Returns the cards as this design prints them.
-pub fn cards_in(design: Template, cards: [Card]) -> List<Current> {
-  cards.map(card => {
-    identity = Identity { name: card.name, look: Artwork.of(lay_out(design, card)).look() }
-    Current { identity, quantity: card.quantity else 0 }
-  })
 }
 
 // Earlier versions noted only the look of both sides. That still tells which face was printed, so
@@ -123,12 +153,8 @@ pub fn Ledger.infer_faces(edit self, design: Template, cards: [Card]) {
 
   if @whole.cards.is_empty() or not @faces.cards.is_empty() { return }
 
-  faces = cards_in(design.with_sides(:faces_only), cards)
-  var face_of = Map<Look, Look>()
-  for at, card in cards_in(design.with_sides(:faces_and_backs), cards) {
-    face_of[card.identity.look] = faces[at].identity.look
-  }
-
+  looks = Survey.of(design, cards).verdicts.map(verdict => verdict.looks)
+  face_of = Map.of(looks, each => (each.with_back, each.without_back))
   @faces = with_looks(@whole, face_of)
 }
 

@@ -1,4 +1,4 @@
-import ./history { Status, printed_in_full }
+import ./history { printed_in_full }
 
 type Few = Int where 0 <= it <= 2
 
@@ -15,14 +15,17 @@ fn cards_with(rows: [Row], sides: Sides) -> List<Current> {
   })
 }
 
-fn Ledger.statuses(self, rows: [Row], sides: Sides) -> List<Status> {
-  (whole, faces) = (cards_with(rows, :faces_and_backs), cards_with(rows, :faces_only))
-  if sides.has_backs() { @whole.statuses(whole) } else { @for_faces(whole, faces).statuses(faces) }
+fn deck_of(rows: [Row]) -> CurrentDeck {
+  CurrentDeck {
+    with_backs: cards_with(rows, :faces_and_backs),
+    without_backs: cards_with(rows, :faces_only),
+  }
 }
 
+fn Ledger.marks(self, rows: [Row], sides: Sides) -> List<Status> { @statuses(deck_of(rows), sides) }
+
 fn Ledger.print(edit self, rows: [Row], sides: Sides, copies: [Quantity]) {
-  (whole, faces) = (cards_with(rows, :faces_and_backs), cards_with(rows, :faces_only))
-  self = @after_printing(sides, whole, faces, copies)
+  self = @after_printing(deck_of(rows), sides, copies)
 }
 
 // What was last printed of a card.
@@ -45,12 +48,12 @@ test "a card is changed just when a side that prints isn't as it was when last p
     })
 
     for sides in Sides.all {
-      for at, status in ledger.statuses(rows, sides) {
+      for at, status in ledger.marks(rows, sides) {
         expect (status is not :changed) == (on_paper[at]?.serves_as(rows[at], sides) else false)
       }
     }
 
-    statuses = ledger.statuses(rows, chosen)
+    statuses = ledger.marks(rows, chosen)
     var copies = List<Quantity>()
     for at, row in rows {
       copies.push(if prints_all or statuses[at] is :changed { row.quantity } else { 0 })
@@ -69,7 +72,7 @@ test "printing what's changed or short leaves her a whole deck, with backs if sh
   var ledger = Ledger {}, box = List<Paper>()
   for (list, sides) in playtests {
     rows = list.map(((name, face, back, quantity)) => Row { name, face, back, quantity })
-    statuses = ledger.statuses(rows, sides)
+    statuses = ledger.marks(rows, sides)
     var copies = List<Quantity>()
     for at, row in rows {
       copies.push(if statuses[at] is :unchanged { 0 } else { row.quantity })
@@ -78,7 +81,7 @@ test "printing what's changed or short leaves her a whole deck, with backs if sh
     }
 
     ledger.print(rows, sides, copies)
-    for at, status in ledger.statuses(rows, sides) {
+    for at, status in ledger.marks(rows, sides) {
       alike = rows.filter(row => row.look(sides) == rows[at].look(sides))
       expect box.count(paper => paper.serves_as(rows[at], sides))
         >= alike.sum(row => Int(row.quantity))
@@ -93,8 +96,8 @@ test "cards that differ only in their backs share their copies with faces only" 
     (Row { name: 1, face: 1, back: 1, quantity: 2 }, Row { name: 2, face: 1, back: 2, quantity: 2 })
   ledger.print([first, second], :faces_and_backs, [2, 2])
   merged = [Row { ..first, quantity: 4 }]
-  expect ledger.statuses(merged, :faces_only) == [:unchanged]
-  expect ledger.statuses(merged, :faces_and_backs) == [:short]
+  expect ledger.marks(merged, :faces_only) == [:unchanged]
+  expect ledger.marks(merged, :faces_and_backs) == [:short]
 }
 
 type Two = Int where 0 <= it <= 1
@@ -110,7 +113,7 @@ test "a row that was last printed without its back is changed, whatever the othe
   for (edited, face, back, quantity, printing, prints_all) in playtests {
     rows[edited] = Row { ..rows[edited], face, back, quantity }
     if printing is some(sides) {
-      statuses = ledger.statuses(rows, sides)
+      statuses = ledger.marks(rows, sides)
       copies: List<Quantity> = List.filled_by(3, at => {
         if prints_all or statuses[at] is not :unchanged { rows[at].quantity } else { 0 }
       })
@@ -122,7 +125,7 @@ test "a row that was last printed without its back is changed, whatever the othe
     }
 
     now = cards_with(rows, :faces_and_backs).map(card => card.identity)
-    for at, status in ledger.statuses(rows, :faces_and_backs) {
+    for at, status in ledger.marks(rows, :faces_and_backs) {
       // Rows that share a name can't be told apart, so one may be taken for what another was, or
       // count as printed along with another.
       is_taken_for_another =
@@ -143,7 +146,7 @@ fn marks_after_sleeving(first: Row, second: Row, later: [Row]) -> List<Status> {
   var ledger = Ledger {}
   ledger.print([first, second], :faces_and_backs, [1, 1])
   ledger.print([first, Row { ..second, quantity: 0 }], :faces_only, [1, 0])
-  ledger.statuses(later, :faces_and_backs)
+  ledger.marks(later, :faces_and_backs)
 }
 
 const gold = Row { name: 1, face: 1, back: 1, quantity: 1 }
@@ -170,7 +173,7 @@ test "choosing faces only changes no card, and marks none if none had a mark" (
     rows =
       list.first_items(4).map(((name, face, back, quantity)) => Row { name, face, back, quantity })
     expect_no_new_marks(ledger, rows)
-    statuses = ledger.statuses(rows, sides)
+    statuses = ledger.marks(rows, sides)
     copies: List<Quantity> = List.filled_by(rows.size, at => if Int(statuses[at]) >= scope {
       rows[at].quantity
     } else {
@@ -183,8 +186,8 @@ test "choosing faces only changes no card, and marks none if none had a mark" (
 }
 
 fn expect_no_new_marks(ledger: Ledger, rows: [Row]) {
-  with_backs = ledger.statuses(rows, :faces_and_backs)
-  for at, status in ledger.statuses(rows, :faces_only) {
+  with_backs = ledger.marks(rows, :faces_and_backs)
+  for at, status in ledger.marks(rows, :faces_only) {
     expect status is not :changed or with_backs[at] is :changed
     expect status is :unchanged or with_backs.any(other => other is not :unchanged)
   }

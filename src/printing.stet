@@ -89,7 +89,7 @@ pub proof fn prints_as_surveyed(app: App, at: Size) {
       and lay_out(app.design, app.deck.cards[at]) returns laid_out
       and Artwork.of(laid_out) returns artwork {
     artwork.is_ink_of(laid_out)
-      and artwork.look() == app.survey.verdicts[at].look
+      and artwork.look() == app.survey.verdicts[at].looks.for_sides(app.design.sides)
       and (app.survey.listed.has(at) or nothing_is_lost(app.design, app.deck.cards[at], laid_out))
   }
 }
@@ -97,7 +97,7 @@ pub proof fn prints_as_surveyed(app: App, at: Size) {
 // Says that the cards on the sheets are no longer changed, and that no other card's mark moves.
 pub spec fn is_noted(job: Job, app: App, noted: Ledger) -> Bool {
   any copies: List<Quantity> {
-    noted.history_for(app.design.sides).records(app.history(), app.current_cards(), copies)
+    noted.records(app.ledger.value, app.survey.current, app.design.sides, copies)
       and every at, quantity in copies { copies_in(job, at) == quantity }
   }
 }

@@ -1,8 +1,10 @@
 // Lays out the whole deck, and finds the cards that fit it badly.
-import ./artwork { Artwork, Look }
+import ./artwork { Artwork, Looks }
 import ./deck { Card }
+import ./history { Current, Identity }
 import ./layout { Layout, Problem, back_frame, back_text, content_of, lay_out, prints_in_full }
-import ./template { HalfPoints, Template }
+import ./ledger { CurrentDeck }
+import ./template { HalfPoints, Sides, Template }
 import ./warnings { Warning }
 
 // How one card fits one frame. `shrinkage` is how far `size` is below the frame's full size. It and
@@ -14,16 +16,14 @@ pub data Fit { is_cut: Bool, has_problem: Bool, shrinkage: Int, size: HalfPoints
 pub Fit is Ordered
 
 // How one card came out. `fits` has an item for each frame.
-pub data Verdict {
-  fits: List<Fit>,
-  fullest: Int,
-  problems: List<Problem>,
-  look: Look,
-  look_with_back: Look,  // the look that it has with faces and backs, whichever sides print
-}
+pub data Verdict { fits: List<Fit>, fullest: Int, problems: List<Problem>, looks: Looks }
 
-// `listed` has the position of each card that has a problem, the worst first.
-pub data Survey { verdicts: List<Verdict>, listed: List<Size>, warnings: List<Warning> }
+pub data Survey {
+  verdicts: List<Verdict>,
+  listed: List<Size>,  // the position of each card that has a problem, the worst first
+  warnings: List<Warning>,
+  current: CurrentDeck,  // for comparing with what has been printed
+}
 
 // Says that every letter of the card prints, on both sides unless it's faces only.
 pub spec fn nothing_is_lost(design: Template, card: Card, printed: Layout) -> Bool {
@@ -43,7 +43,7 @@ pub fn judge(design: Template, card: Card) -> Verdict {
   claim if result.problems.is_empty() { nothing_is_lost(design, card, lay_out(design, card)) }
   claim if result.problems.is_empty() { layout.nothing_is_struck(lay_out(design, card)) }
   claim result.problems == lay_out(design, card).inspect(card).problems
-  claim result.look == Artwork.of(lay_out(design, card)).look()
+  claim result.looks.for_sides(design.sides) == Artwork.of(lay_out(design, card)).look()
   claim result.fits.size == design.frames.size
   claim every at, part in lay_out(design, card).face {
     result.fits[at].is_cut == part.is_cut()
@@ -93,22 +93,18 @@ pub fn judge(design: Template, card: Card) -> Verdict {
   }
 
   fullest = max(fits.map(fit => fit.fill).max() else 0, back_fill)
-  artwork = Artwork.of(laid_out)
-  look = artwork.look()
-  look_with_back = if design.sides.has_backs() {
-    look
-  } else {
-    artwork.with_back(layout.back_of(design, card)).look()
-  }
 
-  Verdict { fits, fullest, problems: found.problems, look, look_with_back }
+  // With faces only, the layout has no back.
+  var artwork = Artwork.of(laid_out)
+  if not design.sides.has_backs() { artwork = artwork.with_back(layout.back_of(design, card)) }
+  Verdict { fits, fullest, problems: found.problems, looks: artwork.looks() }
 }
 
-// So the marks for faces only go by the very look that a card has once she chooses backs.
-pub proof fn look_with_back_is_the_look(ours: Template, with_backs: Template, card: Card) {
-  require identical(with_backs, ours.with_sides(:faces_and_backs))
-  claim if judge(ours, card) returns verdict and judge(with_backs, card) returns other {
-    verdict.look_with_back == other.look
+// So the marks for one choice of sides go by the very look that a card has with the other.
+pub proof fn sides_leave_looks_alone(ours: Template, theirs: Template, card: Card) {
+  require identical(theirs, ours.with_sides(theirs.sides))
+  claim if judge(ours, card) returns verdict and judge(theirs, card) returns other {
+    verdict.looks == other.looks
   }
 }
 
@@ -132,7 +128,7 @@ pub fn Survey.of(design: Template, cards: [Card]) -> Survey {
   }
 
   claim every at, card in cards {
-    result.verdicts[at].look == Artwork.of(lay_out(design, card)).look()
+    result.verdicts[at].looks.for_sides(design.sides) == Artwork.of(lay_out(design, card)).look()
   }
 
   claim every at in result.listed { at < cards.size }
@@ -141,6 +137,8 @@ pub fn Survey.of(design: Template, cards: [Card]) -> Survey {
   }
 
   claim result.warnings == warnings.find(design, cards)
+  claim are_current(result.current.with_backs, cards, result.verdicts, :faces_and_backs)
+  claim are_current(result.current.without_backs, cards, result.verdicts, :faces_only)
 
   verdicts = cards.map(card => judge(design, card))
   var listed = List<Size>()
@@ -153,7 +151,32 @@ pub fn Survey.of(design: Template, cards: [Card]) -> Survey {
   }
 
   listed.sort_by(at => -verdicts[at].fullest)
-  Survey { verdicts, listed, warnings: warnings.find(design, cards) }
+  current = CurrentDeck {
+    with_backs: current_cards(cards, verdicts, :faces_and_backs),
+    without_backs: current_cards(cards, verdicts, :faces_only),
+  }
+
+  Survey { verdicts, listed, warnings: warnings.find(design, cards), current }
+}
+
+// Says that `current` has each card's name, its look on those sides and its quantity.
+spec fn are_current(current: [Current], cards: [Card], verdicts: [Verdict], sides: Sides) -> Bool {
+  current.size == cards.size and verdicts.size == cards.size and every at, card in cards {
+    current[at].identity.name == card.name
+      and current[at].identity.look == verdicts[at].looks.for_sides(sides)
+      and current[at].quantity == (card.quantity else 0)
+  }
+}
+
+// A card whose quantity can't be read has no copies until that's mended.
+fn current_cards(cards: [Card], verdicts: [Verdict], sides: Sides) -> List<Current> {
+  require verdicts.size == cards.size
+  claim are_current(result, cards, verdicts, sides)
+
+  List.filled_by(cards.size, at => Current {
+    identity: Identity { name: cards[at].name, look: verdicts[at].looks.for_sides(sides) },
+    quantity: cards[at].quantity else 0,
+  })
 }
 
 // Returns the card that fits a frame worst, or none if there are no cards.

@@ -234,7 +234,8 @@ fn Run.shrunk_in(self, frame: Size) -> List<Text> {
 }
 
 fn Run.note_all_printed(edit self) {
-  printed = @editor.app.ledger_after(@editor.app.current_cards().map(card => card.quantity))
+  printed =
+    @editor.app.ledger_after(@editor.app.survey.current.with_backs.map(card => card.quantity))
   @editor.app.note_printing(printed)
 }
 
