@@ -2,6 +2,7 @@
 import extra/term_ui as ui
 import ./app { App }
 import ./editor { Editor }
+import ./history { Status }
 import ./layout
 import ./panels { alarm, faint, notice }
 import ./printing { Scope }
@@ -69,18 +70,25 @@ fn choices(edit editor: Editor) {
     ui.text("The list has no quantity column, so each card prints once.")
   }
 
+  statuses = editor.app.statuses()
   ui.column(() => {
     if not editor.app.design.sides.has_backs() { ui.label("Faces only: there will be no backs.") }
-    choice(edit editor, 'a', :everything, "all cards")
-    choice(edit editor, 'c', :changed, "changed cards (*)")
-    if editor.app.statuses().has(:short) {
-      choice(edit editor, 'm', :changed_or_short, "changed cards, and those with more copies (+)")
+    choice(edit editor, statuses, 'a', :everything, "all cards")
+    choice(edit editor, statuses, 'c', :changed, "changed cards (*)")
+    if statuses.has(:short) {
+      choice(
+        edit editor,
+        statuses,
+        'm',
+        :changed_or_short,
+        "changed cards, and those with more copies (+)",
+      )
     }
   })
 }
 
-fn choice(edit editor: Editor, key: Char, scope: Scope, title: Str) {
-  copies = printing.quantities(editor.app.deck.cards, editor.app.statuses(), scope)
+fn choice(edit editor: Editor, statuses: [Status], key: Char, scope: Scope, title: Str) {
+  copies = printing.quantities(editor.app.deck.cards, statuses, scope)
     else panic("every card has a quantity")
   ui.label("{key}  {title}: {printing.describe(editor.app.design, copies)}")
   if ui.is_pressed(:char(key)) { editor.print_request = scope }
