@@ -38,8 +38,6 @@ pub fn App.selected_frame(self) -> Frame? { @design.frames.get(@selected) }
 pub fn App.shown_card(self) -> Card? { @deck.cards.get(@shown) }
 
 pub fn App.statuses(self) -> List<Status> {
-  claim result.size == @deck.cards.size
-
   // With faces only, no card is changed that wouldn't be with its back.
   claim every at, status in result {
     status is not :changed or @ledger.counts_as_changed(at, @survey.current, :faces_and_backs)
@@ -64,7 +62,7 @@ pub fn App.ledger_after(self, copies: [Quantity]) -> Ledger {
   // Each card that's printed without its back then needs it.
   claim if @design.sides is :faces_only {
     every at, card in @survey.current.with_backs {
-      copies[at] == 0 or result.whole.lacks_back(card.identity, @survey.current.with_backs)
+      copies[at] == 0 or result.by_both_sides.lacks_back(card.identity, @survey.current.with_backs)
     }
   }
 

@@ -98,15 +98,27 @@ pub fn Artwork.with_back(take self, back: Part) -> Artwork {
   Artwork { ..self, back: Side.of([back]) }
 }
 
-// Both looks start with the face, so it's hashed only once.
+pub spec fn Artwork.look(self) -> Look {
+  claim codec.hex_decoded(result) is some(digest)
+    and digest == sha256.sha256_of(artwork_bytes(self))
+
+  codec.hex(sha256.sha256_of(artwork_bytes(self)))
+}
+
+// Looks are saved, so a change to their encoding would make every printed card count as changed.
 pub fn Artwork.looks(self) -> Looks {
   claim result.with_back == @look()
   claim result.without_back == Artwork { ..self, back: Side.of([]) }.look()
+  claim @is_encodable()
 
-  start = @encoded_up_to_back()
-  var hash = Sha256.new()
+  // Both start with the size and the face, so those are hashed only once.
+  var start = List<u8>(), hash = Sha256.new()
+  put_number(edit start, @size.width)
+  put_number(edit start, @size.height)
+  @face.encode(edit start)
   hash.add(start)
   proof hash.add_appends_input(Sha256.new(), [], start)
+
   (back, blank) = (@back.encoded(), Side.of([]).encoded())
   proof hash.digest_after_matches_spec(start, back)
   proof hash.digest_after_matches_spec(start, blank)
@@ -116,35 +128,13 @@ pub fn Artwork.looks(self) -> Looks {
   }
 }
 
-// This says plainly what a look is, for the claims. The program gets its looks from `looks`.
-pub fn Artwork.look(self) -> Look {
-  claim codec.hex_decoded(result) is some(digest) and digest == sha256.sha256(@encoded())
-
-  codec.hex(sha256.sha256(@encoded()))
-}
-
 // Different artworks give different bytes, so only a collision of SHA-256 could give them one look.
 pub proof fn no_difference_is_lost(a: Artwork, b: Artwork) {
-  claim if a.encoded() returns ours and b.encoded() returns theirs and ours == theirs {
-    a == b
-  } by {
-    one_artwork(a, b)
-  }
-}
+  require a.is_encodable() and b.is_encodable() and artwork_bytes(a) == artwork_bytes(b)
+  claim a == b
 
-// Looks are saved, so a change to this encoding would make every printed card count as changed.
-fn Artwork.encoded(self) -> List<u8> {
-  claim result == artwork_bytes(self) and side_fits(@face) and side_fits(@back)
-
-  @encoded_up_to_back() + @back.encoded()
-}
-
-fn Artwork.encoded_up_to_back(self) -> List<u8> {
-  var bytes = List<u8>()
-  put_number(edit bytes, @size.width)
-  put_number(edit bytes, @size.height)
-  @face.encode(edit bytes)
-  bytes
+  one_side(a.face, side_bytes(a.back), b.face, side_bytes(b.back))
+  one_side(a.back, [], b.back, [])
 }
 
 fn Side.encoded(self) -> List<u8> {

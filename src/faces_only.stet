@@ -8,7 +8,6 @@ import ./history { Current, History, Identity, Status, copies_wanted, identities
 // that face.
 pub fn with_faces_known(printed: History, cards: [Current], with_backs: [Status]) -> History {
   require with_backs.size == cards.size
-  claim result.backless.is_empty()
   claim every at, card in cards {
     with_backs[at] is :changed or not result.counts_as_changed(card.identity, cards)
   }
@@ -20,8 +19,7 @@ pub fn with_faces_known(printed: History, cards: [Current], with_backs: [Status]
   }
 
   claim every card in cards {
-    not printed.backless.is_empty()
-      or not printed.is_waiting(card.identity, cards)
+    not printed.is_waiting(card.identity, cards)
       or result.counts_as_changed(card.identity, cards)
       or any at, row in cards {
         row.identity == card.identity and with_backs[at] is not :changed

@@ -1,5 +1,5 @@
-// What the deck looked like when it was last printed, and which cards have changed since.
-import json { Json }
+// What the deck looked like when it was last printed, and which cards have changed since. This is
+// the plain rule, which knows nothing of a card's sides.
 import ./artwork { Look }
 import ./deck { Quantity }
 
@@ -11,10 +11,7 @@ pub data Current { identity: Identity, quantity: Quantity }
 pub data History {
   cards: List<Identity> = [],
   copies: Map<Look, u32> = Map(),  // how many cards of each look the designer has
-  backless: Set<Text> = Set(),     // the names of the cards that still need their backs
 }
-
-pub History is Json
 
 // A card is `short` if it looks the same, but the list asks for more copies than were printed.
 pub type Status = unchanged | short | changed
@@ -24,21 +21,9 @@ pub type Status = unchanged | short | changed
 // its name was printed with another look, it may have been edited, so the copies have to go round.
 pub spec fn History.counts_as_changed(self, card: Identity, cards: [Current]) -> Bool {
   has_too_few = copies_with(card.look, cards) > @copies_of(card.look)
-  @lacks_back(card, cards)
-    or (not @cards.has(card)
-      and (not @has_spare_look(card.look, cards)
-        or (@has_spare_name(card.name, cards) and has_too_few)))
-}
-
-// A card that was last printed without its back can't pass on the strength of another row's copies.
-// Another row of that name may still have its own.
-pub spec fn History.lacks_back(self, card: Identity, cards: [Current]) -> Bool {
-  @backless.has(card.name) and @is_outnumbered(card, cards)
-}
-
-// Says that the list has more rows with this name and look than were printed.
-spec fn History.is_outnumbered(self, card: Identity, cards: [Current]) -> Bool {
-  identities(cards).count(each => each == card) > @cards.count(each => each == card)
+  not @cards.has(card)
+    and (not @has_spare_look(card.look, cards)
+      or (@has_spare_name(card.name, cards) and has_too_few))
 }
 
 pub spec fn History.has_spare_look(self, look: Look, cards: [Current]) -> Bool {
@@ -76,10 +61,8 @@ pub fn History.find_changed(self, cards: [Current]) -> List<Bool> {
   cards.map(card => {
     Identity { name, look } = card.identity
     has_too_few = (wanted.get(look) else 0) > @copies_of(look)
-    printed_rows = earlier.get(card.identity) else 0
-    (@backless.has(name) and (now.get(card.identity) else 0) > printed_rows)
-      or (printed_rows == 0
-        and (not spare_looks.has(look) or (spare_names.has(name) and has_too_few)))
+    not earlier.has(card.identity)
+      and (not spare_looks.has(look) or (spare_names.has(name) and has_too_few))
   })
 }
 
@@ -98,8 +81,9 @@ pub fn copies_wanted(cards: [Current]) -> Map<Look, Int> {
 
 pub fn identities(cards: [Current]) -> List<Identity> { cards.map(card => card.identity) }
 
-fn tally(rows: [Identity]) -> Map<Identity, Int> {
+pub fn tally(rows: [Identity]) -> Map<Identity, Int> {
   claim every row: Identity { (result.get(row) else 0) == rows.count(each => each == row) }
+  claim every row: Identity { result.has(row) == rows.has(row) }
 
   var counts = Map<Identity, Int>()
   for at, next in rows {
@@ -113,12 +97,22 @@ fn tally(rows: [Identity]) -> Map<Identity, Int> {
   counts
 }
 
-spec fn History.copies_for_unchanged(self, look: Look, cards: [Current]) -> Int {
-  cards.sum(each => @copies_if_unchanged(each, look, cards))
+// Says that among the cards that aren't changed, those that share a look share its copies, and are
+// short just if there are too few.
+pub spec fn History.marks_shortages(self, cards: [Current], statuses: [Status]) -> Bool {
+  statuses.size == cards.size and every at, card in cards {
+    wanted = copies_for_unchanged(card.identity.look, cards, statuses.map(each => each is :changed))
+    (statuses[at] is :short)
+      == (statuses[at] is not :changed and wanted > @copies_of(card.identity.look))
+  }
 }
 
-spec fn History.copies_if_unchanged(self, card: Current, look: Look, cards: [Current]) -> Int {
-  if card.identity.look == look and not @counts_as_changed(card.identity, cards) {
+spec fn copies_for_unchanged(look: Look, cards: [Current], is_changed: [Bool]) -> Int {
+  range_list(0, cards.size).sum(at => copies_if_unchanged(at, look, cards, is_changed))
+}
+
+spec fn copies_if_unchanged(at: Int, look: Look, cards: [Current], is_changed: [Bool]) -> Int {
+  if cards.get(at) is some(card) and card.identity.look == look and is_changed.get(at) == false {
     card.quantity
   } else {
     0
@@ -132,27 +126,29 @@ pub fn History.statuses(self, cards: [Current]) -> List<Status> {
   }
 
   claim every at, card in cards {
-    if @cards.has(card.identity) and not @lacks_back(card.identity, cards) {
-      result[at] is not :changed
-    }
+    if @cards.has(card.identity) { result[at] is not :changed }
   }
 
   claim every at, card in cards {
     if @cards.all(printed => printed.look != card.identity.look) { result[at] is :changed }
   }
 
-  // Among the cards that aren't changed, those that share a look share its copies.
-  claim every at, card in cards {
-    (result[at] is :short)
-      == (result[at] is not :changed
-        and @copies_for_unchanged(card.identity.look, cards) > @copies_of(card.identity.look))
-  }
+  claim @marks_shortages(cards, result)
 
-  is_changed = @find_changed(cards)
+  @statuses_given(cards, @find_changed(cards))
+}
+
+// Returns the marks, once it's known which cards are changed.
+pub fn History.statuses_given(self, cards: [Current], is_changed: [Bool]) -> List<Status> {
+  require is_changed.size == cards.size
+  claim result.map(status => status is :changed) == is_changed
+  claim @marks_shortages(cards, result)
+
   var wanted = Map<Look, Int>()
   for at, card in cards {
     invariant every look: Look {
-      (wanted.get(look) else 0) == cards[..at].sum(each => @copies_if_unchanged(each, look, cards))
+      (wanted.get(look) else 0)
+        == range_list(0, at).sum(done => copies_if_unchanged(done, look, cards, is_changed))
     }
 
     if not is_changed[at] { wanted.get_or_insert(card.identity.look, 0) += card.quantity }
@@ -182,13 +178,13 @@ pub spec fn History.records(self, before: History, cards: [Current], copies: [Qu
 }
 
 // Says that the card is noted once for each of its rows.
-spec fn History.is_noted(self, card: Identity, cards: [Current]) -> Bool {
+pub spec fn History.is_noted(self, card: Identity, cards: [Current]) -> Bool {
   @cards.count(each => each == card) == identities(cards).count(each => each == card)
 }
 
 // Says that the card is changed, and that no spare copies could serve it, however many there were.
 pub spec fn History.is_waiting(self, card: Identity, cards: [Current]) -> Bool {
-  @lacks_back(card, cards) or (not @cards.has(card) and not @has_spare_look(card.look, cards))
+  not @cards.has(card) and not @has_spare_look(card.look, cards)
 }
 
 // Says that each card's mark rests on its own notes alone, as it does after a printing.
@@ -198,15 +194,13 @@ pub spec fn History.is_settled(self, cards: [Current]) -> Bool {
   }
 }
 
-// Returns the history once so many copies of each card have been printed. It forgets the looks of
-// the cards that have been replaced or removed.
+// Returns the history once so many copies of each card have been printed.
 pub fn History.after_printing(self, cards: [Current], copies: [Quantity]) -> History {
   require copies.size == cards.size
 
   // The cards that were printed are no longer changed, and no other card gains or loses that mark.
   claim result.records(self, cards, copies)
   claim result.is_settled(cards)
-  claim every name in result.backless { @backless.has(name) }
 
   // No look is ever noted that hasn't been on paper.
   claim every noted in result.cards {
@@ -214,24 +208,10 @@ pub fn History.after_printing(self, cards: [Current], copies: [Quantity]) -> His
       or any at, card in cards { card.identity == noted and copies[at] > 0 }
   }
 
-  noted = @noted_cards(cards, copies)
-  kept = @not_yet_replaced(cards, noted)
-  are_noted = Set.of(noted)
-  waiting = identities(cards).filter(card => @backless.has(card.name) and not are_noted.has(card))
-  after = History {
-    cards: noted + kept,
-    copies: @copies_after(cards, copies, noted, kept),
-    backless: Set.of(waiting.map(card => card.name)),
-  }
-
+  noted = rows_on_paper(cards, copies, @find_changed(cards))
+  after = @with_noted(noted, cards, copies)
   prove every card in cards {
     not noted.has(card.identity) or after.is_noted(card.identity, cards)
-  }
-
-  prove every card in cards {
-    noted.has(card.identity)
-      or not @backless.has(card.identity.name)
-      or after.lacks_back(card.identity, cards)
   }
 
   prove every card in cards {
@@ -241,72 +221,25 @@ pub fn History.after_printing(self, cards: [Current], copies: [Quantity]) -> His
   after
 }
 
-// Returns the history once so many copies of each card have been printed without their backs. Those
-// take the place of the copies that had them.
-pub fn History.after_printing_faces(self, cards: [Current], copies: [Quantity]) -> History {
-  require copies.size == cards.size
-
-  // The cards that were printed now need their backs, and no other card gains or loses its mark.
-  claim every at, card in cards { copies[at] == 0 or result.lacks_back(card.identity, cards) }
-  claim every card in cards {
-    result.counts_as_changed(card.identity, cards)
-      == (@counts_as_changed(card.identity, cards) or is_on_sheets(card.identity, cards, copies))
-  }
-
-  // No back is noted that hadn't been printed, and none is forgotten of a card that's left out.
-  claim every noted in result.cards { @cards.any(printed => printed.look == noted.look) }
-  claim every card in cards {
-    result.counts_as_changed(card.identity, cards) or result.cards.has(card.identity)
-  }
-
-  var on_sheets = Set<Identity>()
-  for at, card in cards {
-    invariant every done in 0..at { copies[done] == 0 or on_sheets.has(cards[done].identity) }
-    invariant every row in on_sheets { is_on_sheets(row, cards, copies) }
-
-    if copies[at] > 0 { on_sheets.add(card.identity) }
-  }
-
-  remaining = @after_printing(cards, copies).without_backs_of(on_sheets, cards)
-  looks = Set.of(remaining.cards.map(noted => noted.look))
-  var counts = copy @copies
-  counts.retain((look, _) => looks.has(look))
-  History { ..remaining, copies: counts }
-}
-
-// Forgets those rows, and the earlier looks of their names.
-fn History.without_backs_of(self, rows: Set<Identity>, cards: [Current]) -> History {
-  claim every noted in result.cards { @cards.has(noted) and not rows.has(noted) }
-  claim every card in cards {
-    not rows.has(card.identity) or result.lacks_back(card.identity, cards)
-  }
-
-  claim every card in cards {
-    rows.has(card.identity)
-      or not @is_noted(card.identity, cards)
-      or result.is_noted(card.identity, cards)
-  }
-
-  claim every card in cards {
-    not @is_waiting(card.identity, cards) or result.is_waiting(card.identity, cards)
-  }
-
-  names = Set.of(rows.keys().map(row => row.name))
-  others = Set.of(identities(cards).filter(card => not rows.has(card)))
-  History {
-    cards: @cards.filter(noted => not names.has(noted.name) or others.has(noted)),
-    copies: @copies,
-    backless: @backless.union(names),
-  }
+// Returns the history in which those rows are on paper, after a printing of so many copies of each
+// card. It forgets the looks of the cards that have been replaced or removed.
+pub fn History.with_noted(
+  self,
+  noted: [Identity],
+  cards: [Current],
+  copies: [Quantity],
+) -> History {
+  kept = @not_yet_replaced(cards, noted)
+  History { cards: noted + kept, copies: @copies_after(cards, copies, noted, kept) }
 }
 
 // Returns the rows that are on paper once so many copies of each card have been printed.
-fn History.noted_cards(self, cards: [Current], copies: [Quantity]) -> List<Identity> {
-  require copies.size == cards.size
+pub fn rows_on_paper(cards: [Current], copies: [Quantity], is_changed: [Bool]) -> List<Identity> {
+  require copies.size == cards.size and is_changed.size == cards.size
   claim every row: Identity {
-    result.has(row)
-      == (identities(cards).has(row)
-        and (is_on_sheets(row, cards, copies) or not @counts_as_changed(row, cards)))
+    result.has(row) == any at, card in cards {
+      card.identity == row and (copies[at] > 0 or not is_changed[at])
+    }
   }
 
   claim every row: Identity {
@@ -314,7 +247,6 @@ fn History.noted_cards(self, cards: [Current], copies: [Quantity]) -> List<Ident
       or result.count(each => each == row) == identities(cards).count(each => each == row)
   }
 
-  is_changed = @find_changed(cards)
   var on_paper = Set<Identity>()
   for at, card in cards {
     invariant every done in 0..at {
@@ -322,7 +254,9 @@ fn History.noted_cards(self, cards: [Current], copies: [Quantity]) -> List<Ident
     }
 
     invariant every row in on_paper {
-      is_on_sheets(row, cards, copies) or not @counts_as_changed(row, cards)
+      any done in 0..at {
+        cards[done].identity == row and (copies[done] > 0 or not is_changed[done])
+      }
     }
 
     if copies[at] > 0 or not is_changed[at] { on_paper.add(card.identity) }

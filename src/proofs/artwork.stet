@@ -59,6 +59,8 @@ spec fn side_fits(side: Side) -> Bool {
     and every stamp in side.stamps { stamp_fits(stamp) }
 }
 
+spec fn Artwork.is_encodable(self) -> Bool { side_fits(@face) and side_fits(@back) }
+
 // Each of these says that bytes can be read in only one way, whatever comes after them.
 proof fn one_number(a: Int, after_a: [u8], b: Int, after_b: [u8]) {
   require is_i32(a) and is_i32(b) and number_bytes(a) + after_a == number_bytes(b) + after_b
@@ -112,13 +114,4 @@ proof fn one_side(a: Side, after_a: [u8], b: Side, after_b: [u8]) {
   }
 
   prove every at, stamp in a.stamps { stamp == b.stamps[at] } by { one_stamp(stamp, b.stamps[at]) }
-}
-
-proof fn one_artwork(a: Artwork, b: Artwork) {
-  require side_fits(a.face) and side_fits(a.back) and side_fits(b.face) and side_fits(b.back)
-  require artwork_bytes(a) == artwork_bytes(b)
-  claim a == b
-
-  one_side(a.face, side_bytes(a.back), b.face, side_bytes(b.back))
-  one_side(a.back, [], b.back, [])
 }
