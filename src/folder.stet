@@ -3,7 +3,8 @@ import file_changes { Snapshot }
 import io
 import json
 import ./deck { Deck, InvalidList }
-import ./ledger { Ledger, SavedLedger }
+import ./ledger { Ledger }
+import ./saved_ledger { SavedLedger }
 import ./starter
 import ./template { Template }
 
@@ -117,13 +118,13 @@ fn snapshot_of(path: Path) -> Snapshot {
   file_changes.snapshot(path)
 }
 
-pub fn read_history(folder: Path) -> Ledger fails FileProblem {
+pub fn read_history(folder: Path) -> SavedLedger fails FileProblem {
   saved = io.read(history_file(folder)) catch e {
-    if e.reason is :missing { return Ledger {} }
+    if e.reason is :missing { return SavedLedger {} }
     fail FileProblem { message: "can't read printed.json: {e.reason}" }
   }
 
-  json.decode_saved<SavedLedger>(saved).ledger() catch e {
+  json.decode_saved<SavedLedger>(saved) catch e {
     fail FileProblem { message: "can't use printed.json: {e}" }
   }
 }

@@ -1,12 +1,9 @@
 // What has been printed, in the two ways that a card can be compared with it. Every printing goes
 // into both, so that the marks are right whichever sides she chooses next.
-import json { Json }
-import ./artwork { Look }
-import ./deck { Card, Quantity }
+import ./deck { Quantity }
 import ./faces_only
-import ./history { Current, History, Identity, Status }
-import ./survey { Survey }
-import ./template { Sides, Template }
+import ./history { Current, History, Status }
+import ./template { Sides }
 import ./two_sided { TwoSidedHistory }
 
 pub data Ledger {
@@ -24,41 +21,6 @@ pub fn CurrentDeck.size(self) -> Size { @with_backs.size }
 pub spec fn CurrentDeck.is_printed(self, at: Int, sides: Sides, copies: [Quantity]) -> Bool {
   cards = if sides is :faces_only { @without_backs } else { @with_backs }
   0 <= at < cards.size and history.is_on_sheets(cards[at].identity, cards, copies)
-}
-
-// A ledger as printed.json has it. The history by both sides is at the top level, where earlier
-// versions put it.
-pub data SavedLedger {
-  cards: List<Identity> = [],
-  copies: Map<Look, u32> = Map(),
-  backless: Set<Text> = Set(),
-  faces: SavedFaces = SavedFaces {},
-}
-
-// `backless` means nothing here, and has always been empty. It stays so that every file still
-// reads.
-pub data SavedFaces {
-  cards: List<Identity> = [],
-  copies: Map<Look, u32> = Map(),
-  backless: Set<Text> = Set(),
-}
-
-pub SavedLedger is Json { is_saved = true }
-
-pub fn SavedLedger.of(ledger: Ledger) -> SavedLedger {
-  claim identical(result.ledger(), ledger)
-
-  TwoSidedHistory { printed, backless } = ledger.by_both_sides
-  faces = SavedFaces { cards: ledger.by_face.cards, copies: ledger.by_face.copies }
-  SavedLedger { cards: printed.cards, copies: printed.copies, backless, faces }
-}
-
-pub fn SavedLedger.ledger(self) -> Ledger {
-  printed = History { cards: @cards, copies: @copies }
-  Ledger {
-    by_both_sides: TwoSidedHistory { printed, backless: @backless },
-    by_face: History { cards: @faces.cards, copies: @faces.copies },
-  }
 }
 
 pub fn Ledger.is_empty(self) -> Bool {
@@ -162,37 +124,4 @@ pub fn Ledger.after_printing(self, now: CurrentDeck, sides: Sides, copies: [Quan
   }
 
   after
-}
-
-// Earlier versions noted only the look of both sides. That still tells which face was printed, so
-// long as some card has that look now.
-pub fn Ledger.infer_faces(edit self, design: Template, cards: [Card]) {
-  claim identical(@by_both_sides, old @by_both_sides)
-  claim (old @by_face).cards.is_empty() or identical(self, old self)
-
-  if @by_both_sides.printed.cards.is_empty() or not @by_face.cards.is_empty() { return }
-
-  looks = Survey.of(design, cards).verdicts.map(verdict => verdict.looks)
-  face_of = Map.of(looks, each => (each.with_back, each.without_back))
-  @by_face = with_looks(@by_both_sides.printed, face_of)
-}
-
-// Replaces each look that's a key of `new_looks`. Looks that become one pool their copies.
-fn with_looks(printed: History, new_looks: Map<Look, Look>) -> History {
-  var copies = Map<Look, u32>()
-  for look, count in printed.copies {
-    copies.get_or_insert(new_looks.get(look) else look, 0) += count
-  }
-
-  cards =
-    printed.cards.map(card => Identity { ..card, look: new_looks.get(card.look) else card.look })
-  History { ..printed, cards, copies }
-}
-
-// The first version with faces only put a card's face at the top level, to say that it had no back.
-pub fn Ledger.infer_backless(edit self) {
-  faces = Set.of(@by_face.cards)
-  @by_both_sides.backless.extend(
-    @by_both_sides.printed.cards.filter(noted => faces.has(noted)).map(noted => noted.name)
-  )
 }

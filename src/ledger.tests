@@ -1,4 +1,4 @@
-import ./history { printed_in_full }
+import ./history { Identity }
 
 type Few = Int where 0 <= it <= 2
 
@@ -191,9 +191,4 @@ fn expect_no_new_marks(ledger: Ledger, rows: [Row]) {
     expect status is not :changed or with_backs[at] is :changed
     expect status is :unchanged or with_backs.any(other => other is not :unchanged)
   }
-}
-
-test "looks that become one pool their copies, and the others are left as they are" {
-  renamed = with_looks(printed_in_full("A:x:1 B:y:2 C:z:3"), Map.of_pairs([("x", "f"), ("y", "f")]))
-  expect renamed == printed_in_full("A:f:1 B:f:2 C:z:3")
 }

@@ -10,9 +10,7 @@ pub fn open(path: Path) -> Editor fails FileProblem {
   deck = folder.read_deck(path)
   design_file = folder.read_design(path)
   design = design_file.design else starter.design_for(deck.columns)
-  var printed = folder.read_history(path)
-  printed.infer_backless()
-  printed.infer_faces(design, deck.cards)
+  printed = folder.read_history(path).ledger(design, deck.cards)
   Editor { app: App.new(deck, design, printed), design_file }
 }
 
