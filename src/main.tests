@@ -2,33 +2,11 @@
 import codec
 import sha256
 import sim
-import sockets { FakeSignals }
-import system { FakeDisk, FakeEnv, FakeLog, FakeStdin, FakeStdout }
 import tasks
-import unix { FakeTerminal }
 import ./history { Status }
-import ./starter
 import ./template { Sides }
 
-fn disk_with_game() -> FakeDisk {
-  var disk = FakeDisk.new()
-  disk.files["game/cards.csv"] = copy "title,quantity,rules\nImp,2,Draw.\nOgre,1,Smash.\n".bytes
-  disk
-}
-
-with Env = FakeEnv { vars: Map(), arguments: ["game"] },
-  Fs, Disk, FileInfo, FileControl = disk_with_game(),
-  Log = FakeLog.new(),
-  Signals = FakeSignals.new(),
-  Stdin = FakeStdin { input: [], stays_open: true },
-  Stdout, Console = FakeStdout.new(),
-  Terminal = FakeTerminal.new()
-
-fn run_with_keys(keys: Str) -> u8 {
-  run_as_written()  // If a key were lost, the program would rightly keep running.
-  Stdin.after(1s, keys)
-  main()
-}
+with main
 
 fn title_height() -> Int? {
   folder.read_design("game").design?.frames.first()?.area.height
@@ -64,7 +42,7 @@ test "it says so if there's no terminal" {
 
 test "it says what's wrong with the card list" {
   run_as_written()
-  Fs.files["game/cards.csv"] = copy "title\nImp,2\n".bytes
+  write_list("title\nImp,2\n")
   expect main() == 1 and Log.lines.any(line => line.contains("row 2 has more cells"))
 }
 
@@ -72,29 +50,21 @@ test "it says what's wrong with the card list" {
 fn windows_list() -> List<u8> { concat(["title\nCaf", [0xe9], "\n"]) }
 
 test "a list that isn't UTF-8 is refused, and it says how to save it" {
-  Fs.files["game/cards.csv"] = windows_list()
+  write_list(windows_list())
   expect run_with_keys("") == 1 and Log.lines.any(line => line.contains("CSV UTF-8"))
 }
 
 test "it says so on the screen too, if the list is saved that way later" {
-  run_as_written()
   Stdin.after(4s, "pa")
   Stdin.after(6s, "\x03")
-  _ = tasks.all(
-    () => main(),
-    () => {
-      _ = tasks.sleep(2s)
-      io.save("game/cards.csv", windows_list())
-    },
-  )
-
+  _ = run_beside(2s, () => write_list(windows_list()))
   expect Stdout.out.contains("CSV UTF-8") and Stdout.out.contains("Nothing can be printed")
-  expect copies_in("sheets-001.pdf") is none
+  expect pages_in("sheets-001.pdf") is none
 }
 
 test "a list that's missing gets no advice on how to save it" {
   _ = Fs.files.swap_remove("game/cards.csv")
-  Fs.files["game/notes.txt"] = []
+  write_file("notes.txt", [])
   expect run_with_keys("") == 1 and Log.lines.any(line => line.contains("can't read cards.csv"))
   expect not Log.lines.any(line => line.contains("CSV UTF-8"))
 }
@@ -109,12 +79,6 @@ test "a smallest size is kept from one run to the next" {
   expect folder.read_design("game").design?.frames.map(frame => frame.style.smallest) == [10, none]
 }
 
-// Opens the deck setup, presses the keys there and closes it, and then goes on with other keys.
-fn run_after_setup(setup_keys: Str, keys: Str) -> u8 {
-  Stdin.after(500ms, "d{setup_keys}\x1b")
-  run_with_keys(keys)
-}
-
 test "the choice of faces only is kept from one run to the next" {
   expect run_after_setup("o", "uUq") == 0 and sync.open("game").app.design.sides is :faces_only
   expect run_after_setup("o", "q") == 0 and sync.open("game").app.design.sides is :faces_and_backs
@@ -124,7 +88,7 @@ test "a design whose smallest size is out of range is refused and left alone" {
   style = each(`{"points":9,"smallest":10}`, `{"points":9,"smallest":3}`)
   area = `{"x":0,"y":0,"width":9,"height":9}`
   saved = `{"frames":[{"column":"a","area":` + area + `,"style":` + style + `}]}`
-  Fs.files["game/template.json"] = copy saved.bytes
+  write_file("template.json", saved)
   expect run_with_keys("q") == 1 and Fs.files["game/template.json"] == saved
 }
 
@@ -136,29 +100,24 @@ test "a design that can't be saved is printed at the end" {
 
 test "a design that's damaged or hangs off the card is refused and left alone" {
   saved = each("\{", `{"frames":[{"column":"a","area":{"x":60,"y":0,"width":9,"height":9}}]}`)
-  Fs.files["game/template.json"] = copy saved.bytes
+  write_file("template.json", saved)
   expect run_with_keys("q") == 1 and Fs.files["game/template.json"] == saved
 }
 
 test "a damaged note of what was printed is refused and left alone" {
   saved = each("", `{"cards":[{"name":"Imp"`, `{"cards":3}`)
-  Fs.files["game/printed.json"] = copy saved.bytes
+  write_file("printed.json", saved)
   expect run_with_keys("pa\rq") == 1 and Fs.files["game/printed.json"] == saved
   expect Log.lines.any(line => line.contains("can't use printed.json"))
 }
 
 test "the screen follows the card list as it's saved, and outlasts a broken one" {
-  run_as_written()
   Stdin.after(6s, "q")
-  (code, _) = tasks.all(
-    () => main(),
-    () => {
-      _ = tasks.sleep(2s)
-      io.save("game/cards.csv", "title,rules\n\"Wyvern")
-      _ = tasks.sleep(2s)
-      io.save("game/cards.csv", "title,rules\nWyvern,Fly.\n")
-    },
-  )
+  code = run_beside(2s, () => {
+    write_list("title,rules\n\"Wyvern")
+    _ = tasks.sleep(2s)
+    write_list("title,rules\nWyvern,Fly.\n")
+  })
 
   expect code == 0
   expect Stdout.out.contains("can't use cards.csv") and Stdout.out.contains("Wyvern")
@@ -176,63 +135,44 @@ test "--sample starts a new game, and never replaces a card list" {
   expect run_with_keys("q") == 0 and Stdout.out.contains("Mutiny")
 }
 
-// Returns how many copies of cards a PDF has. Each is placed twice, for its face and its back.
-fn copies_in(name: Str) -> Int? {
-  (try Fs.files.get("game/{name}")).utf8_lossy().count(" Do Q") / 2
-}
-
 test "printing saves a new PDF each time" {
-  Fs.files["game/sheets-007.pdf"] = copy "earlier".bytes
+  write_file("sheets-007.pdf", "earlier")
   expect run_with_keys("pa\rpa\rq") == 0 and Fs.files["game/sheets-007.pdf"] == "earlier"
-  expect copies_in("sheets-008.pdf") == 3 and copies_in("sheets-009.pdf") == 3
+  expect pages_in("sheets-008.pdf") == [3, 3] and pages_in("sheets-009.pdf") == [3, 3]
 }
 
 test "a list that changed after the dialog was drawn isn't printed" {
   var editor = sync.open("game")
-  Fs.files["game/cards.csv"] = copy each("title\nWyvern\n", "\"").bytes
+  write_list(each("title\nWyvern\n", "\""))
   sync.print("game", edit editor, :everything)
   expect editor.dialog is some(:report(message)) and message.starts_with("Nothing was printed")
-  expect copies_in("sheets-001.pdf") is none
+  expect pages_in("sheets-001.pdf") is none
 }
 
 test "a deck with no copies makes no PDF" {
-  Fs.files["game/cards.csv"] = copy "title,qty\nImp,0\n".bytes
-  expect run_with_keys("pa\rq") == 0 and copies_in("sheets-001.pdf") is none
-}
-
-fn write_list(rows: Str) {
-  Fs.files["game/cards.csv"] = concat(["title,quantity,rules\n", rows])
+  write_list("title,qty\nImp,0\n")
+  expect run_with_keys("pa\rq") == 0 and pages_in("sheets-001.pdf") is none
 }
 
 test "only the cards that changed since the last printing are printed, in full" {
   expect run_with_keys("pc\rpc\rq") == 0
-  expect copies_in("sheets-001.pdf") == 3 and copies_in("sheets-002.pdf") is none
-  write_list("Ogre,1,Smash.\nImp,2,Draw two.\nTroll,4,Lurk.\n")
+  expect pages_in("sheets-001.pdf") == [3, 3] and pages_in("sheets-002.pdf") is none
+  write_list("title,quantity,rules\nOgre,1,Smash.\nImp,2,Draw two.\nTroll,4,Lurk.\n")
   expect run_with_keys("pc\rpc\rq") == 0 and Stdout.out.contains("* 2 changed")
-  expect copies_in("sheets-002.pdf") == 6 and copies_in("sheets-003.pdf") is none
-  expect run_with_keys("pa\rq") == 0 and copies_in("sheets-003.pdf") == 7
+  expect pages_in("sheets-002.pdf") == [6, 6] and pages_in("sheets-003.pdf") is none
+  expect run_with_keys("pa\rq") == 0 and pages_in("sheets-003.pdf") == [7, 7]
 }
 
 test "a change to the design that's undone leaves nothing changed" {
-  expect run_with_keys("pa\rjupc\rq") == 0 and copies_in("sheets-002.pdf") is none
-  expect run_with_keys("jpc\rq") == 0 and copies_in("sheets-002.pdf") == 3
-}
-
-// Returns the names of the cards that are changed when the game is next opened.
-fn changed_cards() -> List<Text> {
-  app = sync.open("game").app
-  statuses = app.statuses()
-  List
-    .filled_by(statuses.size, at => at)
-    .filter(at => statuses[at] is :changed)
-    .map(at => app.deck.cards[at].name)
+  expect run_with_keys("pa\rjupc\rq") == 0 and pages_in("sheets-002.pdf") is none
+  expect run_with_keys("jpc\rq") == 0 and pages_in("sheets-002.pdf") == [3, 3]
 }
 
 test "only the card whose type shrinks is changed, and printed again" {
-  Fs.files["game/cards.csv"] = copy starter.sample_list
-  expect run_with_keys("pa\r<<<q") == 0 and changed_cards() == ["Admiral of the Drowned Fleet"]
-  expect run_with_keys("pc\rq") == 0 and copies_in("sheets-002.pdf") == 1
-  expect sync.open("game").app.design.frames[0].style.smallest == 10 and changed_cards() == []
+  write_list(sample)
+  expect run_with_keys("pa\r<<<q") == 0 and marks() == ["* Admiral of the Drowned Fleet"]
+  expect run_with_keys("pc\rq") == 0 and pages_in("sheets-002.pdf") == [1, 1]
+  expect sync.open("game").app.design.frames[0].style.smallest == 10 and marks() == []
 }
 
 // The program wrote these two files before type could shrink.
@@ -240,37 +180,27 @@ const earlier_design: Text = `{"card":{"width":63,"height":88},"frames":[{"colum
 const earlier_history: Text = `{"cards":[{"name":"Imp","look":"512f5d89ff880df8b745881b7a2aedf209a03d63a4ad341210d9362bddb14b8f"},{"name":"Admiral of the Drowned Fleet","look":"05c8d38049f1cd9562528dd1681a8abcd9b80debf65b0a15e40b1be6260d40b0"}],"copies":{"512f5d89ff880df8b745881b7a2aedf209a03d63a4ad341210d9362bddb14b8f":2,"05c8d38049f1cd9562528dd1681a8abcd9b80debf65b0a15e40b1be6260d40b0":1}}`
 
 test "a game that was printed before type could shrink has nothing that shrinks or is changed" {
-  write_list("Imp,2,Draw.\nAdmiral of the Drowned Fleet,1,Smash.\n")
-  Fs.files["game/template.json"] = copy earlier_design.bytes
-  Fs.files["game/printed.json"] = copy earlier_history.bytes
+  restore_earlier_game("Imp,2,Draw.")
   app = sync.open("game").app
   expect app.design.frames.map(frame => frame.style.can_shrink()) == [false, false]
   expect app.statuses() == [:unchanged, :unchanged] and app.survey.listed == [1]
 }
 
 test "a design that was saved before there was a choice prints faces and backs" {
-  Fs.files["game/template.json"] = copy earlier_design.bytes
+  write_file("template.json", earlier_design)
   expect sync.open("game").app.design.sides is :faces_and_backs
 }
 
-fn write_sample() { Fs.files["game/cards.csv"] = copy starter.sample_list }
-
-// Returns how many sides of cards are placed on each page of a PDF.
-fn pages_in(name: Str) -> List<Int> {
-  pieces = Fs.files["game/{name}"].utf8_lossy().split_text("/MediaBox").list()
-  pieces[..pieces.size - 1].map(piece => piece.count(" Do Q"))
-}
-
 test "with faces only, each choice in the print dialog gives a page for each sheet" {
-  write_sample()
+  write_list(sample)
   expect run_after_setup("o", "pa\rq") == 0 and pages_in("sheets-001.pdf") == [9, 9, 9]
 
-  edited = starter.sample_list.replace("moon,1,", "moon,2,")
-  Fs.files["game/cards.csv"] = edited
-  expect changed_cards() == ["Smuggler"]
+  edited = sample.replace("moon,1,", "moon,2,")
+  write_list(edited)
+  expect marks() == ["* Smuggler"]
   expect run_with_keys("pc\rq") == 0 and pages_in("sheets-002.pdf") == [3]
 
-  Fs.files["game/cards.csv"] = edited.replace("Kraken,1", "Kraken,2")
+  write_list(edited.replace("Kraken,1", "Kraken,2"))
   expect run_with_keys("pm\rq") == 0 and pages_in("sheets-003.pdf") == [2]
 }
 
@@ -287,7 +217,7 @@ test "the message after printing says which sides of the paper to print on" {
 }
 
 test "with backs, the sample's PDF is the one that was made before there was a choice" {
-  write_sample()
+  write_list(sample)
   expect run_after_setup(each("", "oo"), "pa\rq") == 0
   expect codec.hex(sha256.sha256(Fs.files["game/sheets-001.pdf"]))
     == "83607fb925232094407b7b4fd01027fd93ff83d23cdab7d602dfbe9f1f7b6355"
@@ -295,55 +225,48 @@ test "with backs, the sample's PDF is the one that was made before there was a c
 
 test "text in a column with no name stops no printing, and alters no ink" {
   list = "title,quantity,rules,\nScout,1,Draw two, then discard one\nGuard,2,Block,\n"
-  Fs.files["game/cards.csv"] = copy list.bytes
+  write_list(list)
   expect run_with_keys("pa\rq") == 0
   expect codec.hex(sha256.sha256(Fs.files["game/sheets-001.pdf"]))
     == "633e511c7a522be39635062881d93aef76c13fc75796bf7a67a05e920174a818"
 }
 
 test "with faces only, a card that was printed is changed by its face and not by its back" {
-  write_sample()
+  write_list(sample)
   expect run_after_setup(each("", "o"), "pa\rq") == 0
-  Fs.files["game/cards.csv"] =
-    starter.sample_list.replace("moon,1,", "moon,2,").replace("sun,,Event", "sun,,Calm")
+  write_list(sample.replace("moon,1,", "moon,2,").replace("sun,,Event", "sun,,Calm"))
   var editor = sync.open("game")
   editor.app.revise((edit design) => (design.sides, design.back_text) = (:faces_only, "Tides"))
   sync.save_design("game", edit editor)
-  expect changed_cards() == ["Smuggler"]
+  expect marks() == ["* Smuggler"]
 }
 
 test "cards that were printed without backs are changed once she wants backs" {
-  expect run_after_setup("o", "pa\rq") == 0 and changed_cards() == []
-  expect run_after_setup("o", "q") == 0 and changed_cards() == ["Imp", "Ogre"]
+  expect run_after_setup("o", "pa\rq") == 0 and marks() == []
+  expect run_after_setup("o", "q") == 0 and marks() == ["* Imp", "* Ogre"]
   expect run_with_keys("pc\rq") == 0 and pages_in("sheets-002.pdf") == [3, 3]
-  expect changed_cards() == []
+  expect marks() == []
 }
 
 test "a printing of faces neither forgets the other cards' backs nor notes one that was edited" {
-  write_sample()
+  write_list(sample)
   expect run_with_keys("pa\rq") == 0
-  Fs.files["game/cards.csv"] =
-    starter.sample_list.replace("moon,1,", "moon,2,").replace("sun,,Event", "sun,,Calm")
+  write_list(sample.replace("moon,1,", "moon,2,").replace("sun,,Event", "sun,,Calm"))
   expect run_after_setup("o", "pc\rq") == 0 and pages_in("sheets-002.pdf") == [3]
-  expect run_after_setup("o", "q") == 0 and changed_cards() == ["Smuggler", "Dead Calm"]
+  expect run_after_setup("o", "q") == 0 and marks() == ["* Smuggler", "* Dead Calm"]
 }
 
-fn write_gold(quantity: Int) {
-  Fs.files["game/cards.csv"] =
-    copy "title,quantity,notes\nGold,{quantity},base\nGold,0,expansion\n".bytes
-}
-
-fn marks() -> List<Status> { sync.open("game").app.statuses() }
+const gold_and_spare_row: Text = "title,quantity,notes\nGold,1,base\nGold,0,expansion\n"
 
 test "a card that was last printed without its back is changed, though a row like it has no copies" {
   (quantity, key) = each((2, "m"), (1, "a"))
-  write_gold(1)
+  write_list(gold_and_spare_row)
   expect run_with_keys("pa\rq") == 0
-  write_gold(quantity)
+  write_list(gold_and_spare_row.replace("Gold,1", "Gold,{quantity}"))
   expect run_after_setup("o", "p{key}\rq") == 0 and pages_in("sheets-002.pdf") == [quantity]
-  expect run_after_setup("o", "q") == 0 and marks()[0] is :changed
+  expect run_after_setup("o", "q") == 0 and marks() == ["* Gold", "* Gold"]
   expect run_with_keys("pc\rq") == 0 and pages_in("sheets-003.pdf") == [quantity, quantity]
-  expect marks() == [:unchanged, :unchanged]
+  expect marks() == []
 }
 
 // The program wrote this after printing Gold with its back and then without, before it had
@@ -351,10 +274,10 @@ test "a card that was last printed without its back is changed, though a row lik
 const gold_history: Text = `{"cards":[{"name":"Gold","look":"1af496a6faec0055fcc855659d4c1ffad5be8e00025121501c1605274bcac6c9"},{"name":"Gold","look":"96a17a7618d6824eba92df145d3b0c8e30a0989bc04698ff748118b1b36a1d8f"}],"copies":{"1af496a6faec0055fcc855659d4c1ffad5be8e00025121501c1605274bcac6c9":1,"96a17a7618d6824eba92df145d3b0c8e30a0989bc04698ff748118b1b36a1d8f":1},"faces":{"cards":[{"name":"Gold","look":"1af496a6faec0055fcc855659d4c1ffad5be8e00025121501c1605274bcac6c9"},{"name":"Gold","look":"1af496a6faec0055fcc855659d4c1ffad5be8e00025121501c1605274bcac6c9"}],"copies":{"1af496a6faec0055fcc855659d4c1ffad5be8e00025121501c1605274bcac6c9":1}}}`
 
 test "so is one that an earlier version printed without its back" {
-  write_gold(1)
-  Fs.files["game/printed.json"] = copy gold_history.bytes
-  expect marks()[0] is :changed
-  expect run_with_keys("pc\rq") == 0 and marks() == [:unchanged, :unchanged]
+  write_list(gold_and_spare_row)
+  write_file("printed.json", gold_history)
+  expect marks() == ["* Gold", "* Gold"]
+  expect run_with_keys("pc\rq") == 0 and marks() == []
 }
 
 test "a game that was only printed without backs isn't said to be unprinted once she wants them" {
@@ -363,49 +286,47 @@ test "a game that was only printed without backs isn't said to be unprinted once
   expect run_with_keys("q") == 0 and Stdout.out.contains("* 2 changed")
 }
 
-fn write_ages(rows: Str) {
-  Fs.files["game/cards.csv"] = concat(["name,title,quantity,back\n", rows])
-}
-
-const two_ages = "g1,Gold,3,Age II\ng2,Gold,3,Age I\n"
+const one_age: Text = "name,title,quantity,back\ng1,Gold,3,Age I\n"
+const two_ages: Text = "name,title,quantity,back\ng1,Gold,3,Age II\ng2,Gold,3,Age I\n"
 
 test "choosing faces only marks no card of a deck that's all printed" {
-  write_ages("g1,Gold,3,Age I\n")
+  write_list(one_age)
   expect run_with_keys("pa\rq") == 0
-  write_ages(two_ages)
+  write_list(two_ages)
   expect run_with_keys("pc\rq") == 0 and pages_in("sheets-002.pdf") == [3, 3]
-  expect run_after_setup("o", "q") == 0 and marks() == [:unchanged, :unchanged]
-  expect run_with_keys("pc\rq") == 0 and copies_in("sheets-003.pdf") is none
-  expect run_after_setup("o", "q") == 0 and marks() == [:unchanged, :unchanged]
+  expect run_after_setup("o", "q") == 0 and marks() == []
+  expect run_with_keys("pc\rq") == 0 and pages_in("sheets-003.pdf") is none
+  expect run_after_setup("o", "q") == 0 and marks() == []
 
   // Both are noted by their faces now, so editing a back doesn't mark them either.
-  write_ages(two_ages.replace("Age", "Era"))
-  expect run_after_setup("o", "q") == 0 and marks() == [:unchanged, :unchanged]
+  write_list(two_ages.replace("Age", "Era"))
+  expect run_after_setup("o", "q") == 0 and marks() == []
 }
 
 test "nor does it change a card that took over another's copies before the rest are printed" {
-  write_ages("g1,Gold,3,Age I\n")
+  write_list(one_age)
   expect run_with_keys("pa\rq") == 0
-  write_ages(two_ages)
-  expect marks() == [:changed, :unchanged]
+  write_list(two_ages)
+  expect marks() == ["* g1"]
 
   // She has three of the six faces.
-  expect run_after_setup("o", "q") == 0 and marks() == [:short, :short]
+  expect run_after_setup("o", "q") == 0 and marks() == ["+ g1", "+ g2"]
 }
 
 // The program wrote this for the two ages, when it left g2 out of the faces.
 const ages_history: Text = `{"cards":[{"name":"g1","look":"a39d707b9d6636ceda84c963c4dd64ca98f8af6e7b576c38a08fec872796d920"},{"name":"g2","look":"96183ce248f0de5f4e8fe3af5567007c1deeabd4771106fd9042eaec39692513"}],"copies":{"a39d707b9d6636ceda84c963c4dd64ca98f8af6e7b576c38a08fec872796d920":3,"96183ce248f0de5f4e8fe3af5567007c1deeabd4771106fd9042eaec39692513":3},"faces":{"cards":[{"name":"g1","look":"1af496a6faec0055fcc855659d4c1ffad5be8e00025121501c1605274bcac6c9"}],"copies":{"1af496a6faec0055fcc855659d4c1ffad5be8e00025121501c1605274bcac6c9":3}}}`
 
 test "nor one in a game that was printed by the first version with faces only" {
-  write_ages(two_ages)
-  Fs.files["game/printed.json"] = copy ages_history.bytes
-  expect run_after_setup("o", "q") == 0 and marks() == [:unchanged, :unchanged]
+  write_list(two_ages)
+  write_file("printed.json", ages_history)
+  expect run_after_setup("o", "q") == 0 and marks() == []
 }
 
-fn write_earlier_game(imp: Str) {
-  write_list("{imp}\nAdmiral of the Drowned Fleet,1,Smash.\n")
-  Fs.files["game/template.json"] = copy earlier_design.bytes
-  Fs.files["game/printed.json"] = copy earlier_history.bytes
+// `imp` is the list's first row, which was "Imp,2,Draw." when it was printed.
+fn restore_earlier_game(imp: Str) {
+  write_list("title,quantity,rules\n{imp}\nAdmiral of the Drowned Fleet,1,Smash.\n")
+  write_file("template.json", earlier_design)
+  write_file("printed.json", earlier_history)
 }
 
 test "the faces of a game that was printed before there was a choice count as printed" {
@@ -414,16 +335,16 @@ test "the faces of a game that was printed before there was a choice count as pr
     ("Imp,3,Draw.", Status.short),
     ("Imp,2,Draw two.", Status.changed),
   )
-  write_earlier_game(imp)
+  restore_earlier_game(imp)
   var app = sync.open("game").app
   app.revise((edit design) => (design.sides, design.back_text) = (:faces_only, "Tides"))
   expect app.statuses() == [status, :unchanged] and Fs.files["game/printed.json"] == earlier_history
 }
 
 test "its next printing notes them, so they outlast an edit to the backs between runs" {
-  write_earlier_game("Imp,2,Draw two.")
+  restore_earlier_game("Imp,2,Draw two.")
   expect run_after_setup("o", "pc\rq") == 0 and pages_in("sheets-001.pdf") == [2]
-  expect run_after_setup("b!\r", "q") == 0 and changed_cards() == []
+  expect run_after_setup("b!\r", "q") == 0 and marks() == []
   expect sync.open("game").app.design.back_text == "Playtest!"
 }
 
@@ -433,18 +354,18 @@ const sea_history: Text = `{"cards":[{"name":"A","look":"3e8a81fa36ee090d395217e
 
 test "the cards that were printed without a frame because of their spaces are changed" {
   rows = "A,1,Sea Unit,7\nB,1,Sea  Unit,7\nC,1,Sea\u{a0}Unit,7\nD,1,SeaUnit,7\n"
-  Fs.files["game/cards.csv"] = concat(["title,quantity,type,power\n", rows])
-  Fs.files["game/template.json"] = copy sea_design.bytes
-  Fs.files["game/printed.json"] = copy sea_history.bytes
-  expect changed_cards() == ["B", "C"]
+  write_list("title,quantity,type,power\n{rows}")
+  write_file("template.json", sea_design)
+  write_file("printed.json", sea_history)
+  expect marks() == ["* B", "* C"]
 }
 
 test "a card with more copies isn't changed, but can be added to the printing" {
   expect run_with_keys("pa\rq") == 0
-  write_list("Imp,5,Draw.\nOgre,1,Smash.\n")
-  expect run_with_keys("pc\rq") == 0 and copies_in("sheets-002.pdf") is none
+  write_list(imp_and_ogre.replace("Imp,2", "Imp,5"))
+  expect run_with_keys("pc\rq") == 0 and pages_in("sheets-002.pdf") is none
   expect Stdout.out.contains("+ 1 with more copies")
-  expect run_with_keys("pm\rq") == 0 and copies_in("sheets-002.pdf") == 5
+  expect run_with_keys("pm\rq") == 0 and pages_in("sheets-002.pdf") == [5, 5]
 }
 
 test "cards stay changed if their sheets can't be saved" {
@@ -460,13 +381,13 @@ test "cards stay changed, and she's told so, if their sheets are saved but can't
   io.make_folders("game/printed.json")
   sync.print("game", edit editor, :changed)
   expect editor.dialog is some(:report(message)) and message.contains("may still count as changed")
-  expect copies_in("sheets-001.pdf") == 3 and editor.app.statuses() == [:changed, :changed]
+  expect pages_in("sheets-001.pdf") == [3, 3] and editor.app.statuses() == [:changed, :changed]
 }
 
 test "however the disk fails, her files are kept and a changed card is printed or stays changed" {
   var editor = sync.open("game")
   sync.print("game", edit editor, :everything)
-  write_list("Imp,2,Draw two.\nOgre,1,Smash.\n")
+  write_list(imp_and_ogre.replace("Draw.", "Draw two."))
   sync.reload_list("game", edit editor)
   (list, earlier) = (copy Fs.files["game/cards.csv"], copy Fs.files["game/sheets-001.pdf"])
   simulate(() => sync.print("game", edit editor, :changed))
@@ -490,20 +411,6 @@ test "after a power cut, cards count as printed only if their whole PDF is there
   expect statuses == [:changed, :changed] or (statuses == [:unchanged, :unchanged] and is_saved)
 }
 
-// Runs the program while something else happens, which has to make it quit.
-fn run_beside(other: concurrent fn() fails io.Error | FileProblem) -> u8 {
-  run_as_written()
-  (code, _) = tasks.all(
-    () => main(),
-    () => {
-      _ = tasks.sleep(1200ms)
-      other()
-    },
-  )
-
-  code
-}
-
 // Waits for the design to be saved, and then has the whole screen drawn again with Ctrl-L.
 fn type_keys(keys: Str) {
   Stdin.after(1ms, keys)
@@ -521,8 +428,8 @@ fn other_files() -> List<(Text, List<u8>)> {
 }
 
 test "a design that arrives while the game is open is copied before it's saved over" {
-  write_sample()
-  code = run_beside(() => {
+  write_list(sample)
+  code = run_beside(1200ms, () => {
     type_keys("l")
     arrival = tides()
     io.save("game/template.json", arrival)
@@ -547,15 +454,15 @@ test "a design that arrives while the game is open is copied before it's saved o
 }
 
 test "a design that arrives is left alone if nothing changes, and a missing one is saved again" {
-  write_sample()
-  first_code = run_beside(() => {
+  write_list(sample)
+  first_code = run_beside(1200ms, () => {
     arrival = tides()
     io.save("game/template.json", arrival)
     type_keys("nq")
     expect io.read("game/template.json") == arrival and other_files().is_empty()
   })
 
-  second_code = run_beside(() => {
+  second_code = run_beside(1200ms, () => {
     io.remove("game/template.json")
     type_keys("q")
   })
@@ -652,7 +559,7 @@ test "however the disk fails, a file that arrived is still there or has been cop
 }
 
 test "a copy that's made as she quits is named on the terminal" {
-  code = run_beside(() => {
+  code = run_beside(1200ms, () => {
     io.save("game/template.json", "oops")
     type_keys("jq")
   })
@@ -661,44 +568,36 @@ test "a copy that's made as she quits is named on the terminal" {
 }
 
 test "a design that arrives just after a new game starts is left alone too" {
-  run_as_written()
   Stdin.after(2s, "q")
-  _ = tasks.all(
-    () => main(),
-    () => {
-      _ = tasks.sleep(100ms)
-      io.save("game/template.json", earlier_design)
-    },
-  )
-
+  _ = run_beside(100ms, () => io.save("game/template.json", earlier_design))
   expect Fs.files["game/template.json"] == earlier_design and other_files().is_empty()
 }
 
 test "with no quantity column each card prints once, and the print dialog says so" {
-  Fs.files["game/cards.csv"] = copy "title,rules,\nImp,Draw,\n,Block,note\n".bytes
+  write_list("title,rules,\nImp,Draw,\n,Block,note\n")
   Stdin.after(2s, "a\rq")
   expect run_with_keys("p\x0c") == 0 and pages_in("sheets-001.pdf") == [2, 2]
   expect Stdout.out.contains("The list has no quantity column, so each card prints once.")
 }
 
 test "with faces only, a card that took over another's copies is changed once its back is edited" {
-  write_ages("g1,Gold,3,Age I\n")
+  write_list(one_age)
   expect run_with_keys("pa\rq") == 0
-  write_ages(two_ages)
-  expect run_after_setup("o", "q") == 0 and marks() == [:short, :short]
-  write_ages("g1,Gold,3,Age II\ng2,Gold,3,Age III\n")
-  expect marks() == [:unchanged, :changed]
+  write_list(two_ages)
+  expect run_after_setup("o", "q") == 0 and marks() == ["+ g1", "+ g2"]
+  write_list(two_ages.replace("Age I\n", "Age III\n"))
+  expect marks() == ["* g2"]
   expect run_with_keys("pc\rq") == 0 and pages_in("sheets-002.pdf") == [3]
-  expect marks() == [:unchanged, :unchanged]
+  expect marks() == []
 }
 
 test "a card that was last printed without its back still needs it once it's renamed" {
-  Fs.files["game/cards.csv"] = copy "name,title,quantity\ng1,Gold,2\n".bytes
+  write_list("name,title,quantity\ng1,Gold,2\n")
   expect run_with_keys("pa\rq") == 0 and run_after_setup("o", "pa\rq") == 0
   expect run_after_setup("o", "q") == 0
-  Fs.files["game/cards.csv"] = copy "name,title,quantity\ng3,Gold,2\n".bytes
-  expect marks() == [:changed]
-  expect run_after_setup("o", "q") == 0 and marks() == [:unchanged]
+  write_list("name,title,quantity\ng3,Gold,2\n")
+  expect marks() == ["* g3"]
+  expect run_after_setup("o", "q") == 0 and marks() == []
   expect run_after_setup("o", "pc\rq") == 0 and pages_in("sheets-003.pdf") == [2, 2]
-  expect marks() == [:unchanged]
+  expect marks() == []
 }
