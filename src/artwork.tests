@@ -89,7 +89,7 @@ test "a look is the same from one version of the program to the next" {
   expect look_of_row(imp) == "db5de8a9f199115e99d4851b790cdc49bf92c69658ff8096b19a9bc48a6cde6c"
 }
 
-test "so is the look of a card with curly quotes, accents or Cyrillic" {
+test "a look with curly quotes, accents or Cyrillic is the same from one version to the next" {
   text = "“Ève’s” ‘Гном’ – ×2…"
   expect look_of_row("{text},,,{text},,,1,")
     == "6057a1f996875d7b6f5d29b54a40bd5fdb85ad75a9268b5de46f4246f1c64906"

@@ -31,7 +31,7 @@ test "letters that share an outline share an id" {
   expect Weight.regular.glyph('Á')?.id != Weight.regular.glyph('A')?.id
 }
 
-test "so do glyphs whose outline the fonts store twice" {
+test "glyphs whose outline the fonts store twice share an id" {
   expect Weight.regular.glyph('\u{2010}') == Weight.regular.glyph('-')
   expect Weight.bold.glyph('★') == Weight.regular.glyph('★')
 }
