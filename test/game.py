@@ -1,11 +1,7 @@
 """A random game with every kind of frame, and what its cards should look like by the README."""
-import csv
-import json
-import os
 import re
 
-from driver import Cardfit
-from pdf_reader import Pdf, are_near, glyphs_in, source_font
+from pdf_reader import are_near, glyphs_in, source_font
 
 BLACK = (0, 0, 0)
 SYMBOLS = {
@@ -77,31 +73,6 @@ def random_design(rng):
         "paper": rng.choice(["a4", "letter"]),
         "flip": rng.choice(["long_edge", "short_edge"]),
     }
-
-
-def save(folder, design, cards):
-    os.makedirs(folder, exist_ok=True)
-    with open(f"{folder}/template.json", "w") as file:
-        json.dump(design, file)
-    with open(f"{folder}/cards.csv", "w", encoding="utf-8", newline="") as file:
-        writer = csv.DictWriter(file, list(cards[0]))
-        writer.writeheader()
-        writer.writerows(cards)
-
-
-def print_cards(folder, design, key):
-    """Returns the screen before the printing, and the face and back of each copy that it made."""
-    before = set(os.listdir(folder))
-    with Cardfit(folder, rows=60) as program:
-        program.wait_for("q quit")
-        program.press("", then="q quit")
-        screen = program.text()
-        program.press("p" + key, then="Enter close")
-        program.press("\r", then="q quit")
-        program.quit()
-    made = [name for name in set(os.listdir(folder)) - before if name.endswith(".pdf")]
-    assert len(made) <= 1
-    return screen, Pdf(f"{folder}/{made[0]}").cards(design["flip"]) if made else []
 
 
 def is_shown(frame, card):
@@ -176,8 +147,3 @@ def appearance(face, back):
         )
         for side in (face, back)
     ]
-
-
-def mark_of(title, screen):
-    """Returns the * or + that the list of cards shows for a card, if any."""
-    return re.search(rf" {title} +([*+]?) *×", screen)[1]

@@ -5,7 +5,7 @@ import json
 import unicodedata
 from collections import defaultdict
 
-import game
+from game_folder import save_and_print
 from pdf_reader import glyphs_in, source_font
 
 WEIGHTS = "regular", "bold"
@@ -31,9 +31,9 @@ cards = [
 ]
 frames = [{"column": weight, "area": AREA, "style": {"weight": weight}} for weight in WEIGHTS]
 design = {"card": dict(width=20, height=20), "frames": frames, "back_text": "", "flip": "long_edge"}
-game.save("game", design, cards)
-screen, printed = game.print_cards("game", design, "a")
-assert "all fit" in screen and len(printed) > 9000, screen
+printing = save_and_print("game", design, cards)
+printed = printing.copies(design["flip"])
+assert "all fit" in printing.screen and len(printed) > 9000, printing.screen
 with open("game/printed.json") as file:
     looks = [card["look"] for card in json.load(file)["cards"]]
 

@@ -5,6 +5,7 @@ import random
 from collections import Counter
 
 import game
+from game_folder import save_and_print
 from faults import faults_of
 from pdf_reader import TOLERANCE
 
@@ -27,13 +28,13 @@ for seed in range(30):
     rng = random.Random(seed)
     design = random_design(rng)
     cards = {f"C{n}": game.random_card(rng, f"C{n}") | {"quantity": 1} for n in range(30)}
-    game.save(f"game{seed}", design, list(cards.values()))
-    screen, printed = game.print_cards(f"game{seed}", design, "a")
+    printing = save_and_print(f"game{seed}", design, list(cards.values()))
+    printed = printing.copies(design["flip"])
 
     assert len(printed) == len(cards), seed
     for face, back in printed:
         title = game.title_of(face, design)
-        is_listed = f"✗ {title} " in screen
+        is_listed = printing.is_listed(title)
         faults = faults_of(face, back, design, cards[title], TOLERANCE if is_listed else -TOLERANCE)
         assert is_listed == bool(faults), (seed, title, is_listed, faults)
         seen[faults] += 1

@@ -8,6 +8,7 @@ import random
 from collections import Counter
 
 import game
+from game_folder import save_and_print
 
 
 def edit_card(rng, card):
@@ -48,8 +49,8 @@ def edit_design(rng, design):
 
 
 def appearances(design, cards):
-    game.save("scratch", design, [card | {"quantity": 1} for card in cards])
-    _, printed = game.print_cards("scratch", design, "a")
+    one_of_each = [card | {"quantity": 1} for card in cards]
+    printed = save_and_print("scratch", design, one_of_each).copies(design["flip"])
     return {game.title_of(face, design): game.appearance(face, back) for face, back in printed}
 
 
@@ -61,10 +62,10 @@ def play(seed, seen):
     for playtest in range(10):
         now = appearances(design, cards)
         changed = {title for title in now if now[title] != on_paper.get(title)}
-        game.save(folder, design, cards)
-        screen, printed = game.print_cards(folder, design, "c")
+        printing = save_and_print(folder, design, cards, "c")
+        printed = printing.copies(design["flip"])
         where = seed, playtest
-        assert {title for title in now if game.mark_of(title, screen) == "*"} == changed, where
+        assert {title for title in now if printing.mark_of(title) == "*"} == changed, where
 
         by_title = {card["title"]: card for card in cards}
         copies = Counter(game.title_of(face, design) for face, _ in printed)
@@ -72,7 +73,7 @@ def play(seed, seen):
         for face, back in printed:
             title = game.title_of(face, design)
             assert game.appearance(face, back) == now[title], (where, title)
-            assert game.check_copy(face, back, design, by_title[title]) or f"✗ {title} " in screen
+            assert game.check_copy(face, back, design, by_title[title]) or printing.is_listed(title)
 
         seen["some but not all"] += 0 < len(copies) < len(cards)
         seen["changed but left out"] += len(changed - set(copies))

@@ -1,13 +1,10 @@
 #!/usr/bin/env python3
 """Prints random decks with the built program, and checks the PDFs against the card lists."""
-import csv
-import json
-import os
 import random
 from collections import Counter
 
-from driver import Cardfit
-from pdf_reader import TOLERANCE, Pdf, are_near, glyphs_in
+from game_folder import save_and_print
+from pdf_reader import TOLERANCE, are_near, glyphs_in
 
 WORDS = "draw jiffy (a) Épée Ångström card, 10 discard opponent's WWWWWWWWWWWW 100% \n".split(" ")
 PAPER = {"a4": (210, 297), "letter": (8.5 * 25.4, 11 * 25.4)}
@@ -28,6 +25,11 @@ def check_sheets(pdf, paper, flip):
             assert are_near(cut_line, (face.left, face.top, face.right, face.bottom))
 
 
+def random_card(rng, title, word_count):
+    quantity, rules = rng.randint(1, 4), " ".join(rng.choices(WORDS, k=word_count))
+    return {"title": title, "quantity": quantity, "rules": rules, "back": f"B{title}"}
+
+
 def check(seed, paper, flip):
     rng = random.Random(seed)
     width, height = rng.randint(40, 100), rng.randint(50, 120)
@@ -36,37 +38,21 @@ def check(seed, paper, flip):
     style = {"points": rng.randint(7, 11), "align": rng.choice(["left", "center", "right"])}
     frames = [{"column": "title", "area": title}, {"column": "rules", "area": rules, "style": style}]
     design = {"card": dict(width=width, height=height), "frames": frames, "paper": paper, "flip": flip}
-    cards = {
-        f"C{n}": (rng.randint(1, 4), " ".join(rng.choices(WORDS, k=n * n // 6))) for n in range(30)
-    }
+    cards = {f"C{n}": random_card(rng, f"C{n}", word_count=n * n // 6) for n in range(30)}
 
-    game = f"game{seed}"
-    os.mkdir(game)
-    with open(f"{game}/template.json", "w") as file:
-        json.dump(design, file)
-    with open(f"{game}/cards.csv", "w", encoding="utf-8", newline="") as file:
-        rows = [[name, quantity, text, f"B{name}"] for name, (quantity, text) in cards.items()]
-        csv.writer(file).writerows([["title", "quantity", "rules", "back"], *rows])
-    with Cardfit(game, rows=60) as program:
-        program.wait_for("q quit")
-        program.press("", then="q quit")
-        listed = {name for name in cards if f"✗ {name} " in program.text()}
-        program.press("pa", then="sheets-001.pdf")
-        program.press("\r", then="q quit")
-        program.quit()
-
-    pdf = Pdf(f"{game}/sheets-001.pdf")
-    check_sheets(pdf, paper, flip)
+    printing = save_and_print(f"game{seed}", design, list(cards.values()))
+    check_sheets(printing.pdf, paper, flip)
     copies, cut = Counter(), set()
-    for face, behind in pdf.cards(flip):
+    for face, behind in printing.copies(flip):
         name = text_in(title, face.glyphs)
         copies[name] += 1
-        if text_in(rules, face.glyphs) != "".join(cards[name][1].split()):
+        if text_in(rules, face.glyphs) != "".join(cards[name]["rules"].split()):
             cut.add(name)
         assert "".join(glyph.char for glyph in behind.glyphs) == f"B{name}"
         assert abs(face.right - face.left - width) < TOLERANCE
 
-    assert copies == {name: quantity for name, (quantity, _) in cards.items()}
+    assert copies == {name: card["quantity"] for name, card in cards.items()}
+    listed = printing.listed(cards)
     assert cut == listed and 0 < len(cut) < len(cards), (seed, cut, listed)
 
 

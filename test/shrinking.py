@@ -8,6 +8,7 @@ import random
 from collections import Counter
 
 import game
+from game_folder import save_and_print
 from faults import faults_of
 from pdf_reader import TOLERANCE
 
@@ -37,13 +38,13 @@ def restyled(design, columns, change):
 
 def print_deck(design, cards):
     """Returns the appearance of each card that isn't listed, and the sizes in each card's rules."""
-    game.save("game", design, list(cards.values()))
-    screen, printed = game.print_cards("game", design, "a")
+    printing = save_and_print("game", design, list(cards.values()))
+    printed = printing.copies(design["flip"])
     assert len(printed) == len(cards)
     fitting, rules_sizes = {}, {}
     for face, back in printed:
         title = game.title_of(face, design)
-        is_listed = f"✗ {title} " in screen
+        is_listed = printing.is_listed(title)
         faults = faults_of(face, back, design, cards[title], TOLERANCE if is_listed else -TOLERANCE)
         assert is_listed == bool(faults), (title, faults)
 
