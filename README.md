@@ -80,10 +80,10 @@ Given those, these are proved:
 - **Warnings.** A frame gets a warning just when it depends on a value that no card has, as in “if type is Unit” or “unless type is Event”, so long as the list has cards and that column. The warning has that frame, column and value, and is never out of date. Each card that was read as having text in a column with no name has a warning too, and there are no others. Finding that text, and the order of the warnings, are only tested.
 
 The scripts in `test/` run the built program and read its PDFs back:
-- `printing.py` and `faces.py` check text, quantities, backs and cut lines against the card list, with symbol rows, bold type, outlines and frames that only some cards show.
+- `printing.py` and `frame_kinds.py` check text, quantities, backs and cut lines against the card list, with symbol rows, bold type, outlines and frames that only some cards show.
 - `outlines.py` prints frames that lie across each other, and checks that a card is listed just when its letters are cut off, collide or have a line through them.
 - `shrinking.py` prints such frames with and without a smallest size, and checks the size of every glyph, which cards are listed, and that a card that fitted keeps its ink.
-- `sleeves.py` prints games with and without backs, and checks that the pages of faces are the same.
+- `faces_only.py` prints games with and without backs, and checks that the pages of faces are the same.
 - `playtests.py` edits a game at random, and checks that a printing of the changed cards has just those whose ink differs from their last printing.
 - `glyphs.py` prints each character, and checks its outline and its look.
 

@@ -6,8 +6,8 @@ from collections import Counter
 
 import game
 from game_folder import save_and_print
-from faults import faults_of
 from pdf_reader import TOLERANCE
+from spoiled_ink import faults_of
 
 
 def random_design(rng):

@@ -9,8 +9,8 @@ from collections import Counter
 
 import game
 from game_folder import save_and_print
-from faults import faults_of
 from pdf_reader import TOLERANCE
+from spoiled_ink import faults_of
 
 # No two frames share a size, so each glyph shows which frame it's from.
 SIZES = {"title": (16, 16), "cost": (10, 12), "rules": (6, 9), "power": (13, 15)}
