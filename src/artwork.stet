@@ -8,7 +8,8 @@ import ./content { Color }
 import ./font { Weight }
 import ./geometry { Rect }
 import ./layout { Layout, Part }
-import ./template { CardSize, Sides }
+import ./paper { Sides }
+import ./template { CardSize }
 import ./typeset { Mark }
 
 // One glyph, with the pen's position and the size of the type.

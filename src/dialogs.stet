@@ -1,12 +1,13 @@
 // The dialogs in which frames are added, tied to columns and given conditions.
 import extra/term_ui as ui
+import ./cell_value { single_spaced, value_key }
+import ./condition { Condition }
 import ./content { Symbol }
 import ./deck { Deck }
 import ./editor { Dialog, Editor }
 import ./panels { faint }
 import ./print_dialog
 import ./setup_dialog
-import ./template { Condition, single_spaced, value_key }
 
 const key_guide = """
   Tab        next frame                t / s   add a text box / symbol row

@@ -4,7 +4,8 @@ part shrinking
 import ./content { Content, Letter, spell }
 import ./deck { Card, max_quantity }
 import ./geometry { Rect, micrometers_per_mm }
-import ./template { CardSize, Frame, HalfPoints, Style, Template }
+import ./style { HalfPoints, Style }
+import ./template { CardSize, Frame, Template }
 import ./typeset { Setting }
 
 const back_column = "back"

@@ -1,5 +1,7 @@
+import ./condition { Condition }
 import ./deck { Deck }
-import ./template { Area, Condition }
+import ./style { Align, Anchor, Points }
+import ./template { Area }
 
 const title = Frame { column: "title", area: Area { x: 3, y: 3, width: 57, height: 5 } }
 
@@ -83,7 +85,7 @@ test "a back has the card's own text or else the deck's, and has to fit too" {
   expect problems_of([], "back\nIncomprehensibilities_\n")[0].starts_with("back loses")
 }
 
-fn Frame.down_to(self, smallest: template.Points) -> Frame {
+fn Frame.down_to(self, smallest: Points) -> Frame {
   Frame { ..self, style: Style { ..@style, smallest } }
 }
 
@@ -136,7 +138,7 @@ test "type doesn't shrink where it's hidden, or for what can't be printed" {
 
 test "type that has shrunk is set just as if that were its full size" {
   card = Deck.parse("title\n{long_title} \{coin}\n").cards[0]
-  style = Style { points: 13, align: each(template.Align.all), anchor: each(template.Anchor.all) }
+  style = Style { points: 13, align: each(Align.all), anchor: each(Anchor.all) }
   shrunk = lay_out(design_of([Frame { ..title, style }.down_to(4)]), card).face[0]
   fixed =
     lay_out(design_of([Frame { ..title, style: Style { ..style, points: 10 } }]), card).face[0]

@@ -3,7 +3,7 @@
 import ./deck { Quantity }
 import ./faces_only
 import ./history { Current, History, Status }
-import ./template { Sides }
+import ./paper { Sides }
 import ./two_sided { TwoSidedHistory }
 
 pub data Ledger {

@@ -4,7 +4,8 @@ import extra/tui { Style }
 import ./app { App }
 import ./history { Status }
 import ./layout
-import ./template { Frame, in_points }
+import ./style { in_points }
+import ./template { Frame }
 import ./typeset { full }
 
 pub const alarm = Style { color: :red, bold: true }

@@ -5,8 +5,9 @@ import ./content { Color }
 import ./font { Weight }
 import ./geometry { Rect, micrometers_per_mm }
 import ./layout { outline_width }
+import ./paper { Flip, Sides }
 import ./sheets { Place, Setup, Sheet }
-import ./template { CardSize, Flip, Sides }
+import ./template { CardSize }
 
 // The objects that others refer to before they're written.
 const catalog = 1

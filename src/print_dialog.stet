@@ -6,7 +6,7 @@ import ./history { Status }
 import ./layout
 import ./panels { alarm, faint, notice }
 import ./printing { Scope }
-import ./template { in_points }
+import ./style { in_points }
 
 pub fn show(edit editor: Editor) {
   ui.dialog("print", "Print", width: :fixed(74), gap: 1, () => {

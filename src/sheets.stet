@@ -1,7 +1,8 @@
 // Arranges cards on sheets of paper, with each card's back behind its face.
 import ./deck { Quantity }
 import ./geometry { Rect, micrometers_per_mm }
-import ./template { CardSize, Flip, Paper }
+import ./paper { Flip, Paper }
+import ./template { CardSize }
 
 // Home printers can't reach the edge of the paper.
 const margin = 7 * micrometers_per_mm

@@ -1,5 +1,6 @@
 // Something to start from: a first design for a card list, and a sample list.
-import ./template { Area, Frame, Style, Template }
+import ./style { Style }
+import ./template { Area, Frame, Template }
 
 pub const sample_list: [u8] = embed "sample.csv"
 

@@ -4,7 +4,9 @@ import ./deck { Card }
 import ./history { Current, Identity }
 import ./layout { Layout, Problem, back_frame, back_text, content_of, lay_out, prints_in_full }
 import ./ledger { CurrentDeck }
-import ./template { HalfPoints, Sides, Template }
+import ./paper { Sides }
+import ./style { HalfPoints }
+import ./template { Template }
 import ./warnings { Warning }
 
 // How one card fits one frame. `shrinkage` is how far `size` is below the frame's full size. It and

@@ -1,5 +1,6 @@
 import ./deck { Deck }
-import ./template { Area, Frame, Style }
+import ./style { Style }
+import ./template { Area, Frame }
 
 fn survey_of(list: Str) -> Survey {
   var design = Template.new()

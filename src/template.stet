@@ -1,35 +1,15 @@
-// The design of the card face, and the paper that it's printed on. Lengths on a card are whole
-// millimeters.
+// The design: the card's size, the frames on its face, and how it's to be printed. Lengths on a
+// card are whole millimeters.
 import json { Json }
-import unicode
-import ./deck { Card }
-import ./font { Weight }
+import ./condition { Condition }
 import ./geometry { Rect, micrometers_per_mm }
+import ./paper { Flip, Paper, Sides }
+import ./style { Style }
 
 // The largest card is the largest that fits inside the margins of both A4 and Letter paper.
 pub type CardWidth = Int where 20 <= it <= 196
 pub type CardHeight = Int where 20 <= it <= 265
 pub data CardSize { width: CardWidth = 63, height: CardHeight = 88 }
-
-// These lengths are in micrometers.
-pub table Paper | title: Str | width: Int | height: Int {
-  a4            | "A4"       | 210_000    | 297_000
-  letter        | "Letter"   | 215_900    | 279_400
-}
-
-// The edge about which a sheet is turned over to print its other side.
-pub table Flip | title: Str {
-  long_edge    | "long edge"
-  short_edge   | "short edge"
-}
-
-// Which sides of the cards are printed.
-pub table Sides   | title: Str {
-  faces_and_backs | "faces and backs"
-  faces_only      | "faces only"
-}
-
-pub fn Sides.has_backs(self) -> Bool { self is :faces_and_backs }
 
 const min_frame_length = 3
 
@@ -37,61 +17,7 @@ pub type Position = Int where 0 <= it <= 265
 pub type Length = Int where min_frame_length <= it <= 265
 pub data Area { x: Position, y: Position, width: Length, height: Length }
 
-pub type Points = Int where 4 <= it <= 144
-
-// A design's sizes are whole points, but type shrinks by halves.
-pub type HalfPoints = Int where 8 <= it <= 288
-
-pub fn in_points(size: HalfPoints) -> F64 { F64(size) / 2.0 }
-
 pub type Kind = text | symbols
-pub type Align = left | center | right
-pub type Anchor = top | middle | bottom
-
-// `points` is the full size. A frame has a `smallest` size only if its type can shrink.
-pub data Style {
-  points: Points = 9,
-  smallest: Points? = none,
-  weight: Weight = :regular,
-  align: Align = :left,
-  anchor: Anchor = :top,
-}
-  where smallest is not some(least) or least < points,
-    "the smallest size must be below the full size"
-
-pub fn Style.can_shrink(self) -> Bool { @smallest is not none }
-pub fn Style.smallest_points(self) -> Points { @smallest else @points }
-pub fn Style.full_size(self) -> HalfPoints { 2 * @points }
-pub fn Style.smallest_size(self) -> HalfPoints { 2 * @smallest_points() }
-
-// The full size stops at the limits of Points. If it comes down to the smallest size, the type
-// stops shrinking.
-pub fn Style.enlarge(edit self, by: Int) {
-  points = Points.of(@points + by) else return
-  if @smallest is some(least) and least >= points { @smallest = none }
-  @points = points
-}
-
-// The smallest size stops at the lower limit of Points, and at the full size.
-pub fn Style.raise_smallest(edit self, by: Int) {
-  least = Points.of(@smallest_points() + by) else return
-  @smallest = if least < @points { least } else { none }
-}
-
-pub fn Style.toggle_bold(edit self) {
-  @weight = if @weight is :bold { :regular } else { :bold }
-}
-
-pub fn Style.next_align(edit self) { @align = Align.all[(Int(@align) + 1) % Align.all.size] }
-pub fn Style.next_anchor(edit self) { @anchor = Anchor.all[(Int(@anchor) + 1) % Anchor.all.size] }
-
-// Which cards a frame appears on.
-pub type Condition =
-  | always
-  | filled(column: Text)
-  | empty(column: Text)
-  | equals(column: Text, value: Text)
-  | differs(column: Text, value: Text)
 
 pub data Frame {
   column: Text,
@@ -214,38 +140,3 @@ fn Area.stretched(self, from: CardSize, to: CardSize) -> Area {
 }
 
 fn rescale(length: Int, from: Int, to: Int) -> Int { (length * to + from / 2) / from }
-
-pub fn Condition.column(self) -> Text? {
-  match self {
-    :always => none
-    :filled(column) | :empty(column) | :equals(column, _) | :differs(column, _) => column
-  }
-}
-
-// Two values are the same just when their keys are.
-pub fn value_key(value: Str) -> Text { unicode.name_key(single_spaced(value)) }
-
-// Str.words would miss a no-break space.
-pub fn single_spaced(value: Str) -> Text {
-  unicode.split_where(value, char => char.is_space()).filter(word => not word.is_empty()).join(" ")
-}
-
-pub fn Condition.holds_for(self, card: Card) -> Bool {
-  match self {
-    :always => true
-    :filled(column) => not card.cell(column).is_empty()
-    :empty(column) => card.cell(column).is_empty()
-    :equals(column, value) => value_key(card.cell(column)) == value_key(value)
-    :differs(column, value) => value_key(card.cell(column)) != value_key(value)
-  }
-}
-
-pub fn Condition.describe(self) -> Text {
-  match self {
-    :always => "on every card"
-    :filled(column) => "if {column} is filled in"
-    :empty(column) => "if {column} is empty"
-    :equals(column, value) => "if {column} is {value}"
-    :differs(column, value) => "unless {column} is {value}"
-  }
-}

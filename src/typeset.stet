@@ -2,7 +2,7 @@
 import ./content { Letter }
 import ./font
 import ./geometry { Rect }
-import ./template { HalfPoints, Style }
+import ./style { HalfPoints, Style }
 
 // The `fill` of text that takes up all of its room.
 pub const full = 10_000

@@ -1,5 +1,6 @@
 // The main screen and its keys. The other tests of the screen are in view_tests/, and view.fakes
 // has what they all share.
+import ./style { Style }
 
 test "the screen opens on the worst card, and lists all that don't fit" {
   screen = start().screen
@@ -60,8 +61,7 @@ test "arrows and hjkl move a frame, and with Shift they resize it" {
 
 test "keys change the selected frame's style" {
   frame = after("+baavo").design().frames[0]
-  expect frame.style
-    == template.Style { points: 14, weight: :regular, align: :right, anchor: :bottom }
+  expect frame.style == Style { points: 14, weight: :regular, align: :right, anchor: :bottom }
   expect frame.is_outlined
 }
 

@@ -1,7 +1,8 @@
 // Finds the frames that depend on a value that no card has, as happens when a type is renamed, and
 // the cards with text in a column with no name, as happens with a comma outside quotes.
+import ./condition { Condition }
 import ./deck { Card }
-import ./template { Condition, Frame, Template }
+import ./template { Frame, Template }
 
 // `is_hidden` is true if no card shows the frame, and false if every card does.
 pub data Stranded { frame: Text, column: Text, value: Text, is_hidden: Bool }

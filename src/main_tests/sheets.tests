@@ -7,8 +7,8 @@ import /src/editor
 import /src/main {
   imp_and_ogre, marks, pages_in, run_after_setup, run_with_keys, sample, write_file, write_list,
 }
+import /src/paper { Sides }
 import /src/sync
-import /src/template { Sides }
 
 with main
 

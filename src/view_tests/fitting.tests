@@ -1,4 +1,5 @@
 // Which cards are listed, and which one is shown, as frames are resized.
+import /src/style { Style }
 import /src/template
 import /src/view { admiral, after, down, right, sample, start, to_rules, units, with_rules_height }
 
@@ -17,10 +18,10 @@ test "resizing a frame shows the card that fits it worst, until that card fits" 
 test "resizing shows a card that fails in that frame, though another that fits is fuller" {
   var run = start("title,cost\nKeeper of the Old Light,\nAdmiral of the Fleet,4 coin\n")
   run.editor.app.revise((edit design) => {
-    design.change(0, (edit title) => title.style = template.Style { points: 12, weight: :bold })
+    design.change(0, (edit title) => title.style = Style { points: 12, weight: :bold })
     design.change(1, (edit cost) => {
       cost.area = template.Area { x: 34, y: 4, width: 25, height: 7 }
-      cost.style = template.Style { points: 12, align: :right }
+      cost.style = Style { points: 12, align: :right }
     })
   })
 
