@@ -1,4 +1,4 @@
-// The dialog that says what would be printed, and what's wrong with it.
+// The dialog that says what would be printed and what's wrong with it, and the report that follows.
 import extra/term_ui as ui
 import ./app { App }
 import ./editor { Editor }
@@ -92,4 +92,13 @@ fn choice(edit editor: Editor, statuses: [Status], key: Char, scope: Scope, titl
     else panic("every card has a quantity")
   ui.label("{key}  {title}: {printing.describe(editor.app.design, copies)}")
   if ui.is_pressed(:char(key)) { editor.print_request = scope }
+}
+
+// Says how a printing went.
+pub fn show_report(edit editor: Editor, message: Str) {
+  ui.dialog("report", "Print", width: :fixed(60), gap: 1, () => {
+    ui.text(message)
+    ui.label("Enter close", style: faint)
+    if ui.is_pressed(:enter) or ui.is_pressed(:escape) { editor.dialog = none }
+  })
 }
