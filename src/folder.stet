@@ -11,8 +11,8 @@ import ./template { Template }
 // The message is for the designer, and names the file.
 pub data FileProblem { message: Text }
 
-fn design_file(folder: Path) -> Path { "{folder}/template.json" }
-fn history_file(folder: Path) -> Path { "{folder}/printed.json" }
+fn design_path(folder: Path) -> Path { "{folder}/template.json" }
+fn ledger_path(folder: Path) -> Path { "{folder}/printed.json" }
 
 // Two copies of the program would overwrite each other's design.
 pub fn lock(folder: Path) -> io.Lock fails FileProblem {
@@ -56,7 +56,7 @@ pub type DesignFile {
 pub fn DesignFile.new() -> DesignFile { DesignFile {} }
 
 pub fn read_design(folder: Path) -> DesignFile fails FileProblem {
-  contents = io.read(design_file(folder)) catch e {
+  contents = io.read(design_path(folder)) catch e {
     if e.reason is :missing { return DesignFile {} }
     fail FileProblem { message: "can't read template.json: {e.reason}" }
   }
@@ -70,7 +70,7 @@ pub fn read_design(folder: Path) -> DesignFile fails FileProblem {
 
 // A file that can't be looked at isn't taken to be missing.
 pub fn DesignFile.forget_if_missing(edit self, folder: Path) {
-  found = io.stat(design_file(folder)) catch _ { return }
+  found = io.stat(design_path(folder)) catch _ { return }
   if found is none { @design = none }
 }
 
@@ -79,13 +79,13 @@ pub fn DesignFile.save(edit self, folder: Path, design: Template) fails FileProb
 
   // Whatever it saves over is what it already knew of, or has just been copied.
   claim before Snapshot.replace_if_unchanged(found, path, _, _) {
-    path == design_file(folder)
+    path == design_path(folder)
       and (found.bytes is none
         or found.bytes == old @contents
         or any io.save_new(_, kept, _) returned _ { found.bytes == kept })
   }
 
-  found = snapshot_of(design_file(folder)) catch e {
+  found = snapshot_of(design_path(folder)) catch e {
     fail FileProblem { message: "can't save template.json: {e.reason}" }
   }
 
@@ -102,7 +102,7 @@ pub fn DesignFile.save(edit self, folder: Path, design: Template) fails FileProb
 
   // This fails if yet another file has arrived meanwhile.
   contents = (json.pretty(json.encode(design)) + "\n").into_bytes()
-  found.replace_if_unchanged(design_file(folder), contents) catch e {
+  found.replace_if_unchanged(design_path(folder), contents) catch e {
     fail FileProblem { message: "can't save template.json: {e.reason}" }
   }
 
@@ -118,8 +118,8 @@ fn snapshot_of(path: Path) -> Snapshot {
   file_changes.snapshot(path)
 }
 
-pub fn read_history(folder: Path) -> SavedLedger fails FileProblem {
-  saved = io.read(history_file(folder)) catch e {
+pub fn read_ledger(folder: Path) -> SavedLedger fails FileProblem {
+  saved = io.read(ledger_path(folder)) catch e {
     if e.reason is :missing { return SavedLedger {} }
     fail FileProblem { message: "can't read printed.json: {e.reason}" }
   }
@@ -129,14 +129,14 @@ pub fn read_history(folder: Path) -> SavedLedger fails FileProblem {
   }
 }
 
-pub fn save_history(folder: Path, printed: Ledger) fails FileProblem {
+pub fn save_ledger(folder: Path, printed: Ledger) fails FileProblem {
   claim never uses files except [io.save]
-  claim before io.save(path, _, _) { path == history_file(folder) }
+  claim before io.save(path, _, _) { path == ledger_path(folder) }
   claim if succeeds {
     any io.save(_, saved, _) returned _ { json.spells(saved, SavedLedger.of(printed)) }
   }
 
-  io.save(history_file(folder), json.encode(SavedLedger.of(printed))) catch e {
+  io.save(ledger_path(folder), json.encode(SavedLedger.of(printed))) catch e {
     fail FileProblem { message: "can't save printed.json: {e.reason}" }
   }
 }

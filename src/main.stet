@@ -23,11 +23,11 @@ claim never uses files except [
   io.make_folders,
   io.save_new,
   DesignFile.save,
-  folder.save_history,
+  folder.save_ledger,
 ]
 
 // Only a printing notes cards as printed, whether on the disk or on the screen.
-claim never uses folder.save_history except [sync.save_printing]
+claim never uses folder.save_ledger except [sync.save_printing]
 claim never uses App.note_printing except [sync.save_printing]
 claim never uses App.new except [sync.open]
 

@@ -10,7 +10,7 @@ pub fn open(path: Path) -> Editor fails FileProblem {
   deck = folder.read_deck(path)
   design_file = folder.read_design(path)
   design = design_file.design else starter.design_for(deck.columns)
-  printed = folder.read_history(path).ledger(design, deck.cards)
+  printed = folder.read_ledger(path).ledger(design, deck.cards)
   Editor { app: App.new(deck, design, printed), design_file }
 }
 
@@ -67,20 +67,20 @@ fn save_printing(path: Path, edit app: App, scope: Scope) -> Text {
   }
 
   // Cards don't count as printed until their sheets are safe on the disk.
-  claim before folder.save_history(_, _) { folder.save_sheets returned _ }
+  claim before folder.save_ledger(_, _) { folder.save_sheets returned _ }
   claim identical(app, old app) or folder.save_sheets returned _
 
   // What's noted is just what was on those sheets, and the screen then goes by the same note.
-  claim before folder.save_history(_, noted) {
+  claim before folder.save_ledger(_, noted) {
     last pdf.write(job) returned _ and printing.is_noted(job, old app, noted)
   }
 
   claim if succeeds {
-    after folder.save_sheets(_, _) returned _ { folder.save_history called }
+    after folder.save_sheets(_, _) returned _ { folder.save_ledger called }
   }
 
-  claim every folder.save_history(_, noted) returned _ { identical(app.ledger.value, noted) }
-  claim identical(app, old app) or folder.save_history returned _
+  claim every folder.save_ledger(_, noted) returned _ { identical(app.ledger.value, noted) }
+  claim identical(app, old app) or folder.save_ledger returned _
 
   copies = printing.quantities(app.deck.cards, app.statuses(), scope)
     else panic("the dialog offered to print")
@@ -95,7 +95,7 @@ fn save_printing(path: Path, edit app: App, scope: Scope) -> Text {
     {printing.instructions(app.design)}
     """
   printed = app.ledger_after(copies)
-  folder.save_history(path, printed) catch e {
+  folder.save_ledger(path, printed) catch e {
     return "{report}\nIts cards may still count as changed: {e.message}"
   }
 
