@@ -86,9 +86,9 @@ pub fn frames(edit app: App) {
 
 fn frame_row(app: App, at: Size) {
   frame = app.design.frames[at]
-  fills = app.survey.verdicts.map(verdict => verdict.fits[at].fill)
-  cut_count = fills.count(fill => fill > full)
-  shrunk_count = app.survey.verdicts.count(verdict => verdict.fits[at].shrinkage > 0)
+  fits = app.survey.verdicts.map(verdict => verdict.fits[at])
+  cut_count = fits.count(fit => fit.is_cut)
+  shrunk_count = fits.count(fit => fit.shrinkage > 0)
   ui.row(gap: 1, () => {
     ui.label(
       if frame.condition is :always { frame.column } else { "{frame.column}?" },
@@ -96,7 +96,7 @@ fn frame_row(app: App, at: Size) {
     )
     if cut_count > 0 { ui.label("✗ cuts {cut_count}", style: alarm) }
     if shrunk_count > 0 { ui.label("↓ {shrunk_count}", style: notice) }
-    ui.label(percent(fills.max() else 0), align: :right, width: :fixed(6))
+    ui.label(percent(fits.max_by(fit => fit.fill)?.fill else 0), align: :right, width: :fixed(6))
   })
 }
 
