@@ -91,7 +91,7 @@ proof fn same_ink_gives_same_side(ours: Side, these: [Part], theirs: Side, those
 pub fn Artwork.of(card: Layout) -> Artwork {
   claim result.is_ink_of(card)
 
-  back = if card.back is some(part) { Side.of([part]) } else { Side.of([]) }
+  back = if card.back is some(part) { Side.of([part]) } else { blank_side }
   Artwork { size: card.size, face: Side.of(card.face), back }
 }
 
@@ -109,23 +109,29 @@ pub spec fn Artwork.look(self) -> Look {
 // Looks are saved, so a change to their encoding would make every printed card count as changed.
 pub fn Artwork.looks(self) -> Looks {
   claim result.with_back == @look()
-  claim result.without_back == Artwork { ..self, back: Side.of([]) }.look()
+  claim result.without_back == Artwork { ..self, back: blank_side }.look()
   claim @is_encodable()
 
-  // Both start with the size and the face, so those are hashed only once.
-  var start = List<u8>(), hash = Sha256.new()
-  put_number(edit start, @size.width)
-  put_number(edit start, @size.height)
-  @face.encode(edit start)
-  hash.add(start)
+  var bytes = List<u8>()
+  bytes.reserve(max(8 + @face.encoded_size(), @back.encoded_size()))
+  put_number(edit bytes, @size.width)
+  put_number(edit bytes, @size.height)
+  @face.encode(edit bytes)
+
+  // Both looks start with those bytes, so they're hashed only once.
+  var hash = Sha256.new()
+  hash.add(bytes)
+  spec start = bytes
   proof hash.add_appends_input(Sha256.new(), [], start)
 
-  (back, blank) = (@back.encoded(), Side.of([]).encoded())
-  proof hash.digest_after_matches_spec(start, back)
-  proof hash.digest_after_matches_spec(start, blank)
+  bytes.clear()
+  @back.encode(edit bytes)
+  proof hash.digest_after_matches_spec(start, bytes)
+  prove side_bytes(blank_side) == blank_side_bytes[..]
+  proof hash.digest_after_matches_spec(start, blank_side_bytes)
   Looks {
-    with_back: codec.hex(hash.digest_with(back)),
-    without_back: codec.hex(hash.digest_with(blank)),
+    with_back: codec.hex(hash.digest_with(bytes)),
+    without_back: codec.hex(hash.digest_with(blank_side_bytes)),
   }
 }
 
@@ -138,11 +144,10 @@ pub proof fn no_difference_is_lost(a: Artwork, b: Artwork) {
   one_side(a.back, [], b.back, [])
 }
 
-fn Side.encoded(self) -> List<u8> {
-  var bytes = List<u8>()
-  @encode(edit bytes)
-  bytes
-}
+const blank_side = Side { stamps: [], outlines: [] }
+const blank_side_bytes: [u8; 8] = [0; 8]
+
+fn Side.encoded_size(self) -> Int { 8 + 16 * @outlines.size + 18 * @stamps.size }
 
 fn Side.encode(self, edit bytes: List<u8>) {
   claim bytes == old bytes + side_bytes(self) and side_fits(self)

@@ -45,6 +45,14 @@ pub table postscript_name(weight: Weight) -> Str {
 
 // Returns none if the font has no glyph for the character.
 pub fn Weight.glyph(self, char: Char) -> Glyph? {
+  if Int(char) < 128 { ascii_glyphs[Int(self)][Int(char)] } else { @read_glyph(char) }
+}
+
+// By weight and character. The whole deck is laid out at each resize, and most of it is ASCII.
+const ascii_glyphs: List<List<Glyph?>> =
+  Weight.all.map(weight => List.filled_by(128, code => weight.read_glyph(Char(u8(code)))))
+
+fn Weight.read_glyph(self, char: Char) -> Glyph? {
   file = @file()
   id = try find_glyph_id(file, @tables().characters, Int(char))
   advance = @advance(id)
