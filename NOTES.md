@@ -32,7 +32,7 @@ These are the ones that neither SPEC.md nor README.md gives.
 - Cards are from 20×20 to 196×265 mm. Changing their size stretches the frames, but not the type.
 - Frames are at least 3 mm each way, and type is 4 to 144 points.
 - An outline is the outer 0.2 mm of its frame, and takes 1 mm from each side of the room for letters. It prints on each card that shows the frame, even if the cell is empty.
-- A frame's smallest size is in whole points, from 4 up to its full size. It starts at the full size, where the frame doesn't shrink, and only `<` parts them. A frame that shrinks keeps its smallest size as the full size changes, until the two meet.
+- A frame's smallest size is in whole points, from 4 up to its full size. It starts at the full size, and such a frame doesn't shrink, however its full size is changed. A frame that shrinks keeps its smallest size as the full size changes, until the two meet.
 - A design prints faces and backs until faces only is chosen. That's a change to the design, like the paper and the flip.
 
 ### Fitting
@@ -40,7 +40,7 @@ These are the ones that neither SPEC.md nor README.md gives.
 - A letter is the box around its ink. If it's on another frame's letter or outline, that's a problem in both frames. Letters may lie within another frame's outline if they're clear of its line, and two outlines may cross.
 - Characters that the font lacks, right-to-left scripts and accents that don't combine with their letter print as �.
 - Lines break only at spaces and line breaks. A word that's too wide is cut off. What's cut off is left out of the print.
-- In a symbol row, a number from 1 to 99 repeats the symbol after it. Any other number, such as 2.5, or a single character, prints as it is. A comma separates like a space, even inside a number, so `1,5 coin` is a 1 and five coins.
+- In a symbol row, a number from 1 to 99 repeats the symbol after it. Any other number, such as 2.5, or a single character, prints as it is.
 - Fullness counts the lines that are used, so a wide word doesn't count until it's cut.
 - Any change to the design, and not only a resize, shows the card that fits the selected frame worst.
 - The list of cards has those with problems first, the fullest at the top, and then the rest in the card list's order.
@@ -53,7 +53,7 @@ These are the ones that neither SPEC.md nor README.md gives.
 - The print dialog says how many cards have shrunk type, if any have, and the smallest size that any has shrunk to. That's of the whole list, whichever cards are then printed, and a card with a quantity of 0 counts.
 
 ### Warnings
-- A card with a quantity of 0 counts for both kinds of warning. There's none for “filled in” or “empty”, or for a cell of white space in a column with no name.
+- Values are compared as in conditions, and a card with a quantity of 0 counts for both kinds of warning. There's none for “filled in” or “empty”, or for a cell of white space in a column with no name.
 - The frames' warnings come first, and then one for each card, in the list's order. A warning lists no card and marks none.
 - The main screen shows the warnings whichever frame is selected, in up to three rows at 80×24, and more on a taller screen. If they don't all fit, it shows the first and says how many more there are. The print dialog has them all, and scrolls if it has to.
 

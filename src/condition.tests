@@ -51,3 +51,7 @@ test "a cell has a condition's value just when they have the same words, however
     expect Condition.differs("type", spelled(value)).holds_for(card) == not is_same
   }
 }
+
+test "Turkish İ doesn't match i in a condition" {
+  expect not Condition.equals("type", "birim").holds_for(Deck.parse("type\nBİRİM\n").cards[0])
+}
