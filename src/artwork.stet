@@ -20,7 +20,10 @@ pub type Side { pub readonly stamps: List<Stamp>, pub readonly outlines: List<Re
   claim @stamps.strictly_sorted((a, b) => a.rank() < b.rank())
   claim @outlines.strictly_sorted((a, b) => outline_rank(a) < outline_rank(b))
 
-// A back that isn't printed has no ink.
+// A back that isn't printed has no ink, so its encoding is just two counts of 0.
+const blank_side = Side { stamps: [], outlines: [] }
+const blank_side_bytes: [u8; 8] = [0; 8]
+
 pub data Artwork { size: CardSize, face: Side, back: Side }
 
 // A digest of a card's artwork.
@@ -99,6 +102,7 @@ pub fn Artwork.with_back(take self, back: Part) -> Artwork {
   Artwork { ..self, back: Side.of([back]) }
 }
 
+// Says what a look is. `looks` works it out, with the back and without.
 pub spec fn Artwork.look(self) -> Look {
   claim codec.hex_decoded(result) is some(digest)
     and digest == sha256.sha256_of(artwork_bytes(self))
@@ -128,6 +132,8 @@ pub fn Artwork.looks(self) -> Looks {
   @back.encode(edit bytes)
   proof hash.digest_after_matches_spec(start, bytes)
   prove side_bytes(blank_side) == blank_side_bytes[..]
+
+  // The other look ends with a blank side in place of the back.
   proof hash.digest_after_matches_spec(start, blank_side_bytes)
   Looks {
     with_back: codec.hex(hash.digest_with(bytes)),
@@ -143,9 +149,6 @@ pub proof fn no_difference_is_lost(a: Artwork, b: Artwork) {
   one_side(a.face, side_bytes(a.back), b.face, side_bytes(b.back))
   one_side(a.back, [], b.back, [])
 }
-
-const blank_side = Side { stamps: [], outlines: [] }
-const blank_side_bytes: [u8; 8] = [0; 8]
 
 fn Side.encoded_size(self) -> Int { 8 + 16 * @outlines.size + 18 * @stamps.size }
 

@@ -86,13 +86,7 @@ pub fn tally(rows: [Identity]) -> Map<Identity, Int> {
   claim every row: Identity { result.has(row) == rows.has(row) }
 
   var counts = Map<Identity, Int>()
-  for at, next in rows {
-    invariant every row: Identity {
-      (counts.get(row) else 0) == rows[..at].count(each => each == row)
-    }
-
-    counts.increment(next)
-  }
+  for next in rows { counts.increment(next) }
 
   counts
 }
